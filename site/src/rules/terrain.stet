@@ -1,0 +1,63 @@
+// The parts of a sheet that never move, and what they stop, hold up and hide.
+import ./height { Column, Height, meter }
+
+must not panic
+
+pub type Material = rock | steel
+
+// A solid stretch of one column.
+pub data Block { column: Column, bottom: Height, top: Height, material: Material = :rock }
+
+// The stretch of quay where the convoy has to end up.
+pub data Harbor { first: Column, last: Column, level: Height }
+
+pub data Terrain { blocks: List<Block>, harbor: Harbor }
+
+// A place to look from or at.
+pub data Spot { column: Column, height: Height }
+
+// Sight lines run this far above a keel, so that they clear the ground that a ship rests on.
+pub const eye_level = meter / 2
+
+// Whether the columns from `first` to `last` are empty between two heights.
+pub fn Terrain.is_clear(self, first: Column, last: Column, bottom: Int, top: Int) -> Bool {
+  @blocks.all(
+    block => not (first <= block.column <= last) or block.top <= bottom or top <= block.bottom
+  )
+}
+
+// The highest solid surface at or below a spot. The foot of the sheet is solid too.
+pub fn Terrain.ground_below(self, spot: Spot) -> Height {
+  claim result <= spot.height
+  claim every block in @blocks {
+    if block.column == spot.column and block.top <= spot.height { block.top <= result }
+  }
+
+  var ground: Height = 0
+  for block in @blocks {
+    if block.column == spot.column and ground < block.top <= spot.height { ground = block.top }
+  }
+
+  ground
+}
+
+pub fn Terrain.is_in_view(self, from: Spot, to: Spot) -> Bool {
+  not @blocks.any(block => block.hides(from, to))
+}
+
+// A line that only grazes a block counts as hidden, or it could slip between two that touch.
+fn Block.hides(self, from: Spot, to: Spot) -> Bool {
+  if not (min(from.column, to.column) <= @column <= max(from.column, to.column)) { return false }
+  if @top < min(from.height, to.height) + eye_level { return false }
+  if @bottom > max(from.height, to.height) + eye_level { return false }
+
+  // Distances across are in half columns, since a line starts from the middle of one.
+  (run, rise) = (2 * (to.column - from.column), to.height - from.height)
+  (left, eye) = (2 * (@column - from.column) - 1, from.height + eye_level)
+  (at_left, at_right) = (rise * left, rise * (left + 2))
+  (at_bottom, at_top) = (run * (@bottom - eye), run * (@top - eye))
+
+  // The line misses only if all four corners are on the same side of it.
+  min(at_bottom, at_top) <= max(at_left, at_right)
+    and min(at_left, at_right) <= max(at_bottom, at_top)
+}
