@@ -1,0 +1,121 @@
+// Where everything on a sheet is, and the moves that change that. Other files can't write these
+// fields, so the claims here hold whatever the page does.
+import ./body { Body, ship_at }
+import ./height { Column, Height, meter }
+import ./terrain { Spot, Terrain }
+
+must only panic explicitly
+
+// The longest fall that a ship survives.
+pub const rated_drop = 3 * meter
+
+pub table Heading | step: Int {
+  left            | -1
+  right           | 1
+}
+
+// What's happening to the ship that has the helm. A steady ship keeps its level until it sails,
+// even with nothing under it.
+pub type Footing = steady | falling(from: Height) | wrecked(from: Height)
+
+// Ships and basins are named by their places in `bodies`. A fall takes a `sink` for each meter.
+pub type Move = take_helm(ship: Size) | sail(Heading) | sink
+
+pub type Voyage {
+  pub readonly terrain: Terrain,
+  pub readonly bodies: List<Body>,
+  pub readonly helm: Size = 0,
+  pub readonly footing: Footing = :steady,
+}
+  claim @helm < @bodies.size and @bodies[@helm].kind == :ship
+  // Nothing is ever inside rock or a bridge.
+  claim every body in @bodies { body.fits(@terrain) }
+
+// Returns none unless the first body is a ship, and everything has room.
+pub fn Voyage.begin(take terrain: Terrain, take bodies: List<Body>) -> Voyage? {
+  if bodies.is_empty() or bodies[0].kind != :ship { return none }
+  if not bodies.all(body => body.fits(terrain)) { return none }
+  Voyage { terrain, bodies }
+}
+
+// The ship that has the helm.
+pub fn Voyage.ship(self) -> Body { @bodies[@helm] }
+
+pub fn Voyage.ship_count(self) -> Size { @bodies.count(body => body.kind == :ship) }
+
+pub fn Voyage.is_berthed(self, index: Size) -> Bool {
+  body = @bodies.get(index) else return false
+  if body.kind != :ship or (index == @helm and @footing != :steady) { return false }
+  harbor = @terrain.harbor
+  harbor.first <= body.first <= harbor.last and body.height == harbor.level
+}
+
+pub fn Voyage.is_finished(self) -> Bool {
+  // No ship may be left behind, and a wreck on the quay doesn't count.
+  claim if result { @footing == :steady }
+  claim result == (every i in 0..@bodies.size { @bodies[i].kind == :basin or @is_berthed(i) })
+
+  for index, body in @bodies {
+    if body.kind == :ship and not @is_berthed(index) { return false }
+  }
+
+  true
+}
+
+// Returns false if the move can't be made.
+pub fn Voyage.make(edit self, move: Move) -> Bool {
+  claim result or identical(self, old self)
+  claim @terrain == old @terrain and @bodies.size == old @bodies.size
+
+  // The vessel is not rated for jumping.
+  claim every i in 0..@bodies.size { @bodies[i].height <= (old @bodies)[i].height }
+
+  match move {
+    :take_helm(ship) => @take_helm(ship)
+    :sail(heading) => @sail(heading)
+    :sink => @sink()
+  }
+}
+
+fn Voyage.take_helm(edit self, index: Size) -> Bool {
+  body = @bodies.get(index) else return false
+  if @footing != :steady or body.kind != :ship or index == @helm { return false }
+  @helm = index
+  true
+}
+
+// Sailing off an edge includes the first meter of the fall, so crossing a gap always costs height.
+fn Voyage.sail(edit self, heading: Heading) -> Bool {
+  if @footing != :steady { return false }
+  column = Column.of(@ship().first + heading.step) else return false
+  moved = ship_at(column, @ship().height)
+  if not moved.fits(@terrain) { return false }
+  @bodies[@helm] = moved
+  @footing = :falling(moved.height)
+  @sink()
+}
+
+fn Voyage.sink(edit self) -> Bool {
+  :falling(from) = @footing else return false
+  ship = @ship()
+  floor = @floor_below(ship.spot())
+  height = max(floor, ship.height - meter)
+  @bodies[@helm] = ship_at(ship.first, height)
+  if height == floor {
+    @footing = if from - floor > rated_drop { :wrecked(from) } else { :steady }
+  }
+
+  true
+}
+
+// The height at which a ship would land, if it fell from a spot.
+pub fn Voyage.floor_below(self, spot: Spot) -> Height {
+  claim @terrain.ground_below(spot) <= result <= spot.height
+
+  var floor = @terrain.ground_below(spot)
+  for body in @bodies {
+    if body.is_basin_under(spot) { floor = max(floor, body.height) }
+  }
+
+  floor
+}
