@@ -26,6 +26,11 @@ pub fn Body.fits(self, terrain: Terrain) -> Bool {
   terrain.is_clear(@first, @last, @height, @height + @headroom())
 }
 
+// Whether the whole way from here to a new height is clear.
+pub fn Body.can_glide(self, terrain: Terrain, to: Height) -> Bool {
+  terrain.is_clear(@first, @last, min(@height, to), max(@height, to) + @headroom())
+}
+
 // Whether this would catch a ship that fell from a spot.
 pub fn Body.is_basin_under(self, spot: Spot) -> Bool {
   @kind == :basin and @first <= spot.column <= @last and @height <= spot.height

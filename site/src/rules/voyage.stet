@@ -2,6 +2,7 @@
 // fields, so the claims here hold whatever the page does.
 import ./body { Body, ship_at }
 import ./height { Column, Height, meter }
+import ./sluice { Offer, offer_between }
 import ./terrain { Spot, Terrain }
 
 must only panic explicitly
@@ -19,13 +20,14 @@ pub table Heading | step: Int {
 pub type Footing = steady | falling(from: Height) | wrecked(from: Height)
 
 // Ships and basins are named by their places in `bodies`. A fall takes a `sink` for each meter.
-pub type Move = take_helm(ship: Size) | sail(Heading) | sink
+pub type Move = take_helm(ship: Size) | sail(Heading) | sink | open_sluice(partner: Size)
 
 pub type Voyage {
   pub readonly terrain: Terrain,
   pub readonly bodies: List<Body>,
   pub readonly helm: Size = 0,
   pub readonly footing: Footing = :steady,
+  pub readonly sluices: Int = 0,
 }
   claim @helm < @bodies.size and @bodies[@helm].kind == :ship
   // Nothing is ever inside rock or a bridge.
@@ -67,15 +69,35 @@ pub fn Voyage.make(edit self, move: Move) -> Bool {
   claim result or identical(self, old self)
   claim @terrain == old @terrain and @bodies.size == old @bodies.size
 
-  // The vessel is not rated for jumping.
-  claim every i in 0..@bodies.size { @bodies[i].height <= (old @bodies)[i].height }
+  // The vessel is not rated for jumping: without a sluice, nothing gains any height.
+  claim if move is not :open_sluice(_) {
+    every i in 0..@bodies.size { @bodies[i].height <= (old @bodies)[i].height }
+  }
+
+  // Nothing moves but the ship that has the helm, and its partner in a sluice.
+  claim every i in 0..@bodies.size {
+    i == @helm or move == :open_sluice(i) or @bodies[i] == (old @bodies)[i]
+  }
+
+  // No move makes height out of nothing, and a sluice loses none.
+  claim total_height(@bodies) <= total_height(old @bodies)
+  claim if move is :open_sluice(_) { total_height(@bodies) == total_height(old @bodies) }
 
   match move {
     :take_helm(ship) => @take_helm(ship)
     :sail(heading) => @sail(heading)
     :sink => @sink()
+    :open_sluice(partner) => @open_sluice(partner)
   }
 }
+
+// Where a move would lead, or none if it can't be made.
+pub fn Voyage.after(self, move: Move) -> Voyage? {
+  var next = self
+  if next.make(move) { next } else { none }
+}
+
+spec fn total_height(bodies: [Body]) -> Int { bodies.sum(body => body.height) }
 
 fn Voyage.take_helm(edit self, index: Size) -> Bool {
   body = @bodies.get(index) else return false
@@ -105,6 +127,23 @@ fn Voyage.sink(edit self) -> Bool {
     @footing = if from - floor > rated_drop { :wrecked(from) } else { :steady }
   }
 
+  true
+}
+
+// What a sluice from the ship that has the helm would do.
+pub fn Voyage.offer(self, partner: Size) -> Offer {
+  body = @bodies.get(partner) else return :refused(:out_of_view)
+  offer_between(@terrain, @ship(), body)
+}
+
+// This also ends a fall, however long it has been.
+fn Voyage.open_sluice(edit self, partner: Size) -> Bool {
+  if @footing is :wrecked(_) { return false }
+  :meeting(ship_height, partner_height) = @offer(partner) else return false
+  @bodies[@helm].height = ship_height
+  @bodies[partner].height = partner_height
+  @footing = :steady
+  @sluices += 1
   true
 }
 

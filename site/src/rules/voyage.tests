@@ -47,3 +47,16 @@ test "a basin catches a ship and carries it, but has no helm" {
   expect voyage.ship() == ship_at(2, meter) and voyage.footing == :steady
   expect not voyage.make(:take_helm(1))
 }
+
+test "a sluice in midair ends a fall that would have been a wreck" {
+  plan = "1..\n#..\n#..\n#..\n#..\n#..\n#A_"
+  voyage = after(plan, [:sail(:right), :sink, :sink, :sink, :open_sluice(1)])
+  expect voyage.bodies.map(body => body.height) == [meter, meter]
+  expect voyage.footing == :steady and voyage.sluices == 1
+}
+
+test "a ship keeps its level when its basin is drawn away" {
+  plan = "AA.\n...\n...\n...\n12_"
+  voyage = after(plan, [:open_sluice(2), :take_helm(1), :open_sluice(2)])
+  expect voyage.bodies.map(body => body.height) == [2 * meter, meter, meter]
+}
