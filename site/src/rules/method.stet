@@ -1,0 +1,43 @@
+// Every sheet comes with the engineer's method, which is a way to finish it.
+//
+//     < >  sail                  1 to 4  take that ship's helm
+//     v    fall another meter    @A, @2  open a sluice to that basin or ship
+import ./plan { read_plan }
+import ./sheets { Sheet, sheets }
+import ./voyage { Move }
+
+// Every sheet can be finished with the whole convoy. The build works this out by playing them all.
+const unfinishable_sheets = sheets.count(sheet => not is_finished_by_method(sheet))
+claim unfinishable_sheets == 0
+
+pub fn moves_of(sheet: Sheet) -> List<Move> {
+  ship_count = read_plan(sheet.plan).ship_count()
+  var moves = List<Move>(), names_partner = false
+  for mark in sheet.method.bytes {
+    match mark {
+      '<' => moves.push(:sail(:left))
+      '>' => moves.push(:sail(:right))
+      'v' => moves.push(:sink)
+      'A'..='F' => moves.push(:open_sluice(ship_count + (mark - 'A')))
+      '1'..='4' if names_partner => moves.push(:open_sluice(mark - '1'))
+      '1'..='4' => moves.push(:take_helm(mark - '1'))
+      else => {}
+    }
+
+    names_partner = mark == '@'
+  }
+
+  moves
+}
+
+// How many sluices the method opens. It may be possible to do better.
+pub fn estimate_for(sheet: Sheet) -> Int { sheet.method.bytes.count(mark => mark == '@') }
+
+fn is_finished_by_method(sheet: Sheet) -> Bool {
+  var voyage = read_plan(sheet.plan)
+  for move in moves_of(sheet) {
+    if voyage.is_finished() or not voyage.make(move) { return false }
+  }
+
+  voyage.is_finished()
+}

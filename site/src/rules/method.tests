@@ -1,0 +1,10 @@
+test "every sheet is finished by its method" {
+  expect sheets.filter(sheet => not is_finished_by_method(sheet)).map(sheet => sheet.title) == []
+}
+
+test "a method that leaves a ship behind, or makes a refused move, doesn't count" {
+  method = each("@A >>>>>vv>>", "@A @A >>>>>vv>> 2 >>> @A >>>>>>>")
+  expect not is_finished_by_method(Sheet { ..sheets[2], method })
+}
+
+expect sheets.map(estimate_for) == [1, 2, 2, 3, 3, 6, 1, 1, 3, 3, 4, 11]
