@@ -1,0 +1,75 @@
+// One attempt at a sheet: where things stand, how they got there, and the wrecks along the way.
+import extra/undo
+import ./height { Height }
+import ./terrain { Spot }
+import ./voyage { Move, Voyage }
+
+// A wreck, as the drawing office prefers to think of it.
+pub data Revision { ship: Size, from: Height, site: Spot }
+
+pub fn Revision.drop(self) -> Height { @from - @site.height }
+
+// No list can be this long, so no move is ever forgotten.
+const unlimited_steps = 1 << 56
+
+pub type Logbook {
+  pub readonly voyage: Voyage,
+
+  // Undoing a wreck brings the ship back, but the revision stays on the drawing.
+  pub readonly revisions: List<Revision> = [],
+  start: Voyage,
+  history: undo.History<Voyage> = undo.History<Voyage>.new(max_steps: unlimited_steps),
+}
+  claim @history.max_steps == unlimited_steps
+
+pub fn Logbook.new(start: Voyage) -> Logbook { Logbook { voyage: start, start } }
+
+// Returns false if the move can't be made.
+pub fn Logbook.make(edit self, move: Move) -> Bool {
+  claim if result { (old @voyage).after(move) == @voyage } else { identical(self, old self) }
+
+  // Each wreck gets one revision, and nothing else gets any.
+  claim @revisions.size
+    == old @revisions.size + (if result and @voyage.footing is :wrecked(_) { 1 } else { 0 })
+
+  if @voyage.is_finished() { return false }
+  next = @voyage.after(move) else return false
+
+  // A fall is part of the move that began it, and they're undone together.
+  if move != :sink { @history.record(@voyage) }
+  if next.footing is :wrecked(from) {
+    @revisions.push(Revision { ship: next.helm, from, site: next.ship().spot() })
+  }
+
+  @voyage = next
+  true
+}
+
+pub fn Logbook.can_undo(self) -> Bool { @history.can_undo() }
+pub fn Logbook.can_restart(self) -> Bool { @voyage != @start }
+
+pub fn Logbook.undo(edit self) { @history.undo(edit @voyage) }
+
+// Starting over can be undone too.
+pub fn Logbook.restart(edit self) {
+  if not @can_restart() { return }
+  @history.record(@voyage)
+  @voyage = @start
+}
+
+// Any move can be undone, even one that wrecks a ship or finishes the sheet.
+pub proof fn undo_takes_back_a_move(before: Logbook, move: Move) {
+  require move != :sink
+  claim made_and_undone(before, move).voyage == before.voyage
+}
+
+fn made_and_undone(take logbook: Logbook, move: Move) -> Logbook {
+  if logbook.make(move) { logbook.undo() }
+  logbook
+}
+
+// Revisions are lettered A to Z, and then AA, AB and so on.
+pub fn revision_letter(index: Size) -> Text {
+  last = "ABCDEFGHIJKLMNOPQRSTUVWXYZ"[index % 26..index % 26 + 1]
+  if index < 26 { last } else { revision_letter(index / 26 - 1) + last }
+}
