@@ -1,10 +1,15 @@
 import ./drawing/blueprint { Blueprint }
-import ./drawing/marks { label }
+import ./drawing/fixtures { fixtures }
+import ./drawing/scenery { scenery }
+import ./rules/plan { read_plan }
+import ./rules/sheets { sheets }
+
+const start = read_plan(sheets[10].plan)
 
 view Page() {
   <main>
     <Blueprint
-      marks={[label("KINDLY MEET ME HALFWAY", 625.0, 356.0, size: 48.0)]}
+      marks={scenery(start.terrain) + fixtures(start)}
       role="img"
       aria-label="Kindly Meet Me Halfway"
     />
