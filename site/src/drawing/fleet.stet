@@ -1,0 +1,88 @@
+// Draws the ships and basins, wherever they have got to.
+import ../rules/body { Body }
+import ../rules/height { in_meters }
+import ../rules/names { Vessel, basin_letter }
+import ../rules/voyage { Voyage }
+import ./marks { Mark, Point, column_width, label, meter_height, shape, x_of, y_of }
+import ./scenery { pool }
+import ./shipyard { trough, vessel_marks }
+
+// The middle of a keel, or of a basin's floor.
+pub fn place_of(body: Body) -> Point {
+  Point { x: (x_of(body.first) + x_of(body.last + 1)) / 2.0, y: y_of(body.height) }
+}
+
+pub fn half_width(body: Body) -> F64 { F64(body.last + 1 - body.first) * column_width / 2.0 }
+
+// `places` has a point for each body, which trails behind the voyage while a move plays out.
+pub fn fleet(voyage: Voyage, places: [Point], facing_left: Set<Size>) -> List<Mark> {
+  ships = places[..voyage.ship_count()]
+  var marks = List<Mark>()
+  for index in ships.size..places.size { marks += basin(voyage, index, places[index]) }
+
+  // The ship that has the helm is drawn last, so that it's in front.
+  for turn in 1..=ships.size {
+    index = (voyage.helm + turn) % ships.size
+    marks += ship(voyage, index, spread_out(ships, index), facing_left.has(index))
+  }
+
+  marks
+}
+
+fn basin(voyage: Voyage, index: Size, at: Point) -> List<Mark> {
+  body = voyage.bodies[index]
+  reach = half_width(body)
+  pool(at.x - reach, at.x + reach, at.y) + [
+    shape(trough(reach - 1.0), :medium, fill: :paper, at: at),
+    shape(
+      "M{10.0 - reach} 0" + "l6 8l6 -8".repeat((body.last + 1 - body.first) * 6 - 2),
+      :faint,
+      at: at,
+    ),
+    label(
+      "BASIN {basin_letter(voyage, index)}  {in_meters(body.height)}",
+      at.x,
+      at.y + 21.0,
+      size: 11.0,
+    ),
+  ]
+}
+
+fn ship(voyage: Voyage, index: Size, at: Point, is_mirrored: Bool) -> List<Mark> {
+  has_helm = index == voyage.helm
+  is_falling = has_helm and voyage.footing != :steady
+  angle = if not is_falling { 0.0 } else if is_mirrored { -0.12 } else { 0.12 }
+  var marks = vessel_marks(
+    Vessel.all[index],
+    at,
+    if has_helm { :bold } else { :medium },
+    angle: angle,
+    is_mirrored: is_mirrored,
+  )
+  marks.push(label("{index + 1}", at.x, at.y - 10.0, size: 10.0, has_backing: false))
+  if has_helm {
+    marks.push(shape("M-7 -59h14l-7 10Z", none, fill: :ink, at: at))
+  }
+
+  // A ship with nothing under it rides on a little water of its own.
+  body = voyage.bodies[index]
+  if not is_falling and voyage.floor_below(body.spot()) < body.height - 1 {
+    marks.push(
+      shape("M-36 -5" + "q6 3 12 0".repeat(6) + "Q30 9 0 9T-36 -5", :thin, fill: :wash, at: at)
+    )
+  }
+
+  marks
+}
+
+// Ships that share a place edge apart, so that each can be seen.
+pub fn spread_out(ships: [Point], index: Size) -> Point {
+  own = ships[index]
+  var shift = 0.0
+  for other_index, other in ships {
+    distance = ((other.x - own.x) / column_width).hypot((other.y - own.y) / meter_height)
+    shift += 17.0 * max(0.0, 1.0 - distance) * F64((other_index - index).clamp(-1, 1))
+  }
+
+  Point { ..own, x: own.x + shift }
+}
