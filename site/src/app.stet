@@ -1,20 +1,15 @@
-import ./drawing/blueprint { Blueprint }
-import ./drawing/fixtures { fixtures }
-import ./drawing/fleet { fleet, place_of }
-import ./drawing/scenery { scenery }
-import ./rules/plan { read_plan }
-import ./rules/sheets { sheets }
-
-const start = read_plan(sheets[11].plan)
+// A platform game for cargo ships that cannot jump.
+import ./keys
+import ./views/board { Board }
+import ./views/controls { Controls }
+import ./views/heading { Heading }
+import ./views/margin { Margin }
 
 view Page() {
-  <main>
-    <Blueprint
-      marks={
-        scenery(start.terrain) + fixtures(start) + fleet(start, start.bodies.map(place_of), Set())
-      }
-      role="img"
-      aria-label="Kindly Meet Me Halfway"
-    />
+  <main class="dark drawing" on.keydown={keys.press(event)} on.keyup={keys.release(event)}>
+    <Heading/>
+    <Board/>
+    <Controls/>
+    <Margin/>
   </main>
 }

@@ -1,5 +1,4 @@
 import ../rules/body { ship_at }
-import ../rules/height { meter }
 import ../rules/plan { read_plan }
 
 pub fn run(edit session: Session, seconds: F64) {

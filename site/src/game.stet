@@ -1,0 +1,51 @@
+// The page's state: which sheet is on the board, and the session that's playing it.
+import ./play/session { Session }
+import ./rules/plan { read_plan }
+import ./rules/sheets { sheets }
+import ./rules/voyage { Heading }
+
+pub type Order = sail(Heading) | take_helm(Size) | next_ship | undo | restart
+
+pub var sheet_index: Size = 0
+pub var session = Session(read_plan(sheets[0].plan))
+
+pub live sheet = sheets[@sheet_index]
+pub live voyage = @session.logbook.voyage
+
+pub fn turn_to(index: Size) {
+  @sheet_index = index
+  @session = Session(read_plan(sheets[index].plan))
+}
+
+pub fn give(order: Order) {
+  match order {
+    :sail(heading) => @session.sail(heading)
+    :take_helm(ship) => @session.take_helm(ship)
+    :next_ship => @session.take_helm((@voyage.helm + 1) % @voyage.ship_count())
+    :undo => @session.undo()
+    :restart => @session.restart()
+  }
+}
+
+pub fn release(heading: Heading) { @session.release(heading) }
+
+task keep_time {
+  run while @session.is_busy()
+
+  var last_frame = await Window.next_frame()
+  loop {
+    now = await Window.next_frame()
+
+    // A hidden tab gets no frames, so a long gap counts as a short one.
+    @session.advance(min(now - last_frame, 100.0) / 1000.0)
+    last_frame = now
+  }
+}
+
+// A key that's let go in another window is never reported.
+task release_keys {
+  loop {
+    await Window.wait_for(["blur"])
+    for heading in Heading.all { release(heading) }
+  }
+}

@@ -1,0 +1,29 @@
+import test_tabs { BrowserTab, css, open_tab, wait }
+
+pub fn open_sheet(number: Int) -> BrowserTab {
+  tab = open_tab("/")
+  tab.set_frame_rate(10)
+  for _ in 1..number { tab.click("Next sheet") }
+  tab
+}
+
+// Presses each of the keys, and waits for its move to play out.
+pub fn play(tab: BrowserTab, keys: Str) {
+  for key in keys.split(' ') {
+    tab.press(key)
+    wait(if key == "space" { 1500ms } else { 400ms })
+  }
+}
+
+pub fn heights(tab: BrowserTab) -> List<Text> { tab.texts(css(".convoy .height")) }
+
+// Whether there's white ink at a place, given in columns from the left and meters from the ground.
+pub fn is_inked(tab: BrowserTab, columns: F64, meters: F64) -> Bool {
+  (x, y) = pixel_at(tab, columns, meters)
+  tab.color_at(css(".board canvas"), x, y).r > 170
+}
+
+pub fn pixel_at(tab: BrowserTab, columns: F64, meters: F64) -> (F64, F64) {
+  scale = tab.bounding_box(css(".board canvas")).width / 1250.0
+  ((84.0 + 72.0 * columns) * scale, (662.0 - 36.0 * meters) * scale)
+}

@@ -1,0 +1,31 @@
+// The keyboard.
+import widgets/shortcuts { Command }
+import ./game { Order }
+
+pub const commands: List<Command<Order>> = [
+  Command { id: :sail(:left), label: "Sail left", keys: "left" },
+  Command { id: :sail(:right), label: "Sail right", keys: "right" },
+  Command { id: :next_ship, label: "Change ship", keys: "c" },
+  Command { id: :undo, label: "Undo", keys: "z" },
+  Command { id: :restart, label: "Restart the sheet", keys: "r" },
+]
+
+const other_keys: List<Command<Order>> = [
+  Command { id: :undo, label: "Undo", keys: "mod+z" },
+  Command { id: :take_helm(0), label: "Ship 1", keys: "1" },
+  Command { id: :take_helm(1), label: "Ship 2", keys: "2" },
+  Command { id: :take_helm(2), label: "Ship 3", keys: "3" },
+  Command { id: :take_helm(3), label: "Ship 4", keys: "4" },
+]
+
+var listener = shortcuts.Listener()
+
+pub fn press(event: KeyEvent) {
+  order = @listener.press(event, commands + other_keys) else return
+  if order == :undo or not event.repeat { game.give(order) }
+}
+
+pub fn release(event: KeyEvent) {
+  if event.key == "ArrowLeft" { game.release(:left) }
+  if event.key == "ArrowRight" { game.release(:right) }
+}

@@ -1,0 +1,51 @@
+// A button for each order, with the key that gives it.
+import icons { Icon }
+import ../game
+import ../rules/voyage { Heading }
+
+pub view Controls() {
+  <div class="controls">
+    <div class="group">
+      <SailButton heading={:left}><Icon name={icons.arrow_left}/></SailButton>
+      <span>"Sail"</span>
+      <SailButton heading={:right}><Icon name={icons.arrow_right}/></SailButton>
+    </div>
+    <div class="group">
+      <button
+        aria-label="Undo"
+        disabled={not game.session.logbook.can_undo()}
+        on.click={game.give(:undo)}
+      >
+        "Undo" <kbd>"Z"</kbd>
+      </button>
+      <button
+        aria-label="Restart"
+        disabled={not game.session.logbook.can_restart()}
+        on.click={game.give(:restart)}
+      >
+        "Restart" <kbd>"R"</kbd>
+      </button>
+    </div>
+  </div>
+}
+
+view SailButton(heading: Heading, children: view()) {
+  // A click that no pointer made comes from the keyboard or a screen reader.
+  fn sail_once(event: PointerEvent) {
+    if event.click_count > 0 { return }
+    game.give(:sail(heading))
+    game.release(heading)
+  }
+
+  <button
+    class="icon sail"
+    aria-label="Sail {heading.name}"
+    on.pointerdown={if event.button == 0 { game.give(:sail(heading)) }}
+    on.pointerup={game.release(heading)}
+    on.pointerleave={game.release(heading)}
+    on.pointercancel={game.release(heading)}
+    on.click={sail_once(event)}
+  >
+    children()
+  </button>
+}

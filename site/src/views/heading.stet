@@ -1,0 +1,32 @@
+// The top of the sheet, with the way to the others.
+import icons { Icon }
+import ../game
+import ../rules/sheets { sheets }
+
+pub view Heading() {
+  <header>
+    <h1>"Kindly Meet Me Halfway"</h1>
+    <nav aria-label="Sheets">
+      <button
+        class="icon"
+        aria-label="Previous sheet"
+        disabled={game.sheet_index == 0}
+        on.click={game.turn_to(game.sheet_index - 1)}
+      >
+        <Icon name={icons.chevron_left}/>
+      </button>
+      <h2>
+        <small>"Sheet {game.sheet_index + 1} of {sheets.size}"</small>
+        <span>{game.sheet.title}</span>
+      </h2>
+      <button
+        class="icon"
+        aria-label="Next sheet"
+        disabled={game.sheet_index + 1 == sheets.size}
+        on.click={game.turn_to(game.sheet_index + 1)}
+      >
+        <Icon name={icons.chevron_right}/>
+      </button>
+    </nav>
+  </header>
+}

@@ -1,0 +1,52 @@
+// The margin of the sheet.
+import ../game
+import ../rules/height { in_meters }
+import ../rules/method { estimate_for }
+import ../rules/names { Vessel }
+import ../rules/voyage { rated_drop }
+
+pub view Margin() {
+  <aside>
+    <Convoy/>
+    <section class="notes">
+      <h2>"Engineer’s notes"</h2>
+      <ol>
+        for note in game.sheet.notes { <li>{note}</li> }
+      </ol>
+    </section>
+    <TitleBlock/>
+  </aside>
+}
+
+view Convoy() {
+  <section class="convoy">
+    <h2>
+      "Convoy" if game.voyage.ship_count() > 1 { <small>"Change ship" <kbd>"C"</kbd></small> }
+    </h2>
+    for index in 0..game.voyage.ship_count() {
+      vessel = Vessel.all[index]
+      ship = game.voyage.bodies.get(index) else continue
+      <button
+        aria-label={vessel.title}
+        aria-pressed={index == game.voyage.helm}
+        disabled={game.voyage.footing != :steady and index != game.voyage.helm}
+        on.click={game.give(:take_helm(index))}
+      >
+        <b>"{index + 1} {vessel.title}"</b>
+        <i>
+          if game.voyage.is_berthed(index) { "✓ berthed" } else { {vessel.cargo} }
+        </i>
+        <span class="height">{in_meters(ship.height)}</span>
+      </button>
+    }
+  </section>
+}
+
+view TitleBlock() {
+  <dl class="title-block">
+    <div class="client"><dt>"Client"</dt><dd>"Board of Upland Navigation"</dd></div>
+    <div><dt>"Sluices"</dt><dd>{game.voyage.sluices}</dd></div>
+    <div><dt>"Estimate"</dt><dd>{estimate_for(game.sheet)}</dd></div>
+    <div><dt>"Rated drop"</dt><dd>{in_meters(rated_drop)}</dd></div>
+  </dl>
+}
