@@ -2,8 +2,10 @@
 // moves, and knows nothing about the page.
 import ../drawing/fleet { place_of }
 import ../drawing/marks { Point }
+import ../rules/height { meter }
 import ../rules/logbook { Logbook }
 import ../rules/voyage { Heading, Move, Voyage }
+import ./aim { Turn, likeliest_partner, next_partner, willing_partners }
 import ./motion { Motion, Style }
 
 // A press that's shorter than this sails just one length.
@@ -13,6 +15,8 @@ pub type Session {
   pub readonly logbook: Logbook,
   pub readonly motion: Motion? = none,
   pub readonly facing_left: Set<Size> = Set(),
+  pub readonly is_fall_held: Bool = false,
+  chosen_partner: Size? = none,
 
   // Moves that were ordered while another was playing out.
   waiting: Deque<Move> = Deque(),
@@ -34,8 +38,40 @@ pub fn Session.is_falling(self) -> Bool { @voyage().footing is :falling(_) }
 // Whether the passing of time would change anything.
 pub fn Session.is_busy(self) -> Bool { @motion is not none or @held is not none }
 
-// Sails one length, and goes on sailing until `release`.
+pub fn Session.is_gliding(self) -> Bool { @motion?.style is some(:gliding(_, _)) }
+
+// What a sluice would be opened to. It's none whenever there's no offer on the drawing.
+pub fn Session.partner(self) -> Size? {
+  voyage = @voyage()
+  if @is_gliding() or voyage.is_finished() or voyage.footing is :wrecked(_) { return none }
+  @chosen_partner else likeliest_partner(voyage)
+}
+
+// A fall waits while the player makes up their mind.
+pub fn Session.aim(edit self, turn: Turn) {
+  @chosen_partner = next_partner(@voyage(), @partner() else return, turn)
+  @is_fall_held = @is_falling()
+}
+
+pub fn Session.can_open_sluice(self) -> Bool {
+  @voyage().offer(@partner() else return false) is :meeting(_, _)
+}
+
+pub fn Session.open_sluice(edit self) {
+  @waiting.push_back(:open_sluice(@partner() else return))
+  @advance(0.0)
+}
+
+// Stops a fall, or lowers one that's stopped by a meter.
+pub fn Session.hold_fall(edit self) {
+  if @is_fall_held { @waiting.push_back(:sink) }
+  @is_fall_held = @is_falling()
+  @advance(0.0)
+}
+
+// Sails one length, and goes on sailing until `release`. In a fall that's held, this lets go.
 pub fn Session.sail(edit self, heading: Heading) {
+  @is_fall_held = false
   if @voyage().footing == :steady {
     @waiting.push_back(:sail(heading))
     @held = heading
@@ -68,12 +104,14 @@ pub fn Session.restart(edit self) {
 
 fn Session.rewind(edit self, take from: List<Point>) {
   @drop_orders()
+  @is_fall_held = @is_falling()
   @motion = Motion { style: :rewinding, from, seconds: 0.2 }
 }
 
 fn Session.drop_orders(edit self) {
   @waiting = Deque()
   @held = none
+  @chosen_partner = none
 }
 
 pub fn Session.advance(edit self, seconds: F64) {
@@ -89,7 +127,10 @@ pub fn Session.advance(edit self, seconds: F64) {
 
 fn Session.next_move(edit self) -> Move? {
   if @waiting.pop_front() is some(move) { return move }
-  if @is_falling() { return :sink }
+  if @is_falling() {
+    return if @is_fall_held { none } else { :sink }
+  }
+
   if @seconds_held < seconds_to_hold { return none }
   :sail(try @held)
 }
@@ -103,21 +144,30 @@ fn Session.make(edit self, move: Move) {
   }
 
   if move is :sail(heading) { @turn(heading) }
+  if move is :open_sluice(_) { @drop_orders() }
+  if not @is_falling() { @is_fall_held = false }
 
-  // Orders that were given on the level weren't meant for the foot of a cliff.
-  has_dropped = @voyage().ship().height < height_before
-  if has_dropped { @waiting = Deque() }
+  // Orders that were given at one height weren't meant for another.
+  rise = @voyage().ship().height - height_before
+  if rise != 0 { @waiting = Deque() }
 
   (style, seconds) = match move {
     :take_helm(_) => return
-    :sail(_) if has_dropped => (Style.tipping, 0.4)
-    :sail(_) => (Style.sailing, 0.17)
-    :sink => (Style.sinking, 0.15)
-    :open_sluice(partner) => (Style.gliding(@voyage().helm, partner), 1.0)
+    :sail(_) if rise == 0 => (Style.sailing, 0.17)
+    :sail(_) => (Style.tipping, 0.17 + seconds_a_meter(@voyage()))
+    :sink => (Style.sinking, seconds_a_meter(@voyage()))
+    :open_sluice(partner) => (Style.gliding(@voyage().helm, partner), glide_seconds(rise))
   }
 
   @motion = Motion { style, from, seconds }
 }
+
+// A fall is slow while a sluice could end it.
+fn seconds_a_meter(voyage: Voyage) -> F64 {
+  if voyage.footing is :falling(_) and willing_partners(voyage).size > 0 { 0.45 } else { 0.14 }
+}
+
+fn glide_seconds(rise: Int) -> F64 { 0.55 + 0.09 * F64(rise.abs()) / F64(meter) }
 
 fn Session.turn(edit self, heading: Heading) {
   ship = @voyage().helm
