@@ -17,7 +17,7 @@
 html, body { background: var(--paper); }
 body { padding: 12px; }
 
-h1, h2, dt { font-weight: 400; letter-spacing: 0.1em; text-transform: uppercase; }
+h1, h2, dt { margin: 0; font-weight: 400; letter-spacing: 0.1em; text-transform: uppercase; }
 h2 { font-size: 0.8rem; }
 small, dt { color: var(--pale-ink); font-size: 0.68rem; }
 
@@ -88,6 +88,15 @@ kbd {
   canvas { width: min(100cqw, 100cqh * 1250 / 712); touch-action: manipulation; }
 }
 
+.readout {
+  grid-area: readout;
+  min-height: 2rem;
+  margin: 0;
+  padding: 0 1rem;
+  font-size: 0.9rem;
+  text-align: center;
+}
+
 .controls {
   grid-area: controls;
   display: flex;
@@ -98,6 +107,7 @@ kbd {
   border-top: var(--rule);
 
   .sail { touch-action: none; }
+  .hold { min-width: 7.8rem; }
 }
 
 .group { display: flex; align-items: center; gap: 0.4rem; font-size: 0.85rem; }
@@ -156,7 +166,10 @@ aside {
   }
 
   .board { margin: 0.25rem auto; max-height: 75dvh; aspect-ratio: 1250 / 712; }
+  .readout { min-height: 3.8rem; padding: 0 0.5rem; font-size: 0.8rem; align-content: center; }
   .controls { padding: 0.5rem; }
+  .controls .sluice { flex: 1 1 14rem; min-height: 3rem; }
+  .controls .group:last-child, .controls .group:last-child button { flex: auto; }
   .controls kbd, .convoy h2, .convoy i { display: none; }
   .controls .icon { width: 3.4rem; height: 3rem; }
   aside { border-top: var(--rule); border-left: none; }

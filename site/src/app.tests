@@ -1,5 +1,5 @@
-import test_tabs { css, wait }
-import ./helpers { heights, is_inked, open_sheet, play }
+import test_tabs { BrowserTab, css, wait }
+import ./helpers { heights, is_inked, open_sheet, play, readout }
 
 with test_tabs
 
@@ -52,4 +52,51 @@ test "the page fits a phone" {
   tab = open_sheet(12)
   tab.resize(360, 740)
   expect not tab.overflows_horizontally(css("html")) and tab.is_disabled("Next sheet")
+}
+
+// The first dash of the meeting line is just inside the left edge.
+fn has_dashed_line(tab: BrowserTab, meters: F64) -> Bool { is_inked(tab, 0.12, meters) }
+
+test "the dashed line shows the meeting level beforehand, and the sluice keeps to it" {
+  tab = open_sheet(2)
+  wait(200ms)
+  expect readout(tab) == "Meet at 4 m: Patience up 4 m, Basin A down 4 m."
+  expect has_dashed_line(tab, 4.0) and not has_dashed_line(tab, 8.0)
+
+  play(tab, "up")
+  expect readout(tab) == "Meet at 8 m: Patience up 8 m, Basin B down 8 m."
+  expect has_dashed_line(tab, 8.0) and not has_dashed_line(tab, 4.0)
+
+  tab.click("Aim lower")
+  tab.click("Open sluice")
+  wait(2s)
+  expect heights(tab) == ["4 m"]
+  expect readout(tab) == "Meet at 10 m: Patience up 6 m, Basin B down 6 m."
+  expect tab.texts(css(".title-block dd"))[1..] == ["1", "2", "3 m"]
+}
+
+test "a sluice that can't be opened says why, and does nothing" {
+  tab = open_sheet(7)
+  expect readout(tab) == "Basin A is not in clear view." and tab.is_disabled("Open sluice")
+  play(tab, "space")
+  expect heights(tab) == ["12 m"] and tab.is_disabled("Undo")
+}
+
+test "Space opens the sluice, and doesn't press the button that was clicked last" {
+  tab = open_sheet(2)
+  play(tab, "space")
+  expect heights(tab) == ["4 m"] and tab.is_visible("Order of Works")
+}
+
+test "a fall can be held and lowered, and ended by a sluice" {
+  tab = open_sheet(8)
+  play(tab, "right right right f")
+  wait(3s)
+  expect heights(tab) == ["10 m"]
+  tab.click("Drop 1 m")
+  wait(1s)
+  expect readout(tab)
+    == "Fall held; sail to let go. Meet at 10 m: Patience up 1 m, Basin A down 1 m."
+  play(tab, "space")
+  expect heights(tab) == ["10 m"] and tab.is_disabled("Hold fall")
 }

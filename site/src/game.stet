@@ -1,10 +1,19 @@
 // The page's state: which sheet is on the board, and the session that's playing it.
+import ./play/aim { Turn }
 import ./play/session { Session }
 import ./rules/plan { read_plan }
 import ./rules/sheets { sheets }
 import ./rules/voyage { Heading }
 
-pub type Order = sail(Heading) | take_helm(Size) | next_ship | undo | restart
+pub type Order =
+  | sail(Heading)
+  | aim(Turn)
+  | open_sluice
+  | hold_fall
+  | take_helm(Size)
+  | next_ship
+  | undo
+  | restart
 
 pub var sheet_index: Size = 0
 pub var session = Session(read_plan(sheets[0].plan))
@@ -20,6 +29,9 @@ pub fn turn_to(index: Size) {
 pub fn give(order: Order) {
   match order {
     :sail(heading) => @session.sail(heading)
+    :aim(turn) => @session.aim(turn)
+    :open_sluice => @session.open_sluice()
+    :hold_fall => @session.hold_fall()
     :take_helm(ship) => @session.take_helm(ship)
     :next_ship => @session.take_helm((@voyage.helm + 1) % @voyage.ship_count())
     :undo => @session.undo()

@@ -17,6 +17,8 @@ pub fn play(tab: BrowserTab, keys: Str) {
 
 pub fn heights(tab: BrowserTab) -> List<Text> { tab.texts(css(".convoy .height")) }
 
+pub fn readout(tab: BrowserTab) -> Text { tab.texts(css(".readout")).join("") }
+
 // Whether there's white ink at a place, given in columns from the left and meters from the ground.
 pub fn is_inked(tab: BrowserTab, columns: F64, meters: F64) -> Bool {
   (x, y) = pixel_at(tab, columns, meters)

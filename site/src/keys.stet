@@ -5,6 +5,10 @@ import ./game { Order }
 pub const commands: List<Command<Order>> = [
   Command { id: :sail(:left), label: "Sail left", keys: "left" },
   Command { id: :sail(:right), label: "Sail right", keys: "right" },
+  Command { id: :aim(:higher), label: "Aim higher", keys: "up" },
+  Command { id: :aim(:lower), label: "Aim lower", keys: "down" },
+  Command { id: :open_sluice, label: "Open the sluice", keys: "space" },
+  Command { id: :hold_fall, label: "Hold a fall, or drop 1 m", keys: "f" },
   Command { id: :next_ship, label: "Change ship", keys: "c" },
   Command { id: :undo, label: "Undo", keys: "z" },
   Command { id: :restart, label: "Restart the sheet", keys: "r" },
@@ -28,4 +32,7 @@ pub fn press(event: KeyEvent) {
 pub fn release(event: KeyEvent) {
   if event.key == "ArrowLeft" { game.release(:left) }
   if event.key == "ArrowRight" { game.release(:right) }
+
+  // Some browsers would also press whichever button was clicked last.
+  if event.key == " " { event.prevent_default() }
 }

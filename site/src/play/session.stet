@@ -58,6 +58,7 @@ pub fn Session.can_open_sluice(self) -> Bool {
 }
 
 pub fn Session.open_sluice(edit self) {
+  if not @can_open_sluice() { return }
   @waiting.push_back(:open_sluice(@partner() else return))
   @advance(0.0)
 }

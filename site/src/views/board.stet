@@ -1,9 +1,10 @@
 // The drawing itself.
 import ../drawing/blueprint { Blueprint }
 import ../drawing/fixtures { fixtures }
-import ../drawing/fleet { fleet }
 import ../drawing/scenery { scenery }
 import ../game
+import ../play/commentary { commentary }
+import ../play/scene { scene }
 import ../rules/plan { read_plan }
 
 live start = read_plan(game.sheet.plan)
@@ -12,9 +13,10 @@ live backdrop = scenery(@start.terrain) + fixtures(@start)
 pub view Board() {
   <div class="board">
     <Blueprint
-      marks={@backdrop + fleet(game.voyage, game.session.places(), game.session.facing_left)}
+      marks={@backdrop + scene(game.session)}
       role="img"
       aria-label="The convoy and the mountain, in section"
     />
   </div>
+  <p class="readout" role="status">{commentary(game.session)}</p>
 }

@@ -11,6 +11,32 @@ pub view Controls() {
       <SailButton heading={:right}><Icon name={icons.arrow_right}/></SailButton>
     </div>
     <div class="group">
+      <button class="icon" aria-label="Aim lower" on.click={game.give(:aim(:lower))}>
+        <Icon name={icons.arrow_down}/>
+      </button>
+      <span>"Aim"</span>
+      <button class="icon" aria-label="Aim higher" on.click={game.give(:aim(:higher))}>
+        <Icon name={icons.arrow_up}/>
+      </button>
+    </div>
+    <button
+      class="primary sluice"
+      aria-label="Open sluice"
+      disabled={not game.session.can_open_sluice()}
+      on.click={game.give(:open_sluice)}
+    >
+      "Open sluice" <kbd>"Space"</kbd>
+    </button>
+    <div class="group">
+      hold_label = if game.session.is_fall_held { "Drop 1 m" } else { "Hold fall" }
+      <button
+        class="hold"
+        aria-label={hold_label}
+        disabled={not game.session.is_falling()}
+        on.click={game.give(:hold_fall)}
+      >
+        {hold_label} <kbd>"F"</kbd>
+      </button>
       <button
         aria-label="Undo"
         disabled={not game.session.logbook.can_undo()}

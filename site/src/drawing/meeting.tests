@@ -1,0 +1,26 @@
+import ../rules/plan { read_plan }
+
+pub fn words(marks: [Mark]) -> List<Text> {
+  marks.filter_map(mark => if mark is :label(it) { some(it.text) } else { none })
+}
+
+fn dashed_lines(marks: [Mark]) -> List<Text> {
+  marks.filter_map(mark => if mark is :shape(it) and it.pen == :dashed {
+    some(it.outline)
+  } else {
+    none
+  })
+}
+
+test "a proposal has the meeting level, and what each side gains or loses" {
+  marks = proposal(read_plan("..A.\n....\n....\n1...\n#.._"), 1)
+  expect words(marks) == ["2.5 m", "+1.5 m", "-1.5 m"]
+  expect dashed_lines(marks) == ["M84 572H1236"]
+}
+
+test "a refusal has a reason, and no dashed line" {
+  (plan, reason) =
+    each(("1.2_", "ALREADY LEVEL"), ("1#A_", "NO VIEW"), ("1...\n#..2\n#_.#", "NO ROOM"))
+  marks = proposal(read_plan(plan), 1)
+  expect words(marks) == [reason] and dashed_lines(marks) == []
+}

@@ -1,0 +1,33 @@
+// The line under the drawing, which says in words what the drawing shows.
+import ../rules/height { Height, in_meters }
+import ../rules/names { name_of }
+import ../rules/voyage { Voyage }
+import ./session { Session }
+
+pub fn commentary(session: Session) -> Text {
+  if session.is_gliding() { return "The sluice is open. Kindly stand by." }
+  offer = describe_offer(session.voyage(), session.partner() else return "")
+  if session.is_fall_held { return "Fall held; sail to let go. {offer}" }
+  if session.is_falling() { "Falling. {offer}" } else { offer }
+}
+
+fn describe_offer(voyage: Voyage, partner: Size) -> Text {
+  (ship, other) = (name_of(voyage, voyage.helm), name_of(voyage, partner))
+  (ship_from, other_from) = (voyage.ship().height, voyage.bodies[partner].height)
+  match voyage.offer(partner) {
+    :meeting(ship_to, other_to) => "Meet at {in_meters(ship_to)}: "
+      + "{ship} {journey(ship_from, ship_to)}, {other} {journey(other_from, other_to)}."
+    :refused(:out_of_view) => "{other} is not in clear view."
+    :refused(:already_level) => "{ship} and {other} are level."
+    :refused(:ship_blocked) =>
+      "{ship} has no room to go {way(ship_from, other_from)} to meet {other}."
+    :refused(:partner_blocked) =>
+      "{other} has no room to come {way(other_from, ship_from)} to meet {ship}."
+  }
+}
+
+fn way(from: Height, to: Height) -> Str {
+  if to > from { "up" } else { "down" }
+}
+
+fn journey(from: Height, to: Height) -> Text { "{way(from, to)} {in_meters((to - from).abs())}" }
