@@ -142,6 +142,15 @@ aside {
   li::marker { color: var(--pale-ink); font: 0.75rem var(--font-sans); }
 }
 
+.revisions {
+  flex: 1 0 6rem;
+  overflow-y: auto;
+
+  ul { display: grid; gap: 0.4rem; margin: 0; padding: 0; list-style: none; }
+  li { margin: 0; font-size: 0.8rem; line-height: 1.3; }
+  i { display: block; color: var(--pale-ink); font: italic 0.95rem var(--font-notes); }
+}
+
 .title-block {
   display: grid;
   grid-template-columns: auto auto auto;

@@ -100,3 +100,31 @@ test "a fall can be held and lowered, and ended by a sluice" {
   play(tab, "space")
   expect heights(tab) == ["10 m"] and tab.is_disabled("Hold fall")
 }
+
+fn wreck_on_low_bridge(tab: BrowserTab) {
+  play(tab, "right right right")
+  wait(8s)
+}
+
+test "a wreck is recorded as a revision, which outlasts its undoing" {
+  tab = open_sheet(8)
+  wreck_on_low_bridge(tab)
+  expect readout(tab) == "Patience fell 11 m, and is rated for 3 m. Kindly undo."
+  expect is_inked(tab, 4.5, 0.25) and tab.is_disabled("Open sluice")
+
+  play(tab, "right space z")
+  expect heights(tab) == ["11 m"] and is_inked(tab, 3.5, 12.55) and not is_inked(tab, 4.5, 0.25)
+  expect tab.texts(css(".revisions li"))
+    == ["Rev. A Patience fell 11 m. Now supplied in two parts."]
+}
+
+test "undoing a restart doesn't bring a wreck back" {
+  tab = open_sheet(8)
+  for _ in 0..2 {
+    wreck_on_low_bridge(tab)
+    play(tab, "r")
+  }
+
+  play(tab, "z")
+  expect heights(tab) == ["11 m"] and tab.texts(css(".revisions b")) == ["Rev. B", "Rev. A"]
+}

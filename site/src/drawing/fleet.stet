@@ -15,7 +15,12 @@ pub fn place_of(body: Body) -> Point {
 pub fn half_width(body: Body) -> F64 { F64(body.last + 1 - body.first) * column_width / 2.0 }
 
 // `places` has a point for each body, which trails behind the voyage while a move plays out.
-pub fn fleet(voyage: Voyage, places: [Point], facing_left: Set<Size>) -> List<Mark> {
+pub fn fleet(
+  voyage: Voyage,
+  places: [Point],
+  facing_left: Set<Size>,
+  is_helm_lost: Bool = false,
+) -> List<Mark> {
   ships = places[..voyage.ship_count()]
   var marks = List<Mark>()
   for index in ships.size..places.size { marks += basin(voyage, index, places[index]) }
@@ -23,6 +28,7 @@ pub fn fleet(voyage: Voyage, places: [Point], facing_left: Set<Size>) -> List<Ma
   // The ship that has the helm is drawn last, so that it's in front.
   for turn in 1..=ships.size {
     index = (voyage.helm + turn) % ships.size
+    if index == voyage.helm and is_helm_lost { continue }
     marks += ship(voyage, index, spread_out(ships, index), facing_left.has(index))
   }
 

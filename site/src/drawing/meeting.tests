@@ -1,8 +1,5 @@
 import ../rules/plan { read_plan }
-
-pub fn words(marks: [Mark]) -> List<Text> {
-  marks.filter_map(mark => if mark is :label(it) { some(it.text) } else { none })
-}
+import ./reading { words }
 
 fn dashed_lines(marks: [Mark]) -> List<Text> {
   marks.filter_map(mark => if mark is :shape(it) and it.pen == :dashed {

@@ -1,14 +1,20 @@
 // The line under the drawing, which says in words what the drawing shows.
-import ../rules/height { Height, in_meters }
+import ../rules/height { Height, drop_in_meters, in_meters }
 import ../rules/names { name_of }
-import ../rules/voyage { Voyage }
+import ../rules/voyage { Voyage, rated_drop }
 import ./session { Session }
 
 pub fn commentary(session: Session) -> Text {
+  if session.voyage().footing is :wrecked(from) { return describe_wreck(session.voyage(), from) }
   if session.is_gliding() { return "The sluice is open. Kindly stand by." }
   offer = describe_offer(session.voyage(), session.partner() else return "")
   if session.is_fall_held { return "Fall held; sail to let go. {offer}" }
   if session.is_falling() { "Falling. {offer}" } else { offer }
+}
+
+fn describe_wreck(voyage: Voyage, from: Height) -> Text {
+  "{name_of(voyage, voyage.helm)} fell {drop_in_meters(from - voyage.ship().height)}, "
+    + "and is rated for {in_meters(rated_drop)}. Kindly undo."
 }
 
 fn describe_offer(voyage: Voyage, partner: Size) -> Text {

@@ -1,7 +1,13 @@
 // A move takes effect at once, and a motion is the picture catching up with it.
 import ../drawing/marks { Point }
 
-pub type Style = sailing | tipping | sinking | gliding(ship: Size, partner: Size) | rewinding
+pub type Style =
+  | sailing
+  | tipping
+  | sinking
+  | gliding(ship: Size, partner: Size)
+  | breaking_up
+  | rewinding
 
 pub data Motion { style: Style, from: List<Point>, seconds: F64, elapsed: F64 = 0.0 }
 
@@ -20,7 +26,7 @@ pub fn Motion.places(self, destinations: [Point]) -> List<Point> {
 fn Motion.shares(self) -> (F64, F64) {
   time = @progress()
   match @style {
-    :sailing | :sinking => (time, time)
+    :sailing | :sinking | :breaking_up => (time, time)
 
     // The ship has to clear the edge before it drops.
     :tipping => (min(time / 0.4, 1.0), max((time - 0.3) / 0.7, 0.0))

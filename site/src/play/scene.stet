@@ -2,10 +2,33 @@
 import ../drawing/fleet { fleet }
 import ../drawing/marks { Mark }
 import ../drawing/meeting { open_pipe, proposal }
+import ../drawing/wrecks { fresh_wreck, past_wrecks }
 import ./session { Session }
 
 pub fn scene(session: Session) -> List<Mark> {
-  sluice_marks(session) + fleet(session.voyage(), session.places(), session.facing_left)
+  revisions = session.logbook.revisions
+  past_count = if session.is_wrecked() { revisions.size - 1 } else { revisions.size }
+  break_up = break_up_progress(session)
+
+  var marks = past_wrecks(revisions, past_count) + sluice_marks(session)
+  marks += fleet(
+    session.voyage(),
+    session.places(),
+    session.facing_left,
+    is_helm_lost: break_up is not none,
+  )
+  if break_up is some(progress) {
+    marks += fresh_wreck(revisions[past_count], past_count, progress)
+  }
+
+  marks
+}
+
+// This is none until a wrecked ship has been seen to strike.
+fn break_up_progress(session: Session) -> F64? {
+  if not session.is_wrecked() { return none }
+  motion = session.motion else return 1.0
+  if motion.style == :breaking_up { motion.progress() } else { none }
 }
 
 fn sluice_marks(session: Session) -> List<Mark> {

@@ -35,6 +35,8 @@ pub fn Session.places(self) -> List<Point> {
 
 pub fn Session.is_falling(self) -> Bool { @voyage().footing is :falling(_) }
 
+pub fn Session.is_wrecked(self) -> Bool { @voyage().footing is :wrecked(_) }
+
 // Whether the passing of time would change anything.
 pub fn Session.is_busy(self) -> Bool { @motion is not none or @held is not none }
 
@@ -43,7 +45,7 @@ pub fn Session.is_gliding(self) -> Bool { @motion?.style is some(:gliding(_, _))
 // What a sluice would be opened to. It's none whenever there's no offer on the drawing.
 pub fn Session.partner(self) -> Size? {
   voyage = @voyage()
-  if @is_gliding() or voyage.is_finished() or voyage.footing is :wrecked(_) { return none }
+  if @is_gliding() or voyage.is_finished() or @is_wrecked() { return none }
   @chosen_partner else likeliest_partner(voyage)
 }
 
@@ -122,7 +124,13 @@ pub fn Session.advance(edit self, seconds: F64) {
     if motion.progress() < 1.0 { return }
   }
 
-  @motion = none
+  has_just_struck = @is_wrecked() and @motion?.style == :sinking
+  @motion = if has_just_struck {
+    Motion { style: :breaking_up, from: @places(), seconds: 0.6 }
+  } else {
+    none
+  }
+
   while @motion is none { @make(@next_move() else return) }
 }
 

@@ -50,10 +50,11 @@ pub fn Logbook.can_restart(self) -> Bool { @voyage != @start }
 
 pub fn Logbook.undo(edit self) { @history.undo(edit @voyage) }
 
-// Starting over can be undone too.
+// Starting over can be undone too. After a wreck, that leads back to before the fatal move, so the
+// only wreck that's ever in play is the latest revision.
 pub fn Logbook.restart(edit self) {
   if not @can_restart() { return }
-  @history.record(@voyage)
+  if @voyage.footing is not :wrecked(_) { @history.record(@voyage) }
   @voyage = @start
 }
 

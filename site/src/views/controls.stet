@@ -38,6 +38,7 @@ pub view Controls() {
         {hold_label} <kbd>"F"</kbd>
       </button>
       <button
+        class.primary={game.session.is_wrecked()}
         aria-label="Undo"
         disabled={not game.session.logbook.can_undo()}
         on.click={game.give(:undo)}

@@ -4,6 +4,7 @@ import ../rules/height { in_meters }
 import ../rules/method { estimate_for }
 import ../rules/names { Vessel }
 import ../rules/voyage { rated_drop }
+import ./revisions { Revisions }
 
 pub view Margin() {
   <aside>
@@ -14,6 +15,7 @@ pub view Margin() {
         for note in game.sheet.notes { <li>{note}</li> }
       </ol>
     </section>
+    <Revisions/>
     <TitleBlock/>
   </aside>
 }
