@@ -88,6 +88,31 @@ kbd {
   canvas { width: min(100cqw, 100cqh * 1250 / 712); touch-action: manipulation; }
 }
 
+.stamp {
+  position: absolute;
+  top: 14%;
+  left: 14%;
+  display: grid;
+  justify-items: center;
+  gap: 1.2cqw;
+  width: max(42cqw, 14rem);
+  padding: 2.4cqw;
+  border: 6px double var(--ink);
+  background: var(--paper);
+  text-align: center;
+  rotate: -4deg;
+
+  &.on-right { left: auto; right: 6%; }
+  h2 { font-size: max(4.6cqw, 1.3rem); font-weight: 700; line-height: 1; }
+  p { margin: 0; font: italic max(1.9cqw, 0.85rem) / 1.25 var(--font-notes); }
+
+  @media (prefers-reduced-motion: no-preference) { animation: stamp 0.22s ease-in; }
+}
+
+@keyframes stamp {
+  from { opacity: 0; scale: 1.6; }
+}
+
 .readout {
   grid-area: readout;
   min-height: 2rem;

@@ -1,6 +1,7 @@
 // The page's state: which sheet is on the board, and the session that's playing it.
 import ./play/aim { Turn }
 import ./play/session { Session }
+import ./records
 import ./rules/plan { read_plan }
 import ./rules/sheets { sheets }
 import ./rules/voyage { Heading }
@@ -15,8 +16,8 @@ pub type Order =
   | undo
   | restart
 
-pub var sheet_index: Size = 0
-pub var session = Session(read_plan(sheets[0].plan))
+pub var sheet_index: Size = records.last_sheet_index()
+pub var session = Session(read_plan(sheets[@sheet_index].plan))
 
 pub live sheet = sheets[@sheet_index]
 pub live voyage = @session.logbook.voyage
@@ -24,6 +25,7 @@ pub live voyage = @session.logbook.voyage
 pub fn turn_to(index: Size) {
   @sheet_index = index
   @session = Session(read_plan(sheets[index].plan))
+  records.note_visit(sheets[index])
 }
 
 pub fn give(order: Order) {
@@ -36,6 +38,14 @@ pub fn give(order: Order) {
     :next_ship => @session.take_helm((@voyage.helm + 1) % @voyage.ship_count())
     :undo => @session.undo()
     :restart => @session.restart()
+  }
+
+  handle_events()
+}
+
+fn handle_events() {
+  for event in @session.take_events() {
+    if event == :delivered { records.note_delivery(@sheet, @voyage.sluices) }
   }
 }
 
@@ -50,6 +60,7 @@ task keep_time {
 
     // A hidden tab gets no frames, so a long gap counts as a short one.
     @session.advance(min(now - last_frame, 100.0) / 1000.0)
+    handle_events()
     last_frame = now
   }
 }

@@ -25,6 +25,7 @@ const other_keys: List<Command<Order>> = [
 var listener = shortcuts.Listener()
 
 pub fn press(event: KeyEvent) {
+  if is_space_free(event) { return }
   order = @listener.press(event, commands + other_keys) else return
   if order == :undo or not event.repeat { game.give(order) }
 }
@@ -34,5 +35,8 @@ pub fn release(event: KeyEvent) {
   if event.key == "ArrowRight" { game.release(:right) }
 
   // Some browsers would also press whichever button was clicked last.
-  if event.key == " " { event.prevent_default() }
+  if event.key == " " and not is_space_free(event) { event.prevent_default() }
 }
+
+// Once there's no sluice left to open, Space presses buttons as it usually does.
+fn is_space_free(event: KeyEvent) -> Bool { event.key == " " and game.voyage.is_finished() }

@@ -7,9 +7,15 @@ import ./session { Session }
 pub fn commentary(session: Session) -> Text {
   if session.voyage().footing is :wrecked(from) { return describe_wreck(session.voyage(), from) }
   if session.is_gliding() { return "The sluice is open. Kindly stand by." }
+  if session.voyage().is_finished() { return "The whole convoy is berthed." }
   offer = describe_offer(session.voyage(), session.partner() else return "")
   if session.is_fall_held { return "Fall held; sail to let go. {offer}" }
-  if session.is_falling() { "Falling. {offer}" } else { offer }
+  if session.is_falling() { return "Falling. {offer}" }
+  if session.voyage().is_berthed(session.voyage().helm) {
+    return "Berthed; kindly change ship. {offer}"
+  }
+
+  offer
 }
 
 fn describe_wreck(voyage: Voyage, from: Height) -> Text {

@@ -11,6 +11,9 @@ import ./motion { Motion, Style }
 // A press that's shorter than this sails just one length.
 const seconds_to_hold = 0.24
 
+// Something that the page may want to record, or to sound.
+pub type Event = delivered
+
 pub type Session {
   pub readonly logbook: Logbook,
   pub readonly motion: Motion? = none,
@@ -22,6 +25,7 @@ pub type Session {
   waiting: Deque<Move> = Deque(),
   held: Heading? = none,
   seconds_held: F64 = 0.0,
+  events: List<Event> = [],
 }
 
 pub fn Session.new(start: Voyage) -> Session { Session { logbook: Logbook(start) } }
@@ -32,6 +36,8 @@ pub fn Session.places(self) -> List<Point> {
   destinations = @voyage().bodies.map(place_of)
   if @motion is some(motion) { motion.places(destinations) } else { destinations }
 }
+
+pub fn Session.take_events(edit self) -> List<Event> { replace(edit @events, []) }
 
 pub fn Session.is_falling(self) -> Bool { @voyage().footing is :falling(_) }
 
@@ -155,6 +161,7 @@ fn Session.make(edit self, move: Move) {
   if move is :sail(heading) { @turn(heading) }
   if move is :open_sluice(_) { @drop_orders() }
   if not @is_falling() { @is_fall_held = false }
+  if @voyage().is_finished() { @events.push(:delivered) }
 
   // Orders that were given at one height weren't meant for another.
   rise = @voyage().ship().height - height_before

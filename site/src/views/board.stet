@@ -6,6 +6,7 @@ import ../game
 import ../play/commentary { commentary }
 import ../play/scene { scene }
 import ../rules/plan { read_plan }
+import ./stamp { Stamp }
 
 live start = read_plan(game.sheet.plan)
 live backdrop = scenery(@start.terrain) + fixtures(@start)
@@ -17,6 +18,7 @@ pub view Board() {
       role="img"
       aria-label="The convoy and the mountain, in section"
     />
+    if game.voyage.is_finished() and game.session.motion is none { <Stamp/> }
   </div>
   <p class="readout" role="status">{commentary(game.session)}</p>
 }

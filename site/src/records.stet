@@ -1,0 +1,29 @@
+// What the browser remembers between visits.
+import json { Json }
+import storage
+import ./rules/sheets { Sheet, sheets }
+
+// Sheets are known by their titles, so that they can be reordered.
+data Records { last_sheet: Text = "", fewest_sluices: Map<Text, Int> = Map() }
+Records is Json
+
+live saved = storage.slot("records", Records {})
+
+pub fn last_sheet_index() -> Size {
+  title = @saved.value.last_sheet
+  sheets.find_where(sheet => sheet.title == title) else 0
+}
+
+pub fn note_visit(sheet: Sheet) { @saved.change(it => it.last_sheet = sheet.title) }
+
+// This is none until the sheet has been finished.
+pub fn best_for(sheet: Sheet) -> Int? { @saved.value.fewest_sluices.get(sheet.title) }
+
+pub fn note_delivery(sheet: Sheet, sluices: Int) {
+  @saved.change(it => {
+    edit best = it.fewest_sluices.get_or_insert(sheet.title, sluices)
+    best = min(best, sluices)
+  })
+}
+
+pub live approved_count = sheets.count(sheet => best_for(sheet) is not none)

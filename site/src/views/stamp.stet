@@ -1,0 +1,38 @@
+// The stamp on a finished sheet. It isn't a dialog, since the last move can still be undone.
+import ../game
+import ../records
+import ../rules/method { estimate_for }
+import ../rules/sheets { sheets }
+
+pub view Stamp() {
+  // After the last sheet comes the first one that was skipped.
+  live next = if game.sheet_index + 1 < sheets.size {
+    some(game.sheet_index + 1)
+  } else {
+    sheets.find_where(sheet => records.best_for(sheet) is none)
+  }
+
+  <section class="stamp" class.on-right={game.voyage.terrain.harbor.first < 8}>
+    <h2>"Approved"</h2>
+    <p>{verdict(game.voyage.sluices, estimate_for(game.sheet))}</p>
+    if @next is some(index) {
+      <button class="primary" aria-label="Proceed" autofocus on.click={game.turn_to(index)}>
+        "Proceed to sheet {index + 1}" <kbd>"Enter"</kbd>
+      </button>
+    } else {
+      <p>"That completes the set. The Board now asks for the gravel to be brought back down."</p>
+    }
+  </section>
+}
+
+fn verdict(sluices: Int, estimate: Int) -> Text {
+  count = sluices.with_noun("sluice", "sluices")
+  if sluices == estimate { return "{count}, as estimated. Nobody jumped." }
+  if sluices < estimate {
+    return "{count}, {estimate - sluices} under the estimate. The engineer is checking."
+  }
+
+  "{count}, {sluices - estimate} over the estimate, as is customary."
+}
+
+expect verdict(9, 11) == "9 sluices, 2 under the estimate. The engineer is checking."
