@@ -71,10 +71,20 @@ kbd {
     padding: 0.6rem 1rem;
     border-bottom: var(--rule);
 
-    h1 { flex: 1; font-size: 1.2rem; }
+    h1 { flex: 1 1 15rem; }
     nav { display: flex; align-items: center; gap: 0.4rem; }
     h2 { display: grid; flex: 1; min-width: 13rem; font-size: 0.95rem; text-align: center; }
   }
+}
+
+.stencil {
+  display: block;
+  width: min(100%, 26rem);
+  fill: none;
+  stroke: currentColor;
+  stroke-width: 1.25;
+  stroke-linecap: round;
+  stroke-linejoin: round;
 }
 
 .board {
@@ -94,7 +104,7 @@ kbd {
   left: 14%;
   display: grid;
   justify-items: center;
-  gap: 1.2cqw;
+  gap: 1.7cqw;
   width: max(42cqw, 14rem);
   padding: 2.4cqw;
   border: 6px double var(--ink);
@@ -188,6 +198,34 @@ aside {
   .client { grid-column: 1 / -1; }
 }
 
+/* Dialogs */
+
+dialog {
+  width: min(62rem, 100vw - 1.5rem);
+  max-width: none;
+  border: 2px solid var(--ink);
+  background: var(--paper);
+  color: var(--ink);
+
+  &::backdrop { background: #0a2554cc; }
+  > header { display: flex; align-items: center; justify-content: space-between; gap: 1rem; }
+  h2 { font-size: 1rem; }
+  .columns { --gap: 1rem 3rem; }
+  dl * { border-color: #ffffff55; }
+  dt { color: var(--ink); font-size: 0.85rem; letter-spacing: 0; text-transform: none; }
+  kbd.shortcut { border: none; opacity: 1; }
+}
+
+.sheets {
+  display: grid;
+  grid-template-columns: repeat(auto-fill, minmax(min(13rem, 45%), 1fr));
+  gap: 0.6rem;
+
+  button { display: block; height: auto; padding: 0.5rem; text-align: left; white-space: normal; }
+  button > * { display: block; width: 100%; }
+  [aria-current="true"] { outline: 2px solid var(--ink); }
+}
+
 /* On a narrow screen the margin goes underneath, and the page scrolls. */
 @media (width < 60rem) {
   body { padding: 7px; }
@@ -197,6 +235,7 @@ aside {
     height: auto;
 
     > header { gap: 0.5rem; padding: 0.5rem; }
+    > header > *, > header .group > :not(.icon) { flex: auto; }
   }
 
   .board { margin: 0.25rem auto; max-height: 75dvh; aspect-ratio: 1250 / 712; }

@@ -128,3 +128,11 @@ test "undoing a restart doesn't bring a wreck back" {
   play(tab, "z")
   expect heights(tab) == ["11 m"] and tab.texts(css(".revisions b")) == ["Rev. B", "Rev. A"]
 }
+
+test "the general notes list the keys" {
+  tab = open_sheet(1)
+  tab.click("How to play")
+  expect tab.is_visible("Open the sluice")
+  tab.press("escape")
+  expect not tab.is_visible("Open the sluice")
+}

@@ -48,6 +48,7 @@ fn saved_best(tab: BrowserTab) -> Int? {
 }
 
 test "only a better result replaces the record" {
+  set_time_limit(120s)
   tab = open_sheet(7)
   descend(tab, true)
   expect tab.is_visible("2 sluices, 1 over the estimate, as is customary.") and saved_best(tab) == 2

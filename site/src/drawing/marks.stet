@@ -22,6 +22,7 @@ pub fn y_of(height: Height) -> F64 { datum - F64(height) / F64(meter) * meter_he
 
 // There's only white ink, so pens differ in weight and in how their lines are broken.
 pub table Pen | width: F64 | opacity: F64 | dash: F64 | gap: F64 {
+  broad       | 7.0        | 1.0          | 0.0       | 0.0
   bold        | 2.6        | 1.0          | 0.0       | 0.0
   medium      | 1.7        | 1.0          | 0.0       | 0.0
   thin        | 1.2        | 0.8          | 0.0       | 0.0

@@ -2,10 +2,16 @@
 import icons { Icon }
 import ../game
 import ../rules/sheets { sheets }
+import ./instructions { Instructions }
+import ./register { Register }
+import ./stencil { Stencil }
 
 pub view Heading() {
+  var shows_register = false
+  var shows_instructions = false
+
   <header>
-    <h1>"Kindly Meet Me Halfway"</h1>
+    <h1><Stencil text="Kindly Meet Me Halfway"/></h1>
     <nav aria-label="Sheets">
       <button
         class="icon"
@@ -28,5 +34,11 @@ pub view Heading() {
         <Icon name={icons.chevron_right}/>
       </button>
     </nav>
+    <div class="group">
+      <button on.click={@shows_register = true}>"All sheets"</button>
+      <button on.click={@shows_instructions = true}>"How to play"</button>
+    </div>
   </header>
+  if @shows_register { <Register on.close={@shows_register = false}/> }
+  if @shows_instructions { <Instructions on.close={@shows_instructions = false}/> }
 }
