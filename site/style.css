@@ -95,6 +95,7 @@ kbd {
   margin: 0.5rem;
   container-type: size;
 
+  &.over-handle { cursor: pointer; }
   canvas { width: min(100cqw, 100cqh * 1250 / 712); touch-action: manipulation; }
 }
 

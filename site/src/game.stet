@@ -9,6 +9,7 @@ import ./rules/voyage { Heading }
 pub type Order =
   | sail(Heading)
   | aim(Turn)
+  | pick(partner: Size)
   | open_sluice
   | hold_fall
   | take_helm(Size)
@@ -32,6 +33,7 @@ pub fn give(order: Order) {
   match order {
     :sail(heading) => @session.sail(heading)
     :aim(turn) => @session.aim(turn)
+    :pick(partner) => @session.pick(partner)
     :open_sluice => @session.open_sluice()
     :hold_fall => @session.hold_fall()
     :take_helm(ship) => @session.take_helm(ship)
@@ -48,6 +50,8 @@ fn handle_events() {
     if event == :delivered { records.note_delivery(@sheet, @voyage.sluices) }
   }
 }
+
+pub fn hover(partner: Size?) { @session.hover(partner) }
 
 pub fn release(heading: Heading) { @session.release(heading) }
 

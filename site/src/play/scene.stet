@@ -3,6 +3,7 @@ import ../drawing/fleet { fleet }
 import ../drawing/marks { Mark }
 import ../drawing/meeting { open_pipe, proposal }
 import ../drawing/wrecks { fresh_wreck, past_wrecks }
+import ./pointing { valve_marks }
 import ./session { Session }
 
 pub fn scene(session: Session) -> List<Mark> {
@@ -21,7 +22,7 @@ pub fn scene(session: Session) -> List<Mark> {
     marks += fresh_wreck(revisions[past_count], past_count, progress)
   }
 
-  marks
+  marks + valve_marks(session)
 }
 
 // This is none until a wrecked ship has been seen to strike.

@@ -20,6 +20,7 @@ pub type Session {
   pub readonly facing_left: Set<Size> = Set(),
   pub readonly is_fall_held: Bool = false,
   chosen_partner: Size? = none,
+  hovered_partner: Size? = none,
 
   // Moves that were ordered while another was playing out.
   waiting: Deque<Move> = Deque(),
@@ -52,12 +53,25 @@ pub fn Session.is_gliding(self) -> Bool { @motion?.style is some(:gliding(_, _))
 pub fn Session.partner(self) -> Size? {
   voyage = @voyage()
   if @is_gliding() or voyage.is_finished() or @is_wrecked() { return none }
+  if @hovered_partner is not none { return @hovered_partner }
   @chosen_partner else likeliest_partner(voyage)
 }
 
-// A fall waits while the player makes up their mind.
+pub fn Session.hover(edit self, partner: Size?) { @hovered_partner = partner }
+
 pub fn Session.aim(edit self, turn: Turn) {
-  @chosen_partner = next_partner(@voyage(), @partner() else return, turn)
+  @choose(next_partner(@voyage(), @partner() else return, turn) else return)
+}
+
+// Opens a sluice whose dashed line is on show. For any other, this only shows the line.
+pub fn Session.pick(edit self, partner: Size) {
+  if @partner() == partner { @open_sluice() } else { @choose(partner) }
+}
+
+// A fall waits while the player makes up their mind.
+fn Session.choose(edit self, partner: Size) {
+  @chosen_partner = partner
+  @hovered_partner = none
   @is_fall_held = @is_falling()
 }
 
@@ -121,6 +135,7 @@ fn Session.drop_orders(edit self) {
   @waiting = Deque()
   @held = none
   @chosen_partner = none
+  @hovered_partner = none
 }
 
 pub fn Session.advance(edit self, seconds: F64) {

@@ -17,6 +17,9 @@ pub view Instructions(on.close) {
           "A ship may open a sluice to any basin or ship in clear view, even while falling. "
           "Both glide to the dashed line, provided that no rock or bridge is in their way."
         </li>
+        <li>
+          "Pointing is permitted: at a basin or a valve wheel for a sluice, or at a ship for its helm."
+        </li>
         <li>"A ship keeps its level until it sails. Ships and basins pass one another."</li>
         <li>"A drop of more than {in_meters(rated_drop)} will be recorded as a revision."</li>
         <li>"Any move may be undone. The estimate is how many sluices the engineer needed."</li>

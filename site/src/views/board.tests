@@ -1,0 +1,56 @@
+import test_tabs { BrowserTab, css, open_blank_tab, wait }
+import ../helpers { heights, open_sheet, pixel_at, play, readout }
+
+with test_tabs
+
+fn point(tab: BrowserTab, columns: F64, meters: F64) {
+  (x, y) = pixel_at(tab, columns, meters)
+  tab.point_at(css(".board canvas"), x, y)
+}
+
+fn click(tab: BrowserTab, columns: F64, meters: F64) {
+  point(tab, columns, meters)
+  tab.pointer_down()
+  tab.pointer_up()
+  wait(1500ms)
+}
+
+test "pointing at a basin previews its sluice for as long as the pointer stays" {
+  tab = open_sheet(2)
+  point(tab, 8.5, 16.0)
+  expect readout(tab) == "Meet at 8 m: Patience up 8 m, Basin B down 8 m."
+  point(tab, 1.0, 12.0)
+  expect readout(tab) == "Meet at 4 m: Patience up 4 m, Basin A down 4 m."
+}
+
+test "a click on a basin or a valve opens a sluice, and one on a hull takes the helm" {
+  tab = open_sheet(4)
+  click(tab, 7.5, 16.0)
+  expect heights(tab) == ["8 m", "0 m"]
+  click(tab, 3.5, 0.3)
+  expect heights(tab) == ["8 m", "0 m"] and tab.attribute("Aggregate", "aria-pressed") == "true"
+  click(tab, 6.5, 9.7)
+  expect heights(tab) == ["4 m", "4 m"]
+}
+
+test "the keys can aim away from a resting pointer" {
+  tab = open_sheet(2)
+  point(tab, 8.5, 16.0)
+  play(tab, "down space")
+  expect heights(tab) == ["4 m"]
+}
+
+test "a finger's first tap shows the dashed line, and its second opens the sluice" {
+  tab = open_blank_tab()
+  tab.add_touch_screen()
+  tab.visit("/")
+  tab.set_frame_rate(10)
+  tab.tap("Next sheet")
+  (x, y) = pixel_at(tab, 8.5, 16.0)
+  for expected in ["0 m", "8 m"] {
+    tab.finger_down(css(".board canvas"), x, y)
+    tab.finger_up()
+    wait(1s)
+    expect heights(tab) == [expected]
+  }
+}
