@@ -175,6 +175,7 @@ aside {
 .notes {
   ol { display: grid; gap: 0.55rem; margin: 0; padding-left: 1.6rem; list-style: decimal; }
   li { margin: 0; font: italic clamp(1rem, 1.2vw, 1.3rem) / 1.3 var(--font-notes); }
+  button { width: 100%; min-height: 2rem; margin-top: 0.8rem; padding: 0; font-size: 0.75rem; }
   li::marker { color: var(--pale-ink); font: 0.75rem var(--font-sans); }
 }
 

@@ -1,7 +1,9 @@
 // The page's state: which sheet is on the board, and the session that's playing it.
 import ./play/aim { Turn }
+import ./play/demonstration { Demonstration }
 import ./play/session { Session }
 import ./records
+import ./rules/method { moves_of }
 import ./rules/plan { read_plan }
 import ./rules/sheets { sheets }
 import ./rules/voyage { Heading }
@@ -19,17 +21,30 @@ pub type Order =
 
 pub var sheet_index: Size = records.last_sheet_index()
 pub var session = Session(read_plan(sheets[@sheet_index].plan))
+var demonstration: Demonstration? = none
 
+// Whether the engineer, and not the player, made the latest move that finished a sheet.
+pub var was_demonstrated = false
+
+pub live is_demonstrating = @demonstration is not none
 pub live sheet = sheets[@sheet_index]
 pub live voyage = @session.logbook.voyage
 
 pub fn turn_to(index: Size) {
+  @demonstration = none
   @sheet_index = index
   @session = Session(read_plan(sheets[index].plan))
   records.note_visit(sheets[index])
 }
 
+pub fn demonstrate() {
+  @demonstration = Demonstration.begin(edit @session, moves_of(@sheet))
+}
+
+pub fn take_over() { @demonstration = none }
+
 pub fn give(order: Order) {
+  take_over()
   match order {
     :sail(heading) => @session.sail(heading)
     :aim(turn) => @session.aim(turn)
@@ -47,23 +62,33 @@ pub fn give(order: Order) {
 
 fn handle_events() {
   for event in @session.take_events() {
-    if event == :delivered { records.note_delivery(@sheet, @voyage.sluices) }
+    if event == :delivered { note_delivery() }
   }
 }
 
-pub fn hover(partner: Size?) { @session.hover(partner) }
+fn note_delivery() {
+  @was_demonstrated = @is_demonstrating
+  @demonstration = none
+  if not @was_demonstrated { records.note_delivery(@sheet, @voyage.sluices) }
+}
+
+pub fn hover(partner: Size?) {
+  if not @is_demonstrating { @session.hover(partner) }
+}
 
 pub fn release(heading: Heading) { @session.release(heading) }
 
 task keep_time {
-  run while @session.is_busy()
+  run while @session.is_busy() or @is_demonstrating
 
   var last_frame = await Window.next_frame()
   loop {
     now = await Window.next_frame()
 
     // A hidden tab gets no frames, so a long gap counts as a short one.
-    @session.advance(min(now - last_frame, 100.0) / 1000.0)
+    seconds = min(now - last_frame, 100.0) / 1000.0
+    @session.advance(seconds)
+    if edit @demonstration is some(demonstration) { demonstration.advance(edit @session, seconds) }
     handle_events()
     last_frame = now
   }

@@ -4,11 +4,12 @@ import ../rules/names { name_of }
 import ../rules/voyage { Voyage, rated_drop }
 import ./session { Session }
 
-pub fn commentary(session: Session) -> Text {
+pub fn commentary(session: Session, is_demonstrating: Bool) -> Text {
   if session.voyage().footing is :wrecked(from) { return describe_wreck(session.voyage(), from) }
   if session.is_gliding() { return "The sluice is open. Kindly stand by." }
   if session.voyage().is_finished() { return "The whole convoy is berthed." }
   offer = describe_offer(session.voyage(), session.partner() else return "")
+  if is_demonstrating { return "The engineer has the helm. {offer}" }
   if session.is_fall_held { return "Fall held; sail to let go. {offer}" }
   if session.is_falling() { return "Falling. {offer}" }
   if session.voyage().is_berthed(session.voyage().helm) {

@@ -69,7 +69,7 @@ pub fn Session.pick(edit self, partner: Size) {
 }
 
 // A fall waits while the player makes up their mind.
-fn Session.choose(edit self, partner: Size) {
+pub fn Session.choose(edit self, partner: Size) {
   @chosen_partner = partner
   @hovered_partner = none
   @is_fall_held = @is_falling()

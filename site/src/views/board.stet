@@ -44,5 +44,5 @@ pub view Board() {
     />
     if game.voyage.is_finished() and game.session.motion is none { <Stamp/> }
   </div>
-  <p class="readout" role="status">{commentary(game.session)}</p>
+  <p class="readout" role="status">{commentary(game.session, game.is_demonstrating)}</p>
 }

@@ -14,6 +14,13 @@ pub view Margin() {
       <ol>
         for note in game.sheet.notes { <li>{note}</li> }
       </ol>
+      <button on.click={if game.is_demonstrating { game.take_over() } else { game.demonstrate() }}>
+        if game.is_demonstrating {
+          "Take over from here"
+        } else {
+          "Ask the engineer to demonstrate"
+        }
+      </button>
     </section>
     <Revisions/>
     <TitleBlock/>

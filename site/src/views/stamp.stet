@@ -1,10 +1,24 @@
 // The stamp on a finished sheet. It isn't a dialog, since the last move can still be undone.
 import ../game
 import ../records
+import ../rules/height { sheet_columns }
 import ../rules/method { estimate_for }
 import ../rules/sheets { sheets }
 
 pub view Stamp() {
+  // The stamp keeps clear of the harbor.
+  <section class="stamp" class.on-right={game.voyage.terrain.harbor.first < sheet_columns / 2}>
+    if game.was_demonstrated {
+      <h2>"Demonstrated"</h2>
+      <p>"The engineer cannot approve the engineer’s own work."</p>
+      <button class="primary" autofocus on.click={game.give(:restart)}>"Your turn"</button>
+    } else {
+      <Approval/>
+    }
+  </section>
+}
+
+view Approval() {
   // After the last sheet comes the first one that was skipped.
   live next = if game.sheet_index + 1 < sheets.size {
     some(game.sheet_index + 1)
@@ -12,17 +26,15 @@ pub view Stamp() {
     sheets.find_where(sheet => records.best_for(sheet) is none)
   }
 
-  <section class="stamp" class.on-right={game.voyage.terrain.harbor.first < 8}>
-    <h2>"Approved"</h2>
-    <p>{verdict(game.voyage.sluices, estimate_for(game.sheet))}</p>
-    if @next is some(index) {
-      <button class="primary" aria-label="Proceed" autofocus on.click={game.turn_to(index)}>
-        "Proceed to sheet {index + 1}" <kbd>"Enter"</kbd>
-      </button>
-    } else {
-      <p>"That completes the set. The Board now asks for the gravel to be brought back down."</p>
-    }
-  </section>
+  <h2>"Approved"</h2>
+  <p>{verdict(game.voyage.sluices, estimate_for(game.sheet))}</p>
+  if @next is some(index) {
+    <button class="primary" aria-label="Proceed" autofocus on.click={game.turn_to(index)}>
+      "Proceed to sheet {index + 1}" <kbd>"Enter"</kbd>
+    </button>
+  } else {
+    <p>"That completes the set. The Board now asks for the gravel to be brought back down."</p>
+  }
 }
 
 fn verdict(sluices: Int, estimate: Int) -> Text {

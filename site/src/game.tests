@@ -1,0 +1,39 @@
+import test_tabs { wait }
+import ./helpers { heights, open_sheet, play }
+
+with test_tabs
+
+test "the engineer finishes a sheet, but that earns no approval" {
+  tab = open_sheet(1)
+  tab.click("Ask the engineer to demonstrate")
+  wait(5s)
+  expect tab.is_visible("Demonstrated") and heights(tab) == ["5 m"]
+  tab.click("Your turn")
+  expect heights(tab) == ["0 m"]
+  tab.click("All sheets")
+  expect tab.is_visible("Drawing register: 0 of 12 approved")
+}
+
+test "a player can take over from the engineer, and finish the sheet" {
+  tab = open_sheet(1)
+  tab.click("Ask the engineer to demonstrate")
+  wait(1600ms)
+  if each(true, false) { tab.click("Take over from here") } else { tab.press("up") }
+  wait(5s)
+  expect heights(tab) == ["5 m"] and not tab.is_visible("Demonstrated")
+  play(tab, "right right right right right right right right")
+  expect tab.is_visible("Approved")
+}
+
+test "a demonstration doesn't carry on to another sheet" {
+  tab = open_sheet(1)
+  tab.click("Ask the engineer to demonstrate")
+  tab.click("Next sheet")
+  wait(5s)
+  expect heights(tab) == ["0 m"] and tab.is_disabled("Undo")
+}
+
+test "random use doesn't break the page" {
+  set_time_limit(120s)
+  open_sheet(11).run_random_steps(60)
+}

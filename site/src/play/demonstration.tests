@@ -1,0 +1,21 @@
+import ../drawing/lettering { glyph }
+import ../drawing/reading { words }
+import ../rules/method { estimate_for, moves_of }
+import ../rules/plan { read_plan }
+import ../rules/sheets { sheets }
+import ./scene { scene }
+
+test "every sheet can be finished with a player's controls, and lettered along the way" {
+  sheet = sheets[each(0..sheets.size)]
+  var session = Session(read_plan(sheet.plan))
+  var demonstration = Demonstration.begin(edit session, moves_of(sheet))
+  while not demonstration.is_over() {
+    session.advance(0.2)
+    demonstration.advance(edit session, 0.2)
+    for letter in words(scene(session)).join("").chars {
+      expect letter == ' ' or glyph(letter).1 != ""
+    }
+  }
+
+  expect session.voyage().is_finished() and session.voyage().sluices == estimate_for(sheet)
+}
