@@ -136,3 +136,13 @@ test "the general notes list the keys" {
   tab.press("escape")
   expect not tab.is_visible("Open the sluice")
 }
+
+test "a player is told when the height has run out, and when a ship won't fit" {
+  tab = open_sheet(2)
+  play(tab, "up space")
+  expect readout(tab) == "There is no longer enough height on this sheet. Kindly undo."
+  play(tab, "z right right right right")
+  expect readout(tab).starts_with("The vessel does not fit that way. Meet at 4 m")
+  play(tab, "left")
+  expect readout(tab).starts_with("Meet at 4 m")
+}

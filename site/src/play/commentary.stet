@@ -1,4 +1,5 @@
 // The line under the drawing, which says in words what the drawing shows.
+import ../rules/budget { is_out_of_height }
 import ../rules/height { Height, drop_in_meters, in_meters }
 import ../rules/names { name_of }
 import ../rules/voyage { Voyage, rated_drop }
@@ -8,15 +9,25 @@ pub fn commentary(session: Session, is_demonstrating: Bool) -> Text {
   if session.voyage().footing is :wrecked(from) { return describe_wreck(session.voyage(), from) }
   if session.is_gliding() { return "The sluice is open. Kindly stand by." }
   if session.voyage().is_finished() { return "The whole convoy is berthed." }
-  offer = describe_offer(session.voyage(), session.partner() else return "")
-  if is_demonstrating { return "The engineer has the helm. {offer}" }
-  if session.is_fall_held { return "Fall held; sail to let go. {offer}" }
-  if session.is_falling() { return "Falling. {offer}" }
-  if session.voyage().is_berthed(session.voyage().helm) {
-    return "Berthed; kindly change ship. {offer}"
+  if is_hopeless(session) {
+    return "There is no longer enough height on this sheet. Kindly undo."
   }
 
-  offer
+  offer = describe_offer(session.voyage(), session.partner() else return "")
+  (if is_demonstrating { "The engineer has the helm. " } else { situation(session) }) + offer
+}
+
+// A falling ship is left to finish its fall before it's told.
+pub fn is_hopeless(session: Session) -> Bool {
+  not session.is_falling() and is_out_of_height(session.voyage())
+}
+
+fn situation(session: Session) -> Str {
+  voyage = session.voyage()
+  if session.is_fall_held { return "Fall held; sail to let go. " }
+  if session.is_falling() { return "Falling. " }
+  if session.has_bumped { return "The vessel does not fit that way. " }
+  if voyage.is_berthed(voyage.helm) { "Berthed; kindly change ship. " } else { "" }
 }
 
 fn describe_wreck(voyage: Voyage, from: Height) -> Text {

@@ -19,6 +19,7 @@ pub type Session {
   pub readonly motion: Motion? = none,
   pub readonly facing_left: Set<Size> = Set(),
   pub readonly is_fall_held: Bool = false,
+  pub readonly has_bumped: Bool = false,
   chosen_partner: Size? = none,
   hovered_partner: Size? = none,
 
@@ -134,6 +135,7 @@ fn Session.rewind(edit self, take from: List<Point>) {
 fn Session.drop_orders(edit self) {
   @waiting = Deque()
   @held = none
+  @has_bumped = false
   @chosen_partner = none
   @hovered_partner = none
 }
@@ -168,7 +170,9 @@ fn Session.next_move(edit self) -> Move? {
 fn Session.make(edit self, move: Move) {
   from = @places()
   height_before = @voyage().ship().height
-  if not @logbook.make(move) {
+  is_made = @logbook.make(move)
+  @has_bumped = not is_made and move is :sail(_)
+  if not is_made {
     if move is :sail(heading) { @release(heading) }
     return
   }

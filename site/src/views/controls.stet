@@ -1,6 +1,7 @@
 // A button for each order, with the key that gives it.
 import icons { Icon }
 import ../game
+import ../play/commentary { is_hopeless }
 import ../rules/voyage { Heading }
 
 pub view Controls() {
@@ -38,7 +39,7 @@ pub view Controls() {
         {hold_label} <kbd>"F"</kbd>
       </button>
       <button
-        class.primary={game.session.is_wrecked()}
+        class.primary={game.session.is_wrecked() or is_hopeless(game.session)}
         aria-label="Undo"
         disabled={not game.session.logbook.can_undo()}
         on.click={game.give(:undo)}

@@ -1,0 +1,21 @@
+import ./method { moves_of }
+import ./plan { read_plan }
+import ./sheets { sheets }
+import ./voyage { Move }
+
+test "no method is ever called hopeless, even one with nothing to spare" {
+  sheet = sheets[each(0..sheets.size)]
+  var voyage = read_plan(sheet.plan)
+  for move in moves_of(sheet) { expect voyage.make(move) and not is_out_of_height(voyage) }
+}
+
+test "no move adds to the height that's available" (sheet: u8, choices: List<(u8, u8)>) {
+  var voyage = read_plan(sheets[Int(sheet) % sheets.size].plan)
+  for (kind, target) in choices {
+    index = Int(target) % voyage.bodies.size
+    moves = [Move.open_sluice(index), :take_helm(index), :sail(:right), :sail(:left), :sink]
+    before = height_available(voyage)
+    _ = voyage.make(moves[kind % 5])
+    expect height_available(voyage) <= before
+  }
+}
