@@ -146,3 +146,11 @@ test "a player is told when the height has run out, and when a ship won't fit" {
   play(tab, "left")
   expect readout(tab).starts_with("Meet at 4 m")
 }
+
+test "muting is remembered" {
+  tab = open_sheet(1)
+  tab.click("Mute")
+  tab.reload()
+  tab.click("Unmute")
+  expect tab.is_visible("Mute")
+}

@@ -7,6 +7,7 @@ import ./rules/method { moves_of }
 import ./rules/plan { read_plan }
 import ./rules/sheets { sheets }
 import ./rules/voyage { Heading }
+import ./sound
 
 pub type Order =
   | sail(Heading)
@@ -62,6 +63,7 @@ pub fn give(order: Order) {
 
 fn handle_events() {
   for event in @session.take_events() {
+    sound.play(event)
     if event == :delivered { note_delivery() }
   }
 }

@@ -1,5 +1,11 @@
 // A move takes effect at once, and a motion is the picture catching up with it.
+import ../drawing/fleet { place_of }
 import ../drawing/marks { Point }
+import ../rules/height { meter }
+import ../rules/voyage { Move, Voyage }
+import ./aim { willing_partners }
+
+const seconds_a_length = 0.17
 
 pub type Style =
   | sailing
@@ -10,6 +16,23 @@ pub type Style =
   | rewinding
 
 pub data Motion { style: Style, from: List<Point>, seconds: F64, elapsed: F64 = 0.0 }
+
+pub fn motion_for(move: Move, before: Voyage, after: Voyage) -> Motion {
+  meters = F64((after.ship().height - before.ship().height).abs()) / F64(meter)
+  (style, seconds) = match move {
+    :open_sluice(partner) => (Style.gliding(after.helm, partner), 0.55 + 0.09 * meters)
+    :sink => (Style.sinking, seconds_a_meter(after))
+    :sail(_) if meters > 0.0 => (Style.tipping, seconds_a_length + seconds_a_meter(after))
+    else => (Style.sailing, seconds_a_length)
+  }
+
+  Motion { style, from: before.bodies.map(place_of), seconds }
+}
+
+// A fall is slow while a sluice could end it.
+fn seconds_a_meter(voyage: Voyage) -> F64 {
+  if voyage.footing is :falling(_) and willing_partners(voyage).size > 0 { 0.45 } else { 0.14 }
+}
 
 pub fn Motion.progress(self) -> F64 { min(@elapsed / @seconds, 1.0) }
 

@@ -2,17 +2,17 @@
 // moves, and knows nothing about the page.
 import ../drawing/fleet { place_of }
 import ../drawing/marks { Point }
-import ../rules/height { meter }
+import ../rules/height { Height }
 import ../rules/logbook { Logbook }
 import ../rules/voyage { Heading, Move, Voyage }
-import ./aim { Turn, likeliest_partner, next_partner, willing_partners }
-import ./motion { Motion, Style }
+import ./aim { Turn, likeliest_partner, next_partner }
+import ./motion { Motion, motion_for }
 
 // A press that's shorter than this sails just one length.
 const seconds_to_hold = 0.24
 
 // Something that the page may want to record, or to sound.
-pub type Event = delivered
+pub type Event = traded(ship: Height, partner: Height, seconds: F64) | landed | struck | delivered
 
 pub type Session {
   pub readonly logbook: Logbook,
@@ -147,14 +147,16 @@ pub fn Session.advance(edit self, seconds: F64) {
     if motion.progress() < 1.0 { return }
   }
 
-  has_just_struck = @is_wrecked() and @motion?.style == :sinking
-  @motion = if has_just_struck {
-    Motion { style: :breaking_up, from: @places(), seconds: 0.6 }
-  } else {
-    none
-  }
-
+  if @motion?.style == :sinking and not @is_falling() { @touch_down() } else { @motion = none }
   while @motion is none { @make(@next_move() else return) }
+}
+
+fn Session.touch_down(edit self) {
+  @motion = none
+  @events.push(if @is_wrecked() { :struck } else { :landed })
+  if @is_wrecked() {
+    @motion = Motion { style: :breaking_up, from: @places(), seconds: 0.6 }
+  }
 }
 
 fn Session.next_move(edit self) -> Move? {
@@ -168,8 +170,7 @@ fn Session.next_move(edit self) -> Move? {
 }
 
 fn Session.make(edit self, move: Move) {
-  from = @places()
-  height_before = @voyage().ship().height
+  before = copy @voyage()
   is_made = @logbook.make(move)
   @has_bumped = not is_made and move is :sail(_)
   if not is_made {
@@ -177,32 +178,19 @@ fn Session.make(edit self, move: Move) {
     return
   }
 
+  motion = motion_for(move, before, @voyage())
   if move is :sail(heading) { @turn(heading) }
-  if move is :open_sluice(_) { @drop_orders() }
-  if not @is_falling() { @is_fall_held = false }
-  if @voyage().is_finished() { @events.push(:delivered) }
-
-  // Orders that were given at one height weren't meant for another.
-  rise = @voyage().ship().height - height_before
-  if rise != 0 { @waiting = Deque() }
-
-  (style, seconds) = match move {
-    :take_helm(_) => return
-    :sail(_) if rise == 0 => (Style.sailing, 0.17)
-    :sail(_) => (Style.tipping, 0.17 + seconds_a_meter(@voyage()))
-    :sink => (Style.sinking, seconds_a_meter(@voyage()))
-    :open_sluice(partner) => (Style.gliding(@voyage().helm, partner), glide_seconds(rise))
+  if move is :open_sluice(partner) {
+    @events.push(:traded(before.ship().height, before.bodies[partner].height, motion.seconds))
+    @drop_orders()
   }
 
-  @motion = Motion { style, from, seconds }
+  // Orders that were given at one height weren't meant for another.
+  if motion.style != :sailing { @waiting = Deque() }
+  if not @is_falling() { @is_fall_held = false }
+  if @voyage().is_finished() { @events.push(:delivered) }
+  @motion = motion
 }
-
-// A fall is slow while a sluice could end it.
-fn seconds_a_meter(voyage: Voyage) -> F64 {
-  if voyage.footing is :falling(_) and willing_partners(voyage).size > 0 { 0.45 } else { 0.14 }
-}
-
-fn glide_seconds(rise: Int) -> F64 { 0.55 + 0.09 * F64(rise.abs()) / F64(meter) }
 
 fn Session.turn(edit self, heading: Heading) {
   ship = @voyage().helm

@@ -1,4 +1,5 @@
 import ../rules/body { ship_at }
+import ../rules/height { meter }
 import ../rules/plan { read_plan }
 import ../rules/sheets { sheets }
 

@@ -2,6 +2,7 @@
 import icons { Icon }
 import ../game
 import ../rules/sheets { sheets }
+import ../sound
 import ./instructions { Instructions }
 import ./register { Register }
 import ./stencil { Stencil }
@@ -37,6 +38,13 @@ pub view Heading() {
     <div class="group">
       <button on.click={@shows_register = true}>"All sheets"</button>
       <button on.click={@shows_instructions = true}>"How to play"</button>
+      <button
+        class="icon"
+        aria-label={if sound.is_on { "Mute" } else { "Unmute" }}
+        on.click={sound.toggle()}
+      >
+        <Icon name={if sound.is_on { icons.volume_2 } else { icons.volume_x }}/>
+      </button>
     </div>
   </header>
   if @shows_register { <Register on.close={@shows_register = false}/> }
