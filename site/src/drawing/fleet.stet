@@ -12,6 +12,18 @@ pub fn place_of(body: Body) -> Point {
   Point { x: (x_of(body.first) + x_of(body.last + 1)) / 2.0, y: y_of(body.height) }
 }
 
+// Where everything is drawn once the convoy has spread out along the quay.
+pub fn moorings(voyage: Voyage) -> List<Point> {
+  harbor = voyage.terrain.harbor
+  (left, right) = (x_of(harbor.first), x_of(harbor.last + 1))
+  var places = voyage.bodies.map(place_of)
+  for ship in 0..voyage.ship_count() {
+    places[ship].x = right - (right - left) * (F64(ship) + 0.5) / F64(voyage.ship_count())
+  }
+
+  places
+}
+
 pub fn half_width(body: Body) -> F64 { F64(body.last + 1 - body.first) * column_width / 2.0 }
 
 // `places` has a point for each body, which trails behind the voyage while a move plays out.

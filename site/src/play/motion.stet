@@ -13,6 +13,7 @@ pub type Style =
   | sinking
   | gliding(ship: Size, partner: Size)
   | breaking_up
+  | mooring
   | rewinding
 
 pub data Motion { style: Style, from: List<Point>, seconds: F64, elapsed: F64 = 0.0 }
@@ -53,7 +54,7 @@ fn Motion.shares(self) -> (F64, F64) {
 
     // The ship has to clear the edge before it drops.
     :tipping => (min(time / 0.4, 1.0), max((time - 0.3) / 0.7, 0.0))
-    :gliding(_, _) | :rewinding => (ease(time), ease(time))
+    :gliding(_, _) | :mooring | :rewinding => (ease(time), ease(time))
   }
 }
 

@@ -1,12 +1,12 @@
 // A sheet being played in real time. This turns a player's orders and the passing seconds into
 // moves, and knows nothing about the page.
-import ../drawing/fleet { place_of }
+import ../drawing/fleet { moorings, place_of }
 import ../drawing/marks { Point }
 import ../rules/height { Height }
 import ../rules/logbook { Logbook }
 import ../rules/voyage { Heading, Move, Voyage }
 import ./aim { Turn, likeliest_partner, next_partner }
-import ./motion { Motion, motion_for }
+import ./motion { Motion, Style, motion_for }
 
 // A press that's shorter than this sails just one length.
 const seconds_to_hold = 0.24
@@ -34,8 +34,13 @@ pub fn Session.new(start: Voyage) -> Session { Session { logbook: Logbook(start)
 
 pub fn Session.voyage(self) -> read Voyage { @logbook.voyage }
 
+// Whether the move that finished the sheet has played out.
+pub fn Session.has_arrived(self) -> Bool {
+  @voyage().is_finished() and (@motion is none or @motion?.style == :mooring)
+}
+
 pub fn Session.places(self) -> List<Point> {
-  destinations = @voyage().bodies.map(place_of)
+  destinations = if @has_arrived() { moorings(@voyage()) } else { @voyage().bodies.map(place_of) }
   if @motion is some(motion) { motion.places(destinations) } else { destinations }
 }
 
@@ -147,15 +152,20 @@ pub fn Session.advance(edit self, seconds: F64) {
     if motion.progress() < 1.0 { return }
   }
 
-  if @motion?.style == :sinking and not @is_falling() { @touch_down() } else { @motion = none }
+  if @motion?.style is some(style) { @follow_through(style) }
   while @motion is none { @make(@next_move() else return) }
 }
 
-fn Session.touch_down(edit self) {
+// Ends a motion. A wreck or a finished sheet has one more to come.
+fn Session.follow_through(edit self, take ended: Style) {
+  from = @places()
   @motion = none
-  @events.push(if @is_wrecked() { :struck } else { :landed })
-  if @is_wrecked() {
-    @motion = Motion { style: :breaking_up, from: @places(), seconds: 0.6 }
+  if ended == :sinking and @voyage().footing == :steady { @events.push(:landed) }
+  if ended == :sinking and @is_wrecked() {
+    @events.push(:struck)
+    @motion = Motion { style: :breaking_up, from, seconds: 0.6 }
+  } else if ended != :mooring and @voyage().is_finished() {
+    @motion = Motion { style: :mooring, from, seconds: 0.6 }
   }
 }
 

@@ -125,3 +125,12 @@ test "whatever came before, a sluice ends at the level that was on show" (
     session.advance(0.2)
   }
 }
+
+test "a convoy that has arrived spreads out along the quay" {
+  var session = Session(read_plan("21__"))
+  tap(edit session, :right)
+  session.take_helm(1)
+  session.sail(:right)
+  run(edit session, 3.0)
+  expect session.places().map(place => place.x) == [336.0, 264.0] and not session.is_busy()
+}

@@ -42,7 +42,7 @@ pub view Board() {
       on.pointerleave={hover(none)}
       on.click={press(event)}
     />
-    if game.voyage.is_finished() and game.session.motion is none { <Stamp/> }
+    if game.session.has_arrived() { <Stamp/> }
   </div>
   <p class="readout" role="status">{commentary(game.session, game.is_demonstrating)}</p>
 }
