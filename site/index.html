@@ -6,6 +6,7 @@
   <title>Kindly Meet Me Halfway</title>
   <meta name="description" content="A platform game for cargo ships that cannot jump.">
   <meta name="theme-color" content="#12408a">
+  <link rel="icon" href="/icon.svg">
   %SCRIPTS%
   %STYLES%
 </head>

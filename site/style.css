@@ -251,3 +251,23 @@ dialog {
   aside .convoy { grid-template-columns: repeat(auto-fit, minmax(9.5rem, 1fr)); padding: 0.5rem; }
   .convoy button { min-height: 2.5rem; font-size: 0.7rem; }
 }
+
+/* A phone on its side has the drawing and the controls side by side, and the rest below. */
+@media (width < 60rem) and (height < 32rem) and (orientation: landscape) {
+  .drawing {
+    display: grid;
+    grid-template:
+      "board   readout" 1fr
+      "board   controls" auto
+      "margin  margin" auto
+      "heading heading" auto / minmax(0, 1fr) 17rem;
+
+    > header { border-top: var(--rule); }
+  }
+
+  .board { width: 100%; max-height: calc(100dvh - 5rem); }
+  .readout { contain: size; }
+  .controls { border-top: none; }
+  .controls .icon { width: 2.4rem; }
+  .controls .hold { min-width: 0; }
+}

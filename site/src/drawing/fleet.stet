@@ -3,7 +3,7 @@ import ../rules/body { Body }
 import ../rules/height { in_meters }
 import ../rules/names { Vessel, basin_letter }
 import ../rules/voyage { Voyage }
-import ./marks { Mark, Point, column_width, label, meter_height, shape, x_of, y_of }
+import ./marks { Mark, Point, column_width, datum, label, meter_height, shape, x_of, y_of }
 import ./scenery { pool }
 import ./shipyard { trough, vessel_marks }
 
@@ -57,13 +57,14 @@ fn basin(voyage: Voyage, index: Size, at: Point) -> List<Mark> {
       :faint,
       at: at,
     ),
-    label(
-      "BASIN {basin_letter(voyage, index)}  {in_meters(body.height)}",
-      at.x,
-      at.y + 21.0,
-      size: 11.0,
-    ),
+    label("BASIN {basin_letter(voyage, index)}  {gauge(body, at)}", at.x, at.y + 21.0, size: 11.0),
   ]
+}
+
+// The figure runs up or down with a basin that's gliding.
+fn gauge(body: Body, at: Point) -> Text {
+  if at.y.is_near(y_of(body.height), 0.01) { return in_meters(body.height) }
+  "{((datum - at.y) / meter_height).to_fixed(1)} m"
 }
 
 fn ship(voyage: Voyage, index: Size, at: Point, is_mirrored: Bool) -> List<Mark> {

@@ -1,4 +1,5 @@
 import ../rules/plan { read_plan }
+import ./reading { words }
 
 test "a body is drawn at the middle of its columns, 36 units up for each meter" {
   places = read_plan(".AA.\n....\n1.._").bodies.map(place_of)
@@ -10,4 +11,11 @@ test "ships edge apart only when they share a place, and keep their level" {
   expect spread_out([here, next_door], 0) == here
   expect spread_out([here, here], 0) == Point { x: 117.0, y: 50.0 }
   expect spread_out([here, here], 1) == Point { x: 83.0, y: 50.0 }
+}
+
+test "a basin is labeled with the height at which it's drawn" {
+  voyage = read_plan(".A..\n..B.\n1.._")
+  var places = voyage.bodies.map(place_of)
+  places[2].y -= 18.0
+  expect words(fleet(voyage, places, Set())) == ["BASIN A  2 m", "BASIN B  1.5 m", "1"]
 }

@@ -80,7 +80,13 @@ fn change_in_meters(from: Height, to: Height) -> Text {
 
 fn objection(text: Str, body: Body) -> List<Mark> {
   at = place_of(body)
-  [label(text, min(at.x, right_edge - 60.0), at.y - (if body.kind == :ship { 74.0 } else { 40.0 }))]
+  [
+    label(
+      text,
+      at.x.clamp(left_edge + 66.0, right_edge - 66.0),
+      at.y - (if body.kind == :ship { 74.0 } else { 40.0 }),
+    ),
+  ]
 }
 
 // A pipe between two gliding bodies, with water running down it.

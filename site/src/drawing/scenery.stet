@@ -1,6 +1,6 @@
 // The parts of the drawing that don't move: the grid, the height scale, the rock and the bridges.
 import ../rules/height { meter, sheet_columns, sheet_rows }
-import ../rules/terrain { Block, Material, Terrain }
+import ../rules/terrain { Block, Material, Spot, Terrain }
 import ./marks {
   Mark, box, column_width, datum, label, left_edge, meter_height, right_edge, shape, top_edge, x_of,
   y_of,
@@ -85,7 +85,17 @@ fn rock_outline(terrain: Terrain) -> Text {
 }
 
 fn bridges(terrain: Terrain) -> List<Mark> {
-  terrain.blocks.filter(block => block.material == :steel).flat_map(truss)
+  steelwork = terrain.blocks.filter(block => block.material == :steel)
+  lowest = steelwork.map(block => block.bottom).min() else return []
+  piers = steelwork.filter(block => block.bottom == lowest).map(block => pier(terrain, block))
+  piers + steelwork.flat_map(truss)
+}
+
+// A pier stands behind the channel, so it's drawn faintly and stops nothing.
+fn pier(terrain: Terrain, block: Block) -> Mark {
+  middle = x_of(block.column) + column_width / 2.0
+  foot = y_of(terrain.ground_below(Spot { column: block.column, height: block.bottom }))
+  shape(box(middle - 7.0, y_of(block.bottom), middle + 7.0, foot), :faint)
 }
 
 fn truss(block: Block) -> List<Mark> {

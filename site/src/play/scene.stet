@@ -39,5 +39,6 @@ fn sluice_marks(session: Session) -> List<Mark> {
     return open_pipe((places[ship], places[partner]), voyage.bodies[ship].height, motion.progress())
   }
 
+  if not session.can_open_sluice() and not session.is_aimed() { return [] }
   proposal(voyage, session.partner() else return [])
 }

@@ -63,6 +63,11 @@ pub fn Session.partner(self) -> Size? {
   @chosen_partner else likeliest_partner(voyage)
 }
 
+// Whether the player picked the partner, rather than having it suggested.
+pub fn Session.is_aimed(self) -> Bool {
+  @hovered_partner is not none or @chosen_partner is not none
+}
+
 pub fn Session.hover(edit self, partner: Size?) { @hovered_partner = partner }
 
 pub fn Session.aim(edit self, turn: Turn) {

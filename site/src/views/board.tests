@@ -54,3 +54,13 @@ test "a finger's first tap shows the dashed line, and its second opens the sluic
     expect heights(tab) == [expected]
   }
 }
+
+test "the canvas has a pixel for each of the screen's, whatever the window's size" {
+  tab = open_sheet(1)
+  for (width, ratio) in [(1920, 1.0), (390, 2.0)] {
+    tab.resize(width, 1000, pixel_ratio: ratio)
+    wait(500ms)
+    pixels = tab.attribute(css(".board canvas"), "width")?.to_float() else 0.0
+    expect pixels.is_near(tab.bounding_box(css(".board canvas")).width * ratio, 2.0)
+  }
+}
