@@ -26,6 +26,7 @@ pub fn Logbook.new(start: Voyage) -> Logbook { Logbook { voyage: start, start } 
 
 // Returns false if the move can't be made.
 pub fn Logbook.make(edit self, move: Move) -> Bool {
+  claim result == (not (old @voyage).is_finished() and (old @voyage).after(move) is not none)
   claim if result { (old @voyage).after(move) == @voyage } else { identical(self, old self) }
 
   // Each wreck gets one revision, and nothing else gets any.

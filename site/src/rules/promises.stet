@@ -1,6 +1,7 @@
-// What a player can rely on when they open a sluice, in any position on any sheet.
+// What a player can rely on in any position on any sheet.
+import ./height { meter }
 import ./terrain { Spot }
-import ./voyage { Voyage }
+import ./voyage { Move, Voyage }
 
 pub proof fn a_sluice_is_a_fair_trade(before: Voyage, partner: Size, after: Voyage) {
   require before.after(:open_sluice(partner)) == after
@@ -46,4 +47,13 @@ pub proof fn anything_in_view_will_trade(voyage: Voyage, partner: Size, seen: Sp
   require ship.can_glide(voyage.terrain, sum - sum / 2) and other.can_glide(voyage.terrain, sum / 2)
 
   claim voyage.offer(partner) is :meeting(_, _)
+}
+
+// A ship is never wrecked by a sluice, or by a drop that it's rated for.
+pub proof fn only_a_long_fall_wrecks(before: Voyage, move: Move, after: Voyage) {
+  require before.after(move) == after
+
+  claim if after.footing is :wrecked(from) {
+    move == :sink and before.footing == :falling(from) and from - after.ship().height > 3 * meter
+  }
 }
