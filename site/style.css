@@ -96,7 +96,7 @@ kbd {
   container-type: size;
 
   &.over-handle { cursor: pointer; }
-  canvas { width: min(100cqw, 100cqh * 1250 / 712); touch-action: manipulation; }
+  canvas { display: block; width: min(100cqw, 100cqh * 1250 / 712); touch-action: manipulation; }
 }
 
 .stamp {

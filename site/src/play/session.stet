@@ -162,7 +162,7 @@ pub fn Session.advance(edit self, seconds: F64) {
 }
 
 // Ends a motion. A wreck or a finished sheet has one more to come.
-fn Session.follow_through(edit self, take ended: Style) {
+fn Session.follow_through(edit self, ended: Style) {
   from = @places()
   @motion = none
   if ended == :sinking and @voyage().footing == :steady { @events.push(:landed) }

@@ -34,14 +34,19 @@ pub view Board() {
   }
 
   <div class="board" class.over-handle={@is_over_handle}>
-    <Blueprint
-      marks={@backdrop + scene(game.session)}
-      role="img"
-      aria-label="The convoy and the mountain, in section"
+    // All that a pointer does here can also be done with the keys or the buttons.
+    <div
+      role="presentation"
       on.pointermove={if not event.touch { hover(handle_under(event)) }}
       on.pointerleave={hover(none)}
       on.click={press(event)}
-    />
+    >
+      <Blueprint
+        marks={@backdrop + scene(game.session)}
+        role="img"
+        aria-label="The convoy and the mountain, in section"
+      />
+    </div>
     if game.session.has_arrived() { <Stamp/> }
   </div>
   <p class="readout" role="status">{commentary(game.session, game.is_demonstrating)}</p>
