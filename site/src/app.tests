@@ -154,3 +154,13 @@ test "muting is remembered" {
   tab.click("Unmute")
   expect tab.is_visible("Mute")
 }
+
+test "a held key sails on until it's let go" {
+  tab = open_sheet(9)
+  tab.press("2")
+  tab.key_down("left")
+  wait(550ms)
+  tab.key_up("left")
+  wait(2s)
+  expect is_inked(tab, 6.5, 1.55)
+}

@@ -13,6 +13,9 @@ test "a proposal has the meeting level, and what each side gains or loses" {
   marks = proposal(read_plan("..A.\n....\n....\n1...\n#.._"), 1)
   expect words(marks) == ["2.5 m", "+1.5 m", "-1.5 m"]
   expect dashed_lines(marks) == ["M84 572H1236"]
+
+  // Both arrowheads have their tips on that line.
+  expect marks.count(mark => mark is :shape(it) and it.outline.contains(" 572l")) == 2
 }
 
 test "a refusal has a reason, and no dashed line" {
