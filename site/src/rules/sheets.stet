@@ -29,7 +29,7 @@ pub const sheets: List<Sheet> = [
     title: "Order of Works",
     notes: [
       "A basin comes down by as much as the ship goes up. This is not a defect.",
-      "The higher basin is tempting. It will be worth more later.",
+      "The sluice may be aimed at either basin. The higher one will be worth more later.",
     ],
     plan: """
       ........BBB.....
