@@ -24,6 +24,18 @@ pub proof fn a_sluice_is_a_fair_trade(before: Voyage, partner: Size, after: Voya
   }
 }
 
+// Neither side passes through rock or a bridge, even if it would come out clear on the far side.
+pub proof fn a_glide_is_clear_all_the_way(before: Voyage, partner: Size, after: Voyage) {
+  require before.after(:open_sluice(partner)) == after
+
+  claim every index, body in before.bodies {
+    to = after.bodies[index].height
+    every height in min(body.height, to)..=max(body.height, to) {
+      body.has_room_at(before.terrain, height)
+    }
+  }
+}
+
 // A sluice opens just when a meeting was offered, and both go to the heights in that offer.
 pub proof fn a_sluice_keeps_to_its_offer(before: Voyage, partner: Size) {
   require before.footing is not :wrecked(_)

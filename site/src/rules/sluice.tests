@@ -13,6 +13,12 @@ test "neither side is driven into the ground or a bridge" {
   expect offer_in("=...A\n.....\n1..._") == :refused(:ship_blocked)
 }
 
+test "neither side passes through a bridge, though there's room beyond it" {
+  shaft = ".....\n".repeat(8)
+  expect offer_in("....A\n{shaft}=....\n.....\n.....\n1..._") == :refused(:ship_blocked)
+  expect offer_in("AAAAA\n....=\n{shaft}1..._") == :refused(:partner_blocked)
+}
+
 test "a basin is in view if any part of it is" {
   voyage = read_plan("""
     AAAA

@@ -7,6 +7,7 @@ pub type Material = rock | steel
 
 // A solid stretch of one column.
 pub data Block { column: Column, bottom: Height, top: Height, material: Material = :rock }
+  where bottom < top
 
 // The stretch of quay where the convoy has to end up.
 pub data Harbor { first: Column, last: Column, level: Height }
@@ -18,6 +19,13 @@ pub data Spot { column: Column, height: Height }
 
 // Sight lines run this far above a keel, so that they clear the ground that a ship rests on.
 pub const eye_level = meter / 2
+
+// Whether rock or a bridge fills the unit of height just above this one.
+pub spec fn Terrain.is_solid(self, column: Int, height: Int) -> Bool {
+  any block in @blocks {
+    block.column == column and block.bottom <= height < block.top
+  }
+}
 
 // Whether the columns from `first` to `last` are empty between two heights.
 pub fn Terrain.is_clear(self, first: Column, last: Column, bottom: Int, top: Int) -> Bool {
