@@ -7,9 +7,10 @@ must not panic
 
 pub type Kind = ship | basin
 
-// A body covers the columns from `first` to `last`. A ship's height is its keel's, and a basin's is
-// its floor's.
-pub data Body { kind: Kind, first: Column, last: Column, height: Height } where first <= last
+// A body covers the columns from `first` to `last`, and a ship covers just one. A ship's height is
+// its keel's, and a basin's is its floor's.
+pub data Body { kind: Kind, first: Column, last: Column, height: Height }
+  where first <= last and (kind == :basin or first == last)
 
 pub fn ship_at(column: Column, height: Height) -> Body {
   Body { kind: :ship, first: column, last: column, height }

@@ -1,7 +1,8 @@
 // What a player can rely on in any position on any sheet.
-import ./height { meter }
+import ./body { ship_at }
+import ./height { meter, sheet_columns }
 import ./terrain { Spot }
-import ./voyage { Move, Voyage }
+import ./voyage { Heading, Move, Voyage }
 
 pub proof fn a_sluice_is_a_fair_trade(before: Voyage, partner: Size, after: Voyage) {
   require before.after(:open_sluice(partner)) == after
@@ -59,6 +60,64 @@ pub proof fn anything_in_view_will_trade(voyage: Voyage, partner: Size, seen: Sp
   require ship.can_glide(voyage.terrain, sum - sum / 2) and other.can_glide(voyage.terrain, sum / 2)
 
   claim voyage.offer(partner) is :meeting(_, _)
+}
+
+spec fn column_ahead(voyage: Voyage, heading: Heading) -> Int {
+  if heading == :left { voyage.ship().first - 1 } else { voyage.ship().first + 1 }
+}
+
+// A steady ship can sail just when the next column is on the sheet, and has room for it.
+pub proof fn a_ship_sails_wherever_it_has_room(voyage: Voyage, heading: Heading) {
+  spec (column, height) = (column_ahead(voyage, heading), voyage.ship().height)
+
+  claim (voyage.after(:sail(heading)) is not none)
+    == (voyage.footing == :steady
+      and 0 <= column < sheet_columns
+      and ship_at(column, height).has_room_at(voyage.terrain, height))
+}
+
+pub proof fn a_ship_sails_one_column(before: Voyage, heading: Heading, after: Voyage) {
+  require before.after(:sail(heading)) == after
+
+  claim after.helm == before.helm and after.ship().first == column_ahead(before, heading)
+}
+
+// A ship sinks just when it's falling, and goes straight down.
+pub proof fn a_fall_goes_straight_down(before: Voyage) {
+  claim match before.after(:sink) {
+    some(after) => before.footing is :falling(_)
+      and after.helm == before.helm
+      and after.ship().first == before.ship().first
+    none => before.footing is not :falling(_)
+  }
+}
+
+// A ship that sails or sinks goes down a meter, unless it comes to a surface first.
+pub proof fn a_fall_stops_at_the_first_surface(before: Voyage, move: Move, after: Voyage) {
+  require move is :sail(_) | :sink
+  require before.after(move) == after
+
+  spec (column, from, to) = (after.ship().first, before.ship().height, after.ship().height)
+
+  claim from - meter <= to <= from
+  claim every height in to + 1..=from { not before.has_surface_at(column, height) }
+  claim (after.footing is :falling(_)) == not before.has_surface_at(column, to)
+  claim if after.footing is :falling(_) { to == from - meter }
+
+  prove every index, body in before.bodies { body.kind == :ship or after.bodies[index] == body }
+  prove before.has_surface_at(column, to) == after.has_surface_at(column, to)
+}
+
+// The helm passes from a steady ship to any other ship, and that moves nothing.
+pub proof fn the_helm_passes_to_any_other_ship(before: Voyage, ship: Size) {
+  spec is_other_ship =
+    ship < before.bodies.size and before.bodies[ship].kind == :ship and ship != before.helm
+
+  claim (before.after(:take_helm(ship)) is not none)
+    == (before.footing == :steady and is_other_ship)
+  claim if before.after(:take_helm(ship)) is some(after) {
+    after.helm == ship and after.bodies == before.bodies and after.footing == :steady
+  }
 }
 
 // A ship is never wrecked by a sluice, or by a drop that it's rated for.

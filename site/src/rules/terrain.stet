@@ -37,6 +37,7 @@ pub fn Terrain.is_clear(self, first: Column, last: Column, bottom: Int, top: Int
 // The highest solid surface at or below a spot. The foot of the sheet is solid too.
 pub fn Terrain.ground_below(self, spot: Spot) -> Height {
   claim result <= spot.height
+  claim result == 0 or any block in @blocks { block.column == spot.column and block.top == result }
   claim every block in @blocks {
     if block.column == spot.column and block.top <= spot.height { block.top <= result }
   }

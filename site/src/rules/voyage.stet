@@ -118,6 +118,8 @@ fn Voyage.sail(edit self, heading: Heading) -> Bool {
 }
 
 fn Voyage.sink(edit self) -> Bool {
+  claim if @footing is :falling(_) { not @has_surface_at(@ship().first, @ship().height) }
+
   :falling(from) = @footing else return false
   ship = @ship()
   floor = @floor_below(ship.spot())
@@ -147,9 +149,20 @@ fn Voyage.open_sluice(edit self, partner: Size) -> Bool {
   true
 }
 
+// Whether a ship would rest here: on the foot of the sheet, on rock or a bridge, or in a basin.
+pub spec fn Voyage.has_surface_at(self, column: Int, height: Int) -> Bool {
+  height == 0
+    or (any block in @terrain.blocks { block.column == column and block.top == height })
+    or (any body in @bodies {
+      body.kind == :basin and body.first <= column <= body.last and body.height == height
+    })
+}
+
 // The height at which a ship would land, if it fell from a spot.
 pub fn Voyage.floor_below(self, spot: Spot) -> Height {
   claim @terrain.ground_below(spot) <= result <= spot.height
+  claim @has_surface_at(spot.column, result)
+  claim every height in result + 1..=spot.height { not @has_surface_at(spot.column, height) }
 
   var floor = @terrain.ground_below(spot)
   for body in @bodies {

@@ -48,6 +48,12 @@ test "a basin catches a ship and carries it, but has no helm" {
   expect not voyage.make(:take_helm(1))
 }
 
+test "a basin between two meters catches a ship that's already falling" {
+  plan = "2..\n#..\n#AA\n#..\n#._\n#.1"
+  voyage = after(plan, [:open_sluice(2), :take_helm(1), :sail(:right), :sink, :sink, :sink])
+  expect voyage.ship() == ship_at(1, 3 * meter / 2) and voyage.footing == :wrecked(5 * meter)
+}
+
 test "a sluice in midair ends a fall that would have been a wreck" {
   plan = "1..\n#..\n#..\n#..\n#..\n#..\n#A_"
   voyage = after(plan, [:sail(:right), :sink, :sink, :sink, :open_sluice(1)])
