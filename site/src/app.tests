@@ -118,6 +118,17 @@ test "a wreck is recorded as a revision, which outlasts its undoing" {
     == ["Rev. A Patience fell 11 m. Now supplied in two parts."]
 }
 
+test "a revision names the ship that fell, and gives its drop and not its height" {
+  tab = open_sheet(6)
+  play(tab, "2 right right right right space down space")
+  expect heights(tab) == ["0 m", "10.5 m", "0 m"]
+  play(tab, "right")
+  wait(6s)
+  expect readout(tab) == "Aggregate fell 7.5 m, and is rated for 3 m. Kindly undo."
+  expect tab.texts(css(".revisions li"))
+    == ["Rev. A Aggregate fell 7.5 m. Now supplied in two parts."]
+}
+
 test "undoing a restart doesn't bring a wreck back" {
   tab = open_sheet(8)
   for _ in 0..2 {

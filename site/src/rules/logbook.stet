@@ -7,7 +7,11 @@ import ./voyage { Move, Voyage }
 // A wreck, as the drawing office prefers to think of it.
 pub data Revision { ship: Size, from: Height, site: Spot }
 
-pub fn Revision.drop(self) -> Height { @from - @site.height }
+pub fn Revision.drop(self) -> Height {
+  claim @site.height + result == @from
+
+  @from - @site.height
+}
 
 // No list can be this long, so no move is ever forgotten.
 const unlimited_steps = 1 << 56
@@ -29,9 +33,14 @@ pub fn Logbook.make(edit self, move: Move) -> Bool {
   claim result == (not (old @voyage).is_finished() and (old @voyage).after(move) is not none)
   claim if result { (old @voyage).after(move) == @voyage } else { identical(self, old self) }
 
-  // Each wreck gets one revision, and nothing else gets any.
-  claim @revisions.size
-    == old @revisions.size + (if result and @voyage.footing is :wrecked(_) { 1 } else { 0 })
+  // Each wreck gets one revision, which says which ship fell, from where and to where. Nothing
+  // else gets any, and the earlier ones stay as they were.
+  claim if result and @voyage.footing is :wrecked(from) {
+    site = Spot { column: @voyage.ship().first, height: @voyage.ship().height }
+    @revisions == old @revisions + [Revision { ship: old @voyage.helm, from, site }]
+  } else {
+    @revisions == old @revisions
+  }
 
   if @voyage.is_finished() { return false }
   next = @voyage.after(move) else return false
@@ -49,11 +58,17 @@ pub fn Logbook.make(edit self, move: Move) -> Bool {
 pub fn Logbook.can_undo(self) -> Bool { @history.can_undo() }
 pub fn Logbook.can_restart(self) -> Bool { @voyage != @start }
 
-pub fn Logbook.undo(edit self) { @history.undo(edit @voyage) }
+pub fn Logbook.undo(edit self) {
+  claim @revisions == old @revisions
+
+  @history.undo(edit @voyage)
+}
 
 // Starting over can be undone too. After a wreck, that leads back to before the fatal move, so the
 // only wreck that's ever in play is the latest revision.
 pub fn Logbook.restart(edit self) {
+  claim @voyage == @start and @revisions == old @revisions
+
   if not @can_restart() { return }
   if @voyage.footing is not :wrecked(_) { @history.record(@voyage) }
   @voyage = @start

@@ -1,6 +1,6 @@
 // What a player can rely on in any position on any sheet.
 import ./body { ship_at }
-import ./height { meter, sheet_columns }
+import ./height { Height, meter, sheet_columns }
 import ./terrain { Spot }
 import ./voyage { Heading, Move, Voyage }
 
@@ -127,4 +127,31 @@ pub proof fn only_a_long_fall_wrecks(before: Voyage, move: Move, after: Voyage) 
   claim if after.footing is :wrecked(from) {
     move == :sink and before.footing == :falling(from) and from - after.ship().height > 3 * meter
   }
+}
+
+// A fall is measured from the height at which the ship sailed off, until it lands or opens a
+// sluice.
+pub proof fn a_fall_is_measured_from_its_start(before: Voyage, move: Move, after: Voyage) {
+  require before.after(move) == after
+
+  claim if after.footing is :falling(from) {
+    match move {
+      :sail(_) => from == before.ship().height
+      :sink => before.footing == :falling(from)
+      else => false
+    }
+  }
+}
+
+pub proof fn a_long_fall_wrecks(before: Voyage, from: Height, after: Voyage) {
+  require before.footing == :falling(from) and before.after(:sink) == after
+  require before.has_surface_at(after.ship().first, after.ship().height)
+
+  claim (after.footing == :wrecked(from)) == (from - after.ship().height > 3 * meter)
+}
+
+pub proof fn nothing_moves_after_a_wreck(voyage: Voyage, move: Move) {
+  require voyage.footing is :wrecked(_)
+
+  claim voyage.after(move) is none
 }
