@@ -1,4 +1,5 @@
 import ./body { ship_at }
+import ./sheets { sheets }
 
 test "a plan gives the ships in order, then the basins, and the terrain" {
   voyage = read_plan("""
@@ -15,4 +16,32 @@ test "a plan gives the ships in order, then the basins, and the terrain" {
     Block { column: 5, bottom: 0, top: 2 * meter },
     Block { column: 4, bottom: 3 * meter, top: 4 * meter, material: :steel },
   ]
+}
+
+fn cell_at(voyage: Voyage, column: Int, height: Int) -> u8 {
+  for block in voyage.terrain.blocks {
+    if block.column == column and block.bottom <= height < block.top {
+      return if block.material == :rock { '#' } else { '=' }
+    }
+  }
+
+  for index, body in voyage.bodies {
+    if body.first <= column <= body.last and body.height == height {
+      return if body.kind == :ship { "1234"[index] } else { "ABCDEF"[index - voyage.ship_count()] }
+    }
+  }
+
+  harbor = voyage.terrain.harbor
+  if harbor.first <= column <= harbor.last and harbor.level == height { '_' } else { '.' }
+}
+
+// A ship that the reader missed would be left behind by a method that still seemed to finish.
+test "every sheet has just what its plan shows, cell for cell" {
+  plan = sheets[each(0..sheets.size)].plan
+  (voyage, lines) = (read_plan(plan), plan.lines())
+  for index, line in lines {
+    for column, cell in line.bytes {
+      expect cell_at(voyage, column, (lines.size - 1 - index) * meter) == cell
+    }
+  }
 }

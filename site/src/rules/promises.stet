@@ -155,3 +155,11 @@ pub proof fn nothing_moves_after_a_wreck(voyage: Voyage, move: Move) {
 
   claim voyage.after(move) is none
 }
+
+// A sheet is finished just when every ship is on the quay, and none is falling or wrecked.
+pub proof fn the_whole_convoy_has_to_arrive(voyage: Voyage) {
+  claim voyage.is_finished()
+    == (voyage.footing == :steady and every body in voyage.bodies {
+      body.kind == :basin or voyage.terrain.is_on_quay(body.spot())
+    })
+}

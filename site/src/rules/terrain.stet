@@ -27,6 +27,11 @@ pub spec fn Terrain.is_solid(self, column: Int, height: Int) -> Bool {
   }
 }
 
+// A ship that's over the harbor, or under it, hasn't arrived.
+pub spec fn Terrain.is_on_quay(self, spot: Spot) -> Bool {
+  @harbor.first <= spot.column <= @harbor.last and spot.height == @harbor.level
+}
+
 // Whether the columns from `first` to `last` are empty between two heights.
 pub fn Terrain.is_clear(self, first: Column, last: Column, bottom: Int, top: Int) -> Bool {
   @blocks.all(

@@ -46,6 +46,12 @@ pub fn Voyage.ship(self) -> Body { @bodies[@helm] }
 pub fn Voyage.ship_count(self) -> Size { @bodies.count(body => body.kind == :ship) }
 
 pub fn Voyage.is_berthed(self, index: Size) -> Bool {
+  claim result
+    == (index < @bodies.size
+      and @bodies[index].kind == :ship
+      and @terrain.is_on_quay(@bodies[index].spot())
+      and not (index == @helm and @footing is :falling(_) | :wrecked(_)))
+
   body = @bodies.get(index) else return false
   if body.kind != :ship or (index == @helm and @footing != :steady) { return false }
   harbor = @terrain.harbor
@@ -68,6 +74,12 @@ pub fn Voyage.is_finished(self) -> Bool {
 pub fn Voyage.make(edit self, move: Move) -> Bool {
   claim result or identical(self, old self)
   claim @terrain == old @terrain and @bodies.size == old @bodies.size
+
+  // No ship leaves the convoy, and no basin changes its shape or moves sideways.
+  claim every i, body in old @bodies {
+    @bodies[i].kind == body.kind
+      and (body.kind == :ship or (@bodies[i].first, @bodies[i].last) == (body.first, body.last))
+  }
 
   // The vessel is not rated for jumping: without a sluice, nothing gains any height.
   claim if move is not :open_sluice(_) {
