@@ -1,8 +1,8 @@
 // The line under the drawing, which says in words what the drawing shows.
-import ../rules/budget { is_out_of_height }
+import ../rules/budget { is_finished_by, is_out_of_height, the_warning_is_never_a_false_alarm }
 import ../rules/height { Height, drop_in_meters, in_meters }
 import ../rules/names { name_of }
-import ../rules/voyage { Voyage, rated_drop }
+import ../rules/voyage { Move, Voyage, rated_drop }
 import ./session { Session }
 
 pub fn commentary(session: Session, is_demonstrating: Bool) -> Text {
@@ -19,6 +19,10 @@ pub fn commentary(session: Session, is_demonstrating: Bool) -> Text {
 
 // A falling ship is left to finish its fall before it's told.
 pub fn is_hopeless(session: Session) -> Bool {
+  claim every moves: List<Move> { not (result and is_finished_by(session.voyage(), moves)) } by {
+    the_warning_is_never_a_false_alarm(session.voyage(), moves)
+  }
+
   not session.is_falling() and is_out_of_height(session.voyage())
 }
 

@@ -1,7 +1,9 @@
+import ./body { Body, ship_at }
+import ./height { meter }
 import ./method { moves_of }
 import ./plan { read_plan }
 import ./sheets { sheets }
-import ./voyage { Move }
+import ./terrain { Harbor, Terrain }
 
 test "no method is ever called hopeless, even one with nothing to spare" {
   sheet = sheets[each(0..sheets.size)]
@@ -18,4 +20,13 @@ test "no move adds to the height that's available" (sheet: u8, choices: List<(u8
     _ = voyage.make(moves[kind % 5])
     expect height_available(voyage) <= before
   }
+}
+
+test "the warning comes as soon as the two highest are a unit short of two berths" {
+  shortfall = each(0, 1)
+  terrain = Terrain { blocks: [], harbor: Harbor { first: 9, last: 9, level: 5 * meter } }
+  basin = Body { kind: :basin, first: 4, last: 5, height: 7 * meter - shortfall }
+  voyage = Voyage.begin(terrain, [ship_at(0, meter), ship_at(1, 3 * meter), basin])
+    else panic("there's room")
+  expect is_out_of_height(voyage) == (shortfall == 1)
 }
