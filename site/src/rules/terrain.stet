@@ -3,6 +3,8 @@ import ./height { Column, Height, meter }
 
 must not panic
 
+part proofs/terrain
+
 pub type Material = rock | steel
 
 // A solid stretch of one column.
@@ -55,7 +57,31 @@ pub fn Terrain.ground_below(self, spot: Spot) -> Height {
   ground
 }
 
+// Whether a sight line is in this block, or on its edge, when it has gone part/whole of its way.
+// It runs from the middle of one column to the middle of another, half a meter above each spot.
+pub spec fn Block.touches_line(self, from: Spot, to: Spot, part: Int, whole: Int) -> Bool {
+  // These are in half columns and units of height, times `whole`, so that nothing is rounded.
+  x = (2 * from.column + 1) * whole + 2 * (to.column - from.column) * part
+  y = (from.height + meter / 2) * whole + (to.height - from.height) * part
+  whole > 0
+    and 0 <= part <= whole
+    and 2 * @column * whole <= x <= 2 * (@column + 1) * whole
+    and @bottom * whole <= y <= @top * whole
+}
+
+pub spec fn Block.meets_line(self, from: Spot, to: Spot) -> Bool {
+  any whole: Int {
+    any part: Int { @touches_line(from, to, part, whole) }
+  }
+}
+
 pub fn Terrain.is_in_view(self, from: Spot, to: Spot) -> Bool {
+  claim result == every block in @blocks { not block.meets_line(from, to) }
+
+  prove every block in @blocks { block.hides(from, to) == block.meets_line(from, to) } by {
+    a_block_hides_what_it_meets(block, from, to)
+  }
+
   not @blocks.any(block => block.hides(from, to))
 }
 

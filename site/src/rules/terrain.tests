@@ -1,3 +1,5 @@
+import random
+
 // A pillar 4 m high stands in column 2, with a beam over it from 7 m to 8 m.
 const gateway = Terrain {
   blocks: [
@@ -47,4 +49,57 @@ test "a sight line agrees with walking along it" (a: NearColumn, b: Row, c: Near
   }
 
   expect gateway.is_in_view(at(a, b), at(c, d)) == not is_hidden
+}
+
+test "a single unit of height decides whether a line clears a corner" {
+  // This line comes to the pillar's top left corner exactly.
+  (from, to) =
+    (Spot { column: 0, height: 19 * meter / 8 }, Spot { column: 4, height: 43 * meter / 8 })
+  expect not gateway.is_in_view(from, to) and not gateway.is_in_view(to, from)
+
+  raised = Spot { ..from, height: from.height + 1 }
+  expect gateway.is_in_view(raised, to) and gateway.is_in_view(to, raised)
+}
+
+// Follows a line half a column at a time, and asks which heights it covers in each.
+fn is_hidden_by(block: Block, from: Spot, to: Spot) -> Bool {
+  steps = max(2 * (to.column - from.column).abs(), 1)
+  for step in 0..steps {
+    column = from.column + (step + 1) / 2 * (to.column - from.column).clamp(-1, 1)
+    near = (from.height + meter / 2) * steps + (to.height - from.height) * step
+    far = near + to.height - from.height
+    if column != block.column { continue }
+    if block.bottom * steps <= max(near, far) and min(near, far) <= block.top * steps {
+      return true
+    }
+  }
+
+  false
+}
+
+// Quarter meters often graze a corner, and a unit either way just misses or just hits.
+fn drawn_spot(edit rng: random.Rng) -> Spot {
+  near_quarter = (1 + rng.below(68)) * meter / 4 + rng.below(3) - 1
+  height = if rng.below(4) == 0 { rng.below(17 * meter) } else { near_quarter }
+  Spot { column: rng.below(16), height }
+}
+
+test "clear view agrees with a model, on any terrain and between whole meters" (seed: u32) {
+  var rng = random.new(seed), blocks = List<Block>()
+  for _ in 0..rng.below(8) {
+    bottom = rng.below(15) * meter
+    material: Material = if rng.below(2) == 0 { :rock } else { :steel }
+    blocks.push(Block {
+      column: rng.below(16),
+      bottom,
+      top: bottom + (1 + rng.below(4)) * meter,
+      material,
+    })
+  }
+
+  terrain = Terrain { ..gateway, blocks }
+  for _ in 0..300 {
+    (from, to) = (drawn_spot(edit rng), drawn_spot(edit rng))
+    expect terrain.is_in_view(from, to) == not blocks.any(block => is_hidden_by(block, from, to))
+  }
 }
