@@ -32,6 +32,7 @@ pub fn Logbook.new(start: Voyage) -> Logbook { Logbook { voyage: start, start } 
 pub fn Logbook.make(edit self, move: Move) -> Bool {
   claim result == (not (old @voyage).is_finished() and (old @voyage).after(move) is not none)
   claim if result { (old @voyage).after(move) == @voyage } else { identical(self, old self) }
+  claim @start == old @start
 
   // Each wreck gets one revision, which says which ship fell, from where and to where. Nothing
   // else gets any, and the earlier ones stay as they were.
@@ -59,7 +60,8 @@ pub fn Logbook.can_undo(self) -> Bool { @history.can_undo() }
 pub fn Logbook.can_restart(self) -> Bool { @voyage != @start }
 
 pub fn Logbook.undo(edit self) {
-  claim @revisions == old @revisions
+  claim @revisions == old @revisions and @start == old @start
+  claim if not (old self).can_undo() { identical(self, old self) }
 
   @history.undo(edit @voyage)
 }
@@ -67,21 +69,69 @@ pub fn Logbook.undo(edit self) {
 // Starting over can be undone too. After a wreck, that leads back to before the fatal move, so the
 // only wreck that's ever in play is the latest revision.
 pub fn Logbook.restart(edit self) {
-  claim @voyage == @start and @revisions == old @revisions
+  claim @voyage == old @start and @start == old @start and @revisions == old @revisions
 
   if not @can_restart() { return }
   if @voyage.footing is not :wrecked(_) { @history.record(@voyage) }
   @voyage = @start
 }
 
-// Any move can be undone, even one that wrecks a ship or finishes the sheet.
-pub proof fn undo_takes_back_a_move(before: Logbook, move: Move) {
-  require move != :sink
-  claim made_and_undone(before, move).voyage == before.voyage
+// The position, and every earlier one that undoing would lead back through, as a single value.
+fn Logbook.trail(self) -> undo.History<Voyage> {
+  var steps = @history
+  steps.record(@voyage)
+  steps
 }
 
-fn made_and_undone(take logbook: Logbook, move: Move) -> Logbook {
-  if logbook.make(move) { logbook.undo() }
+// So once a trail is restored, any number of further undos go where they would have gone before.
+pub proof fn equal_trails_unwind_alike(one: Logbook, other: Logbook) {
+  require identical(one.trail(), other.trail())
+
+  claim one.voyage == other.voyage and one.can_undo() == other.can_undo()
+  claim identical(undone(one).trail(), undone(other).trail())
+}
+
+// Any move can be undone, even one that finishes the sheet.
+pub proof fn undo_takes_back_a_move(before: Logbook, move: Move) {
+  require move != :sink
+
+  claim if made(before, move) is some(after) { undo_leads_to(after, before) }
+}
+
+// However far a fall has got, and even if it has ended in a wreck, an undo leads to the same place.
+pub proof fn undo_takes_back_a_whole_fall(before: Logbook) {
+  require before.can_undo()
+
+  claim if made(before, :sink) is some(after) { undo_leads_to(after, undone(before)) }
+}
+
+pub proof fn undo_takes_back_a_restart(before: Logbook) {
+  require before.can_restart()
+
+  claim if before.voyage.footing is not :wrecked(_) {
+    undo_leads_to(restarted(before), before)
+  } else if before.can_undo() {
+    undo_leads_to(restarted(before), undone(before))
+  }
+}
+
+spec fn undo_leads_to(from: Logbook, to: Logbook) -> Bool {
+  from.can_undo()
+    and undone(from).voyage == to.voyage
+    and identical(undone(from).trail(), to.trail())
+}
+
+fn made(take logbook: Logbook, move: Move) -> Logbook? {
+  if logbook.make(move) { logbook } else { none }
+}
+
+fn undone(take logbook: Logbook) -> Logbook {
+  logbook.undo()
+  logbook
+}
+
+fn restarted(take logbook: Logbook) -> Logbook {
+  logbook.restart()
   logbook
 }
 

@@ -1,3 +1,4 @@
+import random
 import ./height { meter }
 import ./method { moves_of }
 import ./plan { read_plan }
@@ -49,4 +50,98 @@ test "thousands of moves and a restart can all be undone" {
   }
 
   expect steps == 3002
+}
+
+type Step = make(Move) | restart | undo
+
+// What a logbook should hold, kept in plain lists.
+data Model { start: Voyage, now: Voyage, earlier: List<Voyage> = [], wrecks: List<Revision> = [] }
+
+// Takes a step in both, and compares them.
+fn take_step(edit logbook: Logbook, edit model: Model, step: Step) {
+  match step {
+    :make(move) => expect logbook.make(move) == model.make(move)
+    :restart => {
+      logbook.restart()
+      if model.now != model.start and model.now.footing is not :wrecked(_) {
+        model.earlier.push(model.now)
+      }
+
+      model.now = model.start
+    }
+    :undo => {
+      logbook.undo()
+      if model.earlier.pop() is some(position) { model.now = position }
+      expect logbook.voyage.footing is not :wrecked(_)
+    }
+  }
+
+  expect logbook.voyage == model.now and logbook.revisions == model.wrecks
+  expect logbook.can_undo() == (model.earlier.size > 0)
+  expect logbook.can_restart() == (model.now != model.start)
+}
+
+fn Model.make(edit self, move: Move) -> Bool {
+  if @now.is_finished() { return false }
+  next = @now.after(move) else return false
+  if move != :sink { @earlier.push(@now) }
+  @now = next
+
+  // The fall began at the height that an undo would go back to.
+  if @now.footing is :wrecked(_) {
+    from = @earlier[@earlier.size - 1].ship().height
+    @wrecks.push(Revision { ship: @now.helm, from, site: @now.ship().spot() })
+  }
+
+  true
+}
+
+// Most falls are left to run on, or few would end in a wreck.
+fn drawn_step(edit rng: random.Rng, voyage: Voyage) -> Step {
+  if voyage.footing is :falling(_) and rng.below(6) > 0 { return :make(:sink) }
+  body = rng.below(voyage.bodies.size)
+  match rng.below(24) {
+    0 => :restart
+    1..=4 => :undo
+    5..=9 => :make(:open_sluice(body))
+    10..=11 => :make(:take_helm(body))
+    12 => :make(:sink)
+    13..=16 => :make(:sail(:left))
+    else => :make(:sail(:right))
+  }
+}
+
+// Plays some of a method, goes on at random, and then undoes it all. Returns each drawn step, with
+// the position that it was taken in.
+fn play_and_unwind(seed: Int) -> List<(Voyage, Step)> {
+  var rng = random.new(seed), taken = List<(Voyage, Step)>()
+  sheet = sheets[seed % sheets.size]
+  (start, method) = (read_plan(sheet.plan), moves_of(sheet))
+  var logbook = Logbook(start), model = Model { start, now: start }
+  played = if rng.below(4) == 0 { method.size } else { rng.below(method.size) }
+  for move in method[..played] { take_step(edit logbook, edit model, :make(move)) }
+  for _ in 0..150 {
+    step = drawn_step(edit rng, model.now)
+    taken.push((model.now, step))
+    take_step(edit logbook, edit model, step)
+  }
+
+  while model.earlier.size > 0 { take_step(edit logbook, edit model, :undo) }
+  expect logbook.voyage == start
+  taken
+}
+
+test "any mix of moves, falls, wrecks, restarts and undos unwinds to the start" (seed: u32) {
+  _ = play_and_unwind(seed)
+}
+
+test "the drawn mixes undo and restart in midair, after a wreck and at the finish" {
+  var taken = List<(Voyage, Step)>()
+  for seed in 0..48 { taken += play_and_unwind(seed) }
+  for wanted in [Step.undo, :restart] {
+    positions = taken.filter(((_, step)) => step == wanted).map(((voyage, _)) => voyage)
+    expect positions.any(voyage => voyage.footing is :falling(_))
+    expect positions.any(voyage => voyage.footing is :wrecked(_) and voyage.helm > 0)
+    expect positions.any(voyage => voyage.is_finished())
+  }
 }
