@@ -59,6 +59,12 @@ pub fn Session.is_gliding(self) -> Bool { @motion?.style is some(:gliding(_, _))
 pub fn Session.partner(self) -> Size? {
   voyage = @voyage()
   if @is_gliding() or voyage.is_finished() or @is_wrecked() { return none }
+
+  // A sluice that's waiting is the next to open, so the dashed line has to stay with it.
+  for move in @waiting {
+    if move is :open_sluice(partner) { return partner }
+  }
+
   if @hovered_partner is not none { return @hovered_partner }
   @chosen_partner else likeliest_partner(voyage)
 }

@@ -1,7 +1,12 @@
+import random
+import ../drawing/marks { Mark }
+import ../drawing/reading { outlines }
 import ../rules/body { ship_at }
 import ../rules/height { meter }
+import ../rules/method { moves_of }
 import ../rules/plan { read_plan }
 import ../rules/sheets { sheets }
+import ./scene { scene }
 
 pub fn run(edit session: Session, seconds: F64) {
   for _ in 0..(seconds * 100.0).round().to_int_clamped() { session.advance(0.01) }
@@ -91,39 +96,187 @@ test "a double press opens one sluice" {
   expect session.voyage().sluices == 1
 }
 
-type Input = press(Heading) | lift(Heading) | aim(Turn) | helm(u8) | sluice | hold | undo | restart
+type Input =
+  | press(Heading)
+  | lift(Heading)
+  | aim(Turn)
+  | hover(Size?)
+  | pick(Size)
+  | helm(Size)
+  | sluice
+  | hold
+  | undo
+  | restart
+  | frame
 
 fn give(edit session: Session, input: Input) {
   match input {
     :press(heading) => session.sail(heading)
     :lift(heading) => session.release(heading)
     :aim(turn) => session.aim(turn)
-    :helm(ship) => session.take_helm(ship % 5)
+    :hover(partner) => session.hover(partner)
+    :pick(partner) => session.pick(partner)
+    :helm(ship) => session.take_helm(ship)
     :sluice => session.open_sluice()
     :hold => session.hold_fall()
     :undo => session.undo()
     :restart => session.restart()
+
+    // The page only keeps time while the session is busy.
+    :frame => if session.is_busy() { session.advance(0.15) }
   }
 }
 
-test "whatever came before, a sluice ends at the level that was on show" (
-  sheet: u8,
-  inputs: List<(Input, u8)>,
-) {
-  var session = Session(read_plan(sheets[Int(sheet) % sheets.size].plan))
-  for (input, pause) in inputs {
-    give(edit session, input)
-    for _ in 0..pause % 6 { session.advance(0.15) }
+fn drawn_input(edit rng: random.Rng, voyage: Voyage) -> Input {
+  body = rng.below(voyage.bodies.size)
+  heading: Heading = if rng.below(3) == 0 { :left } else { :right }
+  match rng.below(40) {
+    0 => :restart
+    1..=2 => :undo
+    3..=4 => :helm(rng.below(5))
+    5..=6 => :hold
+    7..=8 => :lift(heading)
+    9..=15 => :press(heading)
+    16..=18 => :aim(Turn.all[rng.below(2)])
+    19..=20 => :hover(body)
+    21 => :hover(none)
+    22..=24 => :pick(body)
+    25..=28 => :sluice
+    else => :frame
+  }
+}
+
+// These three give places down the paper.
+fn y_for(height: Int) -> F64 { 662.0 - 36.0 * F64(height) / F64(meter) }
+
+fn dashed_line(session: Session) -> F64? {
+  lines = outlines(scene(session), :dashed)
+  expect lines.size <= 1
+  (try (try (try lines.first()).strip_prefix("M84 ")).strip_suffix("H1236")).to_float()
+}
+
+fn drawn_level(marks: [Mark], voyage: Voyage, body: Size) -> F64 {
+  basin = body - voyage.ship_count()
+  for mark in marks {
+    :label(label) = mark else continue
+    if basin < 0 and label.text == "{body + 1}" { return label.at.y + 10.0 }
+    if basin >= 0 and label.text.starts_with("BASIN {Char("ABCDEF"[basin])}") {
+      return label.at.y - 21.0
+    }
   }
 
-  // A sluice that's already waiting was promised by an earlier line.
-  if session.waiting.any(move => move is :open_sluice(_)) { return }
-  :meeting(level, _) = session.voyage().offer(session.partner() else return) else return
-  session.open_sluice()
-  for _ in 0..50 {
-    if session.is_gliding() { expect session.voyage().ship().height == level }
-    session.advance(0.2)
+  panic("a body isn't on the drawing")
+}
+
+// This is a few units of height, on the paper.
+const hair = 0.000_000_1
+
+// Gives an input. If a sluice opens, its line must have been on show the moment before.
+fn give_and_watch(edit session: Session, input: Input) -> ignorable Bool {
+  before = copy session
+  give(edit session, input)
+  if not session.take_events().any(event => event is :traded(_, _, _)) {
+    expect input == :undo or session.voyage().sluices <= before.voyage().sluices
+    return false
   }
+
+  expect dashed_line(before) == y_for(session.voyage().ship().height)
+  true
+}
+
+// Follows a glide that has just begun. The line stays put, the picture gains no height and loses
+// none, and both sides come to rest on the line.
+fn watch_glide(edit session: Session, line: F64) {
+  some(:gliding(ship, partner)) = session.motion?.style else panic("nothing is gliding")
+  voyage = copy session.voyage()
+  loop {
+    marks = scene(session)
+    (ship_y, partner_y) = (drawn_level(marks, voyage, ship), drawn_level(marks, voyage, partner))
+    expect (ship_y - line).is_near(line - partner_y, hair)
+    if not session.is_gliding() {
+      expect ship_y.is_near(line, hair)
+      return
+    }
+
+    expect outlines(marks, :dashed) == ["M84 {line}H1236"]
+    give(edit session, :frame)
+  }
+}
+
+// A sluice waits for the moves that were ordered before it, and lapses if they change the ship's
+// height, finish the sheet or end the offer.
+fn would_lapse(session: Session, partner: Size) -> Bool {
+  var voyage = copy session.voyage()
+  for move in session.waiting {
+    if not voyage.make(move) { continue }
+    if move is :open_sluice(_) { return false }
+    if voyage.is_finished() or voyage.ship().height != session.voyage().ship().height {
+      return true
+    }
+  }
+
+  voyage.offer(partner) is :refused(_)
+}
+
+// Orders a sluice by key or by pointer, and keeps hands off. Returns whether it opened.
+fn try_the_line(take session: Session, is_picked: Bool) -> Bool {
+  line = if session.is_gliding() { none } else { dashed_line(session) }
+  expect session.can_open_sluice() == (line is not none)
+  level = line else return false
+  partner = session.partner() else panic("a line has no partner")
+  is_due = not would_lapse(session, partner)
+
+  var has_opened = give_and_watch(edit session, if is_picked { :pick(partner) } else { :sluice })
+  while not has_opened and session.motion is not none {
+    has_opened = give_and_watch(edit session, :frame)
+  }
+
+  expect has_opened == is_due
+  if has_opened { watch_glide(edit session, level) }
+  has_opened
+}
+
+// Plays some of a method and goes on at random, trying the line on a copy after each input.
+// Returns the sessions in which that opened a sluice.
+fn play_and_try_lines(seed: Int) -> List<Session> {
+  var rng = random.new(seed), opened = List<Session>()
+  sheet = sheets[seed % sheets.size]
+  method = moves_of(sheet)
+  var session = Session(read_plan(sheet.plan))
+  for move in method[..rng.below(method.size)] { expect session.logbook.make(move) }
+  session.advance(0.0)
+  for _ in 0..40 {
+    give_and_watch(edit session, drawn_input(edit rng, session.voyage()))
+    if try_the_line(session, rng.below(2) == 0) { opened.push(session) }
+    pause = if rng.below(3) == 0 { rng.below(10) } else { 0 }
+    for _ in 0..pause { give_and_watch(edit session, :frame) }
+  }
+
+  opened
+}
+
+test "whatever came before, a sluice ends at the dashed line that was on show" (seed: u32) {
+  _ = play_and_try_lines(seed)
+}
+
+test "the drawn sluices open in midair, under the pointer, and behind other orders" {
+  var opened = List<Session>()
+  for seed in 0..48 { opened += play_and_try_lines(seed) }
+  expect opened.any(session => session.is_falling() and not session.is_fall_held)
+  expect opened.any(session => session.is_fall_held)
+  expect opened.any(session => session.hovered_partner is not none)
+  expect opened.any(session => session.waiting.any(move => move is :sail(_)))
+  expect opened.any(session => session.waiting.any(move => move is :open_sluice(_)))
+}
+
+test "the dashed line stays with a sluice that's waiting its turn" {
+  var session = Session(read_plan(sheets[1].plan))
+  tap(edit session, :right)
+  session.open_sluice()
+  give(edit session, each(Input.hover(2), Input.aim(:higher), Input.pick(2)))
+  expect dashed_line(session) == y_for(4 * meter)
+  run(edit session, 3.0)
+  expect session.voyage().ship().height == 4 * meter
 }
 
 test "a convoy that has arrived spreads out along the quay" {
