@@ -146,6 +146,27 @@ fn drawn_input(edit rng: random.Rng, voyage: Voyage) -> Input {
   }
 }
 
+test "whatever a player does, undoing it all brings the picture back to the start" (seed: u32) {
+  var rng = random.new(seed)
+  start = read_plan(sheets[Int(seed) % sheets.size].plan)
+  var session = Session(start)
+  for _ in 0..100 {
+    give(edit session, drawn_input(edit rng, session.voyage()))
+    for _ in 0..rng.below(8) { give(edit session, :frame) }
+  }
+
+  // No order or fall may go on by itself after an undo, however long the player waits.
+  while session.logbook.can_undo() {
+    session.undo()
+    position = copy session.voyage()
+    for _ in 0..rng.below(8) { give(edit session, :frame) }
+    expect session.voyage() == position
+  }
+
+  run(edit session, 1.0)
+  expect session.voyage() == start and session.places() == start.bodies.map(place_of)
+}
+
 // These three give places down the paper.
 fn y_for(height: Int) -> F64 { 662.0 - 36.0 * F64(height) / F64(meter) }
 
