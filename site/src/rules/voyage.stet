@@ -87,6 +87,7 @@ pub fn Voyage.make(edit self, move: Move) -> Bool {
   }
 
   // Nothing moves but the ship that has the helm, and its partner in a sluice.
+  claim move is :take_helm(_) or @helm == old @helm
   claim every i in 0..@bodies.size {
     i == @helm or move == :open_sluice(i) or @bodies[i] == (old @bodies)[i]
   }
@@ -94,6 +95,9 @@ pub fn Voyage.make(edit self, move: Move) -> Bool {
   // No move makes height out of nothing, and a sluice loses none.
   claim total_height(@bodies) <= total_height(old @bodies)
   claim if move is :open_sluice(_) { total_height(@bodies) == total_height(old @bodies) }
+
+  // A result is the number of sluices that were opened.
+  claim @sluices == old @sluices + (if result and move is :open_sluice(_) { 1 } else { 0 })
 
   match move {
     :take_helm(ship) => @take_helm(ship)
