@@ -32,20 +32,6 @@ spec fn Axis.enters_in_time(self, other: Axis) -> Bool {
   @near <= @reach and 0 <= @far and other.reach * @near <= @reach * other.far
 }
 
-proof fn a_line_inside_has_entered_in_time(one: Axis, other: Axis, part: Int, whole: Int) {
-  require one.reach >= 0 and other.reach >= 0
-  require one.is_inside_at(part, whole) and other.is_inside_at(part, whole)
-
-  claim one.enters_in_time(other)
-
-  scaling_keeps_order(part, whole, one.reach)
-  scaling_keeps_order(one.near, one.reach, whole)
-  scaling_keeps_order(one.far, 0, whole)
-  scaling_keeps_order(one.near * whole, one.reach * part, other.reach)
-  scaling_keeps_order(other.reach * part, other.far * whole, one.reach)
-  scaling_keeps_order(other.reach * one.near, one.reach * other.far, whole)
-}
-
 // How far the line has gone, as a part and a whole, when it has come level along both axes.
 spec fn entry(x: Axis, y: Axis) -> (Int, Int) {
   if x.near <= 0 and y.near <= 0 { return (0, 1) }
@@ -82,18 +68,10 @@ proof fn a_block_hides_what_it_meets(block: Block, from: Spot, to: Spot) {
 
   spec (x, y) = (across(block, from, to), upward(block, from, to))
   hiding_is_entering_in_time(block, from, to)
+
+  // If the block hides anything, the place where the line enters it is a point that they share.
   if block.hides(from, to) {
     a_line_that_enters_in_time_is_inside(x, y)
     touching_is_being_inside(block, from, to, entry(x, y).0, entry(x, y).1)
-  } else {
-    prove every whole: Int {
-      every part: Int { not block.touches_line(from, to, part, whole) }
-    } by {
-      touching_is_being_inside(block, from, to, part, whole)
-      if block.touches_line(from, to, part, whole) {
-        a_line_inside_has_entered_in_time(x, y, part, whole)
-        a_line_inside_has_entered_in_time(y, x, part, whole)
-      }
-    }
   }
 }
