@@ -205,8 +205,8 @@ fn give_and_watch(edit session: Session, input: Input) -> ignorable Bool {
   true
 }
 
-// Follows a glide that has just begun. The line stays put, the picture gains no height and loses
-// none, and both sides come to rest on the line.
+// Follows a glide that has just begun, changing ship all the while. The line stays put, the picture
+// gains no height and loses none, and both sides come to rest on the line.
 fn watch_glide(edit session: Session, line: F64) {
   some(:gliding(ship, partner)) = session.motion?.style else panic("nothing is gliding")
   voyage = copy session.voyage()
@@ -220,6 +220,7 @@ fn watch_glide(edit session: Session, line: F64) {
     }
 
     expect outlines(marks, :dashed) == ["M84 {line}H1236"]
+    give(edit session, :helm((session.voyage().helm + 1) % voyage.ship_count()))
     give(edit session, :frame)
   }
 }
