@@ -1,5 +1,5 @@
 import ../drawing/lettering { glyph }
-import ../drawing/reading { words }
+import ../drawing/reading { outlines, words }
 import ../rules/method { estimate_for, moves_of }
 import ../rules/plan { read_plan }
 import ../rules/sheets { sheets }
@@ -31,4 +31,23 @@ test "the last sluice of Under and Over is offered before it opens" {
   }
 
   expect was_offered
+}
+
+test "each of the engineer's sluices has its dashed line on show for a second beforehand" {
+  sheet = sheets[each(0..sheets.size)]
+  var session = Session(read_plan(sheet.plan))
+  var demonstration = Demonstration.begin(edit session, moves_of(sheet))
+
+  // What was on offer at each tenth of a second. The line of a glide isn't an offer.
+  var offers = List<List<Text>>()
+  while not demonstration.is_over() {
+    session.advance(0.1)
+    demonstration.advance(edit session, 0.1)
+    lines = outlines(scene(session), :dashed)
+    if session.take_events().any(event => event is :traded(_, _, _)) {
+      expect lines.size == 1 and offers[offers.size - 9..].all(offer => offer == lines)
+    }
+
+    offers.push(if session.is_gliding() { [] } else { lines })
+  }
 }
