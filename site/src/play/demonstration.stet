@@ -17,7 +17,8 @@ pub fn Demonstration.begin(edit session: Session, take moves: List<Move>) -> Dem
 pub fn Demonstration.is_over(self) -> Bool { @made == @moves.size }
 
 pub fn Demonstration.advance(edit self, edit session: Session, seconds: F64) {
-  @pause -= seconds
+  // No offer is drawn during a glide, so the time to read one starts afterward.
+  if not session.is_gliding() { @pause -= seconds }
   if @pause > 0.0 or session.motion is not none { return }
   match @moves.get(@made) else return {
     :take_helm(ship) => {

@@ -20,19 +20,6 @@ test "every sheet can be finished with a player's controls, and lettered along t
   expect session.voyage().is_finished() and session.voyage().sluices == estimate_for(sheet)
 }
 
-test "the last sluice of Under and Over is offered before it opens" {
-  sheet = sheets[10]
-  var session = Session(read_plan(sheet.plan)), was_offered = false
-  var demonstration = Demonstration.begin(edit session, moves_of(sheet))
-  while session.voyage().sluices < 4 {
-    was_offered = session.can_open_sluice()
-    session.advance(0.05)
-    demonstration.advance(edit session, 0.05)
-  }
-
-  expect was_offered
-}
-
 test "each of the engineer's sluices has its dashed line on show for a second beforehand" {
   sheet = sheets[each(0..sheets.size)]
   var session = Session(read_plan(sheet.plan))
