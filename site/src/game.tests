@@ -37,3 +37,12 @@ test "random use doesn't break the page" {
   set_time_limit(120s)
   open_sheet(11).run_random_steps(60)
 }
+
+test "a player's own finish is still approved after a demonstration is undone" {
+  tab = open_sheet(1)
+  play(tab, "space right right right right right right right right")
+  tab.click("Ask the engineer to demonstrate")
+  wait(5s)
+  play(tab, "z z z z z z z z z z")
+  expect tab.is_visible("Approved")
+}
