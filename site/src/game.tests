@@ -1,4 +1,4 @@
-import test_tabs { wait }
+import test_tabs { becomes_true, css, wait }
 import ./helpers { heights, open_sheet, play }
 
 with test_tabs
@@ -45,4 +45,30 @@ test "a player's own finish is still approved after a demonstration is undone" {
   wait(5s)
   play(tab, "z z z z z z z z z z")
   expect tab.is_visible("Approved")
+}
+
+test "each finish keeps its own stamp, whoever has finished the sheet since" {
+  set_time_limit(120s)
+  tab = open_sheet(1)
+
+  // Each kind follows itself, and the other.
+  stamps = ["Approved", "Approved", "Demonstrated", "Demonstrated", "Approved"]
+  for stamp in stamps {
+    if stamp == "Demonstrated" {
+      tab.click("Ask the engineer to demonstrate")
+    } else {
+      play(tab, "r space")
+      for _ in 0..8 { tab.press("right") }
+    }
+
+    expect becomes_true(5s, () => tab.texts(css(".stamp h2")) == [stamp])
+  }
+
+  for stamp in reverse stamps {
+    expect tab.texts(css(".stamp h2")) == [stamp]
+
+    // Each finish took a restart, a sluice and eight lengths.
+    for _ in 0..10 { tab.press("z") }
+    wait(500ms)
+  }
 }
