@@ -24,9 +24,6 @@ pub var sheet_index: Size = records.last_sheet_index()
 pub var session = Session(read_plan(sheets[@sheet_index].plan))
 var demonstration: Demonstration? = none
 
-// Whether the engineer, and not the player, made the latest move that finished a sheet.
-pub var was_demonstrated = false
-
 pub live is_demonstrating = @demonstration is not none
 pub live sheet = sheets[@sheet_index]
 pub live voyage = @session.logbook.voyage
@@ -69,9 +66,8 @@ fn handle_events() {
 }
 
 fn note_delivery() {
-  @was_demonstrated = @is_demonstrating
   @demonstration = none
-  if not @was_demonstrated { records.note_delivery(@sheet, @voyage.sluices) }
+  if not @voyage.was_demonstrated { records.note_delivery(@sheet, @voyage.sluices) }
 }
 
 pub fn hover(partner: Size?) {

@@ -34,6 +34,7 @@ pub fn Demonstration.advance(edit self, edit session: Session, seconds: F64) {
     :open_sluice(partner) => session.pick(partner)
   }
 
+  if session.voyage().is_finished() { session.credit_engineer() }
   @made += 1
   @prepare(edit session)
 }

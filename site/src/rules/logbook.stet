@@ -56,6 +56,13 @@ pub fn Logbook.make(edit self, move: Move) -> Bool {
   true
 }
 
+// This is part of the position, so an undo that leads back to a finish brings its credit back too.
+pub fn Logbook.credit_engineer(edit self) {
+  require @voyage.is_finished()
+
+  @voyage.was_demonstrated = true
+}
+
 pub fn Logbook.can_undo(self) -> Bool { @history.can_undo() }
 pub fn Logbook.can_restart(self) -> Bool { @voyage != @start }
 

@@ -1,5 +1,5 @@
-// Where everything on a sheet is, and the moves that change that. Other files can't write these
-// fields, so the claims here hold whatever the page does.
+// Where everything on a sheet is, and the moves that change that. Other files can't move anything,
+// so the claims here hold whatever the page does.
 import ./body { Body, ship_at }
 import ./height { Column, Height, meter }
 import ./sluice { Offer, offer_between }
@@ -28,6 +28,9 @@ pub type Voyage {
   pub readonly helm: Size = 0,
   pub readonly footing: Footing = :steady,
   pub readonly sluices: Int = 0,
+
+  // Whether the engineer, and not the player, made the move that finished the sheet.
+  pub was_demonstrated: Bool = false,
 }
   claim @helm < @bodies.size and @bodies[@helm].kind == :ship
   // Nothing is ever inside rock or a bridge.

@@ -8,7 +8,7 @@ import ../rules/sheets { sheets }
 pub view Stamp() {
   // The stamp keeps clear of the harbor.
   <section class="stamp" class.on-right={game.voyage.terrain.harbor.first < sheet_columns / 2}>
-    if game.was_demonstrated {
+    if game.voyage.was_demonstrated {
       <h2>"Demonstrated"</h2>
       <p>"The engineer cannot approve the engineer’s own work."</p>
       <button class="primary" autofocus on.click={game.give(:restart)}>"Your turn"</button>
