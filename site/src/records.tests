@@ -63,3 +63,12 @@ test "a record that can't be used leads to the first sheet" {
   tab.visit("/")
   expect tab.is_visible("General Arrangement")
 }
+
+test "a press of Space as the convoy arrives doesn't turn the sheet" {
+  tab = open_sheet(1)
+  tab.focus("Next sheet")
+  play(tab, "space right right right right right right right")
+  tab.press("right")
+  play(tab, "space")
+  expect tab.is_visible("General Arrangement") and tab.is_visible("Approved")
+}
