@@ -38,5 +38,5 @@ pub fn release(event: KeyEvent) {
   if event.key == " " and not is_space_free(event) { event.prevent_default() }
 }
 
-// Once there's no sluice left to open, Space presses buttons as it usually does.
-fn is_space_free(event: KeyEvent) -> Bool { event.key == " " and game.voyage.is_finished() }
+// Once the sheet is stamped, Space presses buttons as it usually does.
+fn is_space_free(event: KeyEvent) -> Bool { event.key == " " and game.session.has_arrived() }
