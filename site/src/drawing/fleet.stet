@@ -36,15 +36,18 @@ pub fn fleet(
   ships = places[..voyage.ship_count()]
   var marks = List<Mark>()
   for index in ships.size..places.size { marks += basin(voyage, index, places[index]) }
-
-  // The ship that has the helm is drawn last, so that it's in front.
-  for turn in 1..=ships.size {
-    index = (voyage.helm + turn) % ships.size
+  for index in back_to_front(voyage) {
     if index == voyage.helm and is_helm_lost { continue }
     marks += ship(voyage, index, spread_out(ships, index), facing_left.has(index))
   }
 
   marks
+}
+
+// The order in which the ships are drawn. The one that has the helm is in front.
+pub fn back_to_front(voyage: Voyage) -> List<Size> {
+  count = voyage.ship_count()
+  List.filled_by(count, turn => (voyage.helm + 1 + turn) % count)
 }
 
 fn basin(voyage: Voyage, index: Size, at: Point) -> List<Mark> {

@@ -1,30 +1,60 @@
 // What can be pointed at on the drawing. A ship's hull takes its helm, so anything that would trade
 // also has a valve wheel, which opens a sluice to it.
-import ../drawing/fleet { half_width, spread_out }
-import ../drawing/marks { Mark, Point, circle, shape }
+import ../drawing/fleet { back_to_front, half_width, spread_out }
+import ../drawing/marks { Mark, Point, circle, column_width, shape }
 import ./aim { willing_partners }
 import ./session { Session }
 
 pub type Handle = hull(ship: Size) | sluice(partner: Size)
 
+const wheel_radius = 11.0
+
+// Wheels are painted over ships, and ships over basins, so they're tried in that order.
 pub fn handle_at(session: Session, point: Point) -> Handle? {
-  for (partner, at) in valves(session) {
-    if (point.x - at.x).hypot(point.y - at.y) < 22.0 { return :sluice(partner) }
+  if valve_within(session, point, wheel_radius) is some(partner) { return :sluice(partner) }
+  if ship_near(session, point) is some(ship) {
+    return if ship == session.voyage().helm { none } else { :hull(ship) }
   }
 
+  if valve_within(session, point, 2.0 * wheel_radius) is some(partner) { return :sluice(partner) }
+  :sluice(try basin_near(session, point))
+}
+
+// The wheel whose rim is nearest, or the frontmost of those that the point is on.
+fn valve_within(session: Session, point: Point, reach: F64) -> Size? {
+  distances =
+    valves(session).map(((partner, at)) => (partner, (point.x - at.x).hypot(point.y - at.y)))
+  in_reach = distances.reversed().filter(((_, distance)) => distance < reach)
+  (try in_reach.min_by(((_, distance)) => max(distance, wheel_radius))).0
+}
+
+// The ship whose hull is nearest, or the frontmost of those that the point is on.
+fn ship_near(session: Session, point: Point) -> Size? {
+  var gaps = List<(Size, F64)>()
+  for ship in reverse back_to_front(session.voyage()) {
+    keel = shown_place(session, ship)
+    (across, up) = ((point.x - keel.x).abs(), keel.y - point.y)
+    if across > column_width / 2.0 or not (-4.0 < up < 45.0) { continue }
+
+    // Every hull covers 25 units to each side of its middle, and about 20 above its keel.
+    gaps.push((ship, max(across - 25.0, 0.0).hypot(up - up.clamp(0.0, 20.0))))
+  }
+
+  (try gaps.min_by(((_, gap)) => gap)).0
+}
+
+fn basin_near(session: Session, point: Point) -> Size? {
   for index, body in session.voyage().bodies {
     at = shown_place(session, index)
-    if (point.x - at.x).abs() > half_width(body) { continue }
-    if body.kind == :basin and -20.0 < point.y - at.y < 32.0 { return :sluice(index) }
-    is_other_ship = body.kind == :ship and index != session.voyage().helm
-    if is_other_ship and -45.0 < point.y - at.y < 4.0 { return :hull(index) }
+    is_near = (point.x - at.x).abs() <= half_width(body) and -20.0 < point.y - at.y < 32.0
+    if body.kind == :basin and is_near { return index }
   }
 
   none
 }
 
 pub fn valve_marks(session: Session) -> List<Mark> {
-  wheel = circle(0.0, 0.0, 11.0) + circle(0.0, 0.0, 3.0) + "M0 3v8M0 -3v-8M3 0h8M-3 0h-8"
+  wheel = circle(0.0, 0.0, wheel_radius) + circle(0.0, 0.0, 3.0) + "M0 3v8M0 -3v-8M3 0h8M-3 0h-8"
   valves(session).map(((partner, at)) => {
     shape(wheel, if session.partner() == partner { :bold } else { :thin }, fill: :paper, at: at)
   })
