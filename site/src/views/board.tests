@@ -33,6 +33,16 @@ test "a click on a basin or a valve opens a sluice, and one on a hull takes the 
   expect heights(tab) == ["4 m", "4 m"]
 }
 
+test "a basin that glides out from under the pointer gives up the aim" {
+  tab = open_sheet(2)
+  point(tab, 4.5, 8.0)
+  tab.pointer_down()
+  tab.pointer_up()
+  point(tab, 4.52, 8.0)
+  wait(2s)
+  expect readout(tab) == "Meet at 10 m: Patience up 6 m, Basin B down 6 m."
+}
+
 test "the keys can aim away from a resting pointer" {
   tab = open_sheet(2)
   point(tab, 8.5, 16.0)
