@@ -43,6 +43,24 @@ test "a basin that glides out from under the pointer gives up the aim" {
   expect readout(tab) == "Meet at 10 m: Patience up 6 m, Basin B down 6 m."
 }
 
+test "a pointer that's left on empty paper counts for nothing, however it came to be there" {
+  // Basin B is pointed at as a sluice, an undo or a restart starts to take it away.
+  (keys, meters) = each(("up space", 16.0), ("up space z", 8.0), ("up space r", 8.0))
+  tab = open_sheet(2)
+  for key in keys.split(' ') {
+    wait(1500ms)
+    tab.press(key)
+  }
+
+  point(tab, 8.5, meters)
+  expect tab.count(css(".over-handle")) == 1
+  wait(1500ms)
+  expect tab.count(css(".over-handle")) == 0
+  with_pointer = readout(tab)
+  tab.hover("How to play")
+  expect readout(tab) == with_pointer
+}
+
 test "the keys can aim away from a resting pointer" {
   tab = open_sheet(2)
   point(tab, 8.5, 16.0)
