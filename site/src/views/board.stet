@@ -13,32 +13,43 @@ import ./stamp { Stamp }
 live start = read_plan(game.sheet.plan)
 live backdrop = scenery(@start.terrain) + fixtures(@start)
 
-fn handle_under(event: PointerEvent) -> Handle? {
+fn point_of(event: PointerEvent) -> Point {
   scale = paper_width / event.width
-  handle_at(game.session, Point { x: event.x * scale, y: event.y * scale })
+  Point { x: event.x * scale, y: event.y * scale }
 }
 
 fn press(event: PointerEvent) {
-  match handle_under(event) else return {
+  match handle_at(game.session, point_of(event)) else return {
     :hull(ship) => game.give(:take_helm(ship))
     :sluice(partner) => game.give(:pick(partner))
   }
 }
 
 pub view Board() {
-  var is_over_handle = false
+  // Where the pointer last moved to, and what was there at the time.
+  var pointed: (Point, Handle)? = none
+  live is_over_handle =
+    @pointed is some((point, handle)) and handle_at(game.session, point) == handle
 
-  fn hover(handle: Handle?) {
-    @is_over_handle = handle is not none
+  fn hover(point: Point) {
+    handle = handle_at(game.session, point)
+    @pointed = handle.map(it => (point, it))
     game.hover(if handle is some(:sluice(partner)) { partner } else { none })
+  }
+
+  // The pointer may leave a handle, or the handle may leave the pointer.
+  task stop_hovering {
+    run while not @is_over_handle
+
+    game.hover(none)
   }
 
   <div class="board" class.over-handle={@is_over_handle}>
     // All that a pointer does here can also be done with the keys or the buttons.
     <div
       role="presentation"
-      on.pointermove={if not event.touch { hover(handle_under(event)) }}
-      on.pointerleave={hover(none)}
+      on.pointermove={if not event.touch { hover(point_of(event)) }}
+      on.pointerleave={@pointed = none}
       on.click={press(event)}
     >
       <Blueprint
