@@ -72,3 +72,10 @@ test "each finish keeps its own stamp, whoever has finished the sheet since" {
     wait(500ms)
   }
 }
+
+test "a stray press of Next sheet loses nothing" {
+  tab = open_sheet(2)
+  play(tab, "space enter")
+  tab.click("Previous sheet")
+  expect tab.is_visible("Order of Works") and heights(tab) == ["4 m"]
+}
