@@ -24,14 +24,19 @@ pub var sheet_index: Size = records.last_sheet_index()
 pub var session = Session(read_plan(sheets[@sheet_index].plan))
 var demonstration: Demonstration? = none
 
+// The sheets that were on the board earlier in this visit, by index.
+var other_sessions = Map<Size, Session>()
+
 pub live is_demonstrating = @demonstration is not none
 pub live sheet = sheets[@sheet_index]
 pub live voyage = @session.logbook.voyage
 
 pub fn turn_to(index: Size) {
   @demonstration = none
+  @session.set_aside()
+  @other_sessions[@sheet_index] = @session
   @sheet_index = index
-  @session = Session(read_plan(sheets[index].plan))
+  @session = @other_sessions.swap_remove(index) else Session(read_plan(sheets[index].plan))
   records.note_visit(sheets[index])
 }
 

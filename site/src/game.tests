@@ -83,11 +83,12 @@ test "a stray press of Next sheet loses nothing" {
 test "a sheet is found as it was left, with its revisions and its way back" {
   set_time_limit(120s)
 
-  // It's left under sail, in a fall, in a glide, or wrecked.
+  // It's left under sail, in a fall, with a sluice waiting, in a glide, or wrecked.
   (keys, pause, height, undone_height) = each(
     ("right", 0s, "12 m", "12 m"),
     ("right right right", 0s, "11 m", "12 m"),
-    ("right right right space", 0s, "6.5 m", "11 m"),
+    ("right right right space", 0s, "11 m", "12 m"),
+    ("right right right f space", 0s, "6.5 m", "11 m"),
     ("right right right", 8s, "0 m", "12 m"),
   )
   tab = open_sheet(7)

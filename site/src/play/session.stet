@@ -144,9 +144,20 @@ pub fn Session.restart(edit self) {
   @rewind(from)
 }
 
-fn Session.rewind(edit self, take from: List<Point>) {
+// Stops everything until the player comes back. A finished sheet is made ready to play again.
+pub fn Session.set_aside(edit self) {
+  if @voyage().is_finished() { @restart() }
+  @stop()
+}
+
+fn Session.stop(edit self) {
   @drop_orders()
   @is_fall_held = @is_falling()
+  @motion = none
+}
+
+fn Session.rewind(edit self, take from: List<Point>) {
+  @stop()
   @motion = Motion { style: :rewinding, from, seconds: 0.2 }
 }
 
