@@ -21,7 +21,8 @@ h1, h2, dt { margin: 0; font-weight: 400; letter-spacing: 0.1em; text-transform:
 h2 { font-size: 0.8rem; }
 small, dt { color: var(--pale-ink); font-size: 0.68rem; }
 
-button {
+/* Stet's own notices are outside the drawing, and aren't on blue. */
+:where(.drawing) button {
   min-height: 2.5rem;
   border: var(--rule);
   background: transparent;
