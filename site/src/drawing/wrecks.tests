@@ -1,5 +1,6 @@
 import ../rules/height { meter }
 import ../rules/terrain { Spot }
+import ./lettering { width_of }
 import ./reading { outlines, words }
 
 fn wreck(column: Int, from: Int) -> Revision {
@@ -30,4 +31,19 @@ test "a wreck lies at its site, and is dimensioned from where its fall began" {
 
     expect pieces == [(399.0, 590.0), (417.0, 590.0)]
   }
+}
+
+// The labels that run over an edge of the paper.
+fn cut_off(marks: [Mark]) -> List<Text> {
+  words(marks.filter(mark => {
+    :label(it) = mark else return false
+    width = width_of(it.text, it.size)
+    (left, top) = (it.at.x - width * it.align.share, it.at.y - it.size / 2.0)
+    left < 0.0 or left + width > 1250.0 or top < 0.0 or top + it.size > 712.0
+  }))
+}
+
+test "a wreck at the far end of The Summit's quay has its whole dimension" {
+  site = Spot { column: 15, height: 9 * meter }
+  expect cut_off(fresh_wreck(Revision { ship: 0, from: 911 * meter / 64, site }, 0, 1.0)) == []
 }
