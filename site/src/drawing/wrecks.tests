@@ -1,4 +1,4 @@
-import ../rules/height { meter }
+import ../rules/height { Height, meter }
 import ../rules/terrain { Spot }
 import ./lettering { width_of }
 import ./reading { outlines, words }
@@ -46,4 +46,15 @@ fn cut_off(marks: [Mark]) -> List<Text> {
 test "a wreck at the far end of The Summit's quay has its whole dimension" {
   site = Spot { column: 15, height: 9 * meter }
   expect cut_off(fresh_wreck(Revision { ship: 0, from: 911 * meter / 64, site }, 0, 1.0)) == []
+}
+
+test "a wreck's lettering is all on the paper, wherever it lies" (
+  site: Spot,
+  from: Height,
+  index: u16,
+) {
+  (low, high) = (min(site.height, from), max(site.height, from))
+  if high - low <= 3 * meter { return }
+  revision = Revision { ship: 0, from: high, site: Spot { ..site, height: low } }
+  expect cut_off(fresh_wreck(revision, index, 1.0) + past_wrecks([revision], 1)) == []
 }
