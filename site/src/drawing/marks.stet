@@ -1,6 +1,7 @@
 // A drawing is a list of marks, which are plain values. Only painter.stet touches a canvas, so a
 // test can read back any line or figure.
 import ../rules/height { Height, meter, sheet_columns, sheet_rows }
+import ./lettering { width_of }
 
 pub const paper_width = 1250.0
 pub const paper_height = 712.0
@@ -61,6 +62,7 @@ pub fn shape(outline: Str, pen: Pen?, fill: Fill = :open, at: Point = Point {}) 
   :shape(Shape { outline, pen, fill, at })
 }
 
+// Lettering that would run off the side of the paper is moved in.
 pub fn label(
   text: Str,
   x: F64,
@@ -70,7 +72,11 @@ pub fn label(
   pen: Pen = :medium,
   has_backing: Bool = true,
 ) -> Mark {
-  :label(Label { text, at: Point { x, y }, size, align, pen, has_backing })
+  (width, margin) = (width_of(text, size), 2.0)
+  leftmost = margin + width * align.share
+  rightmost = paper_width - margin - width * (1.0 - align.share)
+  at = Point { x: x.clamp(leftmost, rightmost), y }
+  :label(Label { text, at, size, align, pen, has_backing })
 }
 
 pub fn box(left: F64, top: F64, right: F64, bottom: F64) -> Text {

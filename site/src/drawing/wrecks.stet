@@ -4,7 +4,8 @@ import ../rules/logbook { Revision, revision_letter }
 import ../rules/names { Vessel }
 import ./dimension { dimension }
 import ./marks {
-  Mark, Pen, Point, Shape, box, circle, column_width, label, right_edge, shape, x_of, y_of,
+  Mark, Pen, Point, Shape, box, circle, column_width, label, paper_width, right_edge, shape, x_of,
+  y_of,
 }
 
 // Both halves are measured from the break.
@@ -71,7 +72,8 @@ fn paperwork(revision: Revision, letter: Str) -> List<Mark> {
   (at, top) = (site_of(revision), y_of(revision.from))
   side = if at.x > right_edge - 260.0 { -1.0 } else { 1.0 }
   flag = Point { x: at.x + 112.0 * side, y: at.y - 62.0 }
-  [shape(revision_cloud(), :medium, fill: :paper, at: at)] + dimension(at.x, top, at.y) + [
+  cloud = Point { ..at, x: min(at.x, paper_width - cloud_reach) }
+  [shape(revision_cloud(), :medium, fill: :paper, at: cloud)] + dimension(at.x, top, at.y) + [
     label("DROP {drop_in_meters(revision.drop())}", at.x, (top + at.y - 68.0) / 2.0, size: 14.0),
     shape("M-44 6v18m0 -8H44m0 8V6", :thin, at: at),
     label("2 PCS.", at.x, at.y + 16.0, size: 10.0),
@@ -80,6 +82,9 @@ fn paperwork(revision: Revision, letter: Str) -> List<Mark> {
     label("REV. {letter}", flag.x + 66.0 * side, flag.y, size: 16.0),
   ]
 }
+
+// How far the cloud goes to each side of its middle, with its scallops.
+const cloud_reach = 77.0
 
 // Drafters ring a change with a scalloped line.
 fn revision_cloud() -> Text {
