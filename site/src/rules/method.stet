@@ -2,9 +2,10 @@
 //
 //     < >  sail                  1 to 4  take that ship's helm
 //     v    fall another meter    @A, @2  open a sluice to that basin or ship
+import ./budget { is_finished_by }
 import ./plan { read_plan }
 import ./sheets { Sheet, sheets }
-import ./voyage { Move }
+import ./voyage { Move, Voyage }
 
 // Every sheet can be finished with the whole convoy. The build works this out by playing them all.
 const unfinishable_sheets = sheets.count(sheet => not is_finished_by_method(sheet))
@@ -34,10 +35,16 @@ pub fn moves_of(sheet: Sheet) -> List<Move> {
 pub fn estimate_for(sheet: Sheet) -> Int { sheet.method.bytes.count(mark => mark == '@') }
 
 fn is_finished_by_method(sheet: Sheet) -> Bool {
-  var voyage = read_plan(sheet.plan)
-  for move in moves_of(sheet) {
-    if voyage.is_finished() or not voyage.make(move) { return false }
-  }
+  claim if result { is_finished_by(read_plan(sheet.plan), moves_of(sheet)) }
 
-  voyage.is_finished()
+  ends_at_the_finish(read_plan(sheet.plan), moves_of(sheet))
+}
+
+// No move may be refused, or left over.
+fn ends_at_the_finish(voyage: Voyage, moves: [Move]) -> Bool {
+  claim if result { is_finished_by(voyage, moves) }
+
+  move = moves.first() else return voyage.is_finished()
+  next = voyage.after(move) else return false
+  not voyage.is_finished() and ends_at_the_finish(next, moves[1..])
 }

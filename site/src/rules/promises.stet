@@ -16,6 +16,9 @@ pub proof fn a_sluice_is_a_fair_trade(before: Voyage, partner: Size, after: Voya
   // They end level, apart from an odd unit, which the ship gets.
   claim ship_after.height - other_after.height == (ship.height + other.height) % 2
 
+  // Some height changes hands, so a fall can't be ended for nothing, or by the ship alone.
+  claim ship_after.height != ship.height and partner != before.helm
+
   // Neither moves sideways.
   claim ship_after.first == ship.first and other_after.first == other.first
 

@@ -38,6 +38,13 @@ pub type Voyage {
 
 // Returns none unless the first body is a ship, and everything has room.
 pub fn Voyage.begin(take terrain: Terrain, take bodies: List<Body>) -> Voyage? {
+  claim if result is some(start) {
+    start.terrain == terrain
+      and start.bodies == bodies
+      and start.footing == :steady
+      and start.sluices == 0
+  }
+
   if bodies.is_empty() or bodies[0].kind != :ship { return none }
   if not bodies.all(body => body.fits(terrain)) { return none }
   Voyage { terrain, bodies }
