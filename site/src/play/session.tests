@@ -301,6 +301,15 @@ test "the dashed line stays with a sluice that's waiting its turn" {
   expect session.voyage().ship().height == 4 * meter
 }
 
+test "a change of ship cancels the orders that were waiting" {
+  var session = Session(read_plan(sheets[2].plan))
+  for _ in 0..2 { tap(edit session, :right) }
+  session.open_sluice()
+  session.take_helm(1)
+  run(edit session, 3.0)
+  expect session.voyage().bodies[..2] == [ship_at(5, 0), ship_at(1, 0)]
+}
+
 test "a convoy that has arrived spreads out along the quay" {
   var session = Session(read_plan("21__"))
   tap(edit session, :right)
