@@ -1,24 +1,12 @@
 // The page's state: which sheet is on the board, and the session that's playing it.
-import ./play/aim { Turn }
 import ./play/demonstration { Demonstration }
-import ./play/session { Session }
+import ./play/session { Order, Session }
 import ./records
 import ./rules/method { moves_of }
 import ./rules/plan { read_plan }
 import ./rules/sheets { sheets }
 import ./rules/voyage { Heading }
 import ./sound
-
-pub type Order =
-  | sail(Heading)
-  | aim(Turn)
-  | pick(partner: Size)
-  | open_sluice
-  | hold_fall
-  | take_helm(Size)
-  | next_ship
-  | undo
-  | restart
 
 pub var sheet_index: Size = records.last_sheet_index()
 pub var session = Session(read_plan(sheets[@sheet_index].plan))
@@ -48,18 +36,7 @@ pub fn take_over() { @demonstration = none }
 
 pub fn give(order: Order) {
   take_over()
-  match order {
-    :sail(heading) => @session.sail(heading)
-    :aim(turn) => @session.aim(turn)
-    :pick(partner) => @session.pick(partner)
-    :open_sluice => @session.open_sluice()
-    :hold_fall => @session.hold_fall()
-    :take_helm(ship) => @session.take_helm(ship)
-    :next_ship => @session.take_helm((@voyage.helm + 1) % @voyage.ship_count())
-    :undo => @session.undo()
-    :restart => @session.restart()
-  }
-
+  @session.give(order)
   handle_events()
 }
 

@@ -1,6 +1,7 @@
 // The keyboard.
 import widgets/shortcuts { Command }
-import ./game { Order }
+import ./game
+import ./play/session { Order }
 
 pub const commands: List<Command<Order>> = [
   Command { id: :sail(:left), label: "Sail left", keys: "left" },

@@ -11,6 +11,18 @@ import ./motion { Motion, Style, motion_for }
 // A press that's shorter than this sails just one length.
 const seconds_to_hold = 0.24
 
+// What a player can ask for, by key, button or pointer.
+pub type Order =
+  | sail(Heading)
+  | aim(Turn)
+  | pick(partner: Size)
+  | open_sluice
+  | hold_fall
+  | take_helm(Size)
+  | next_ship
+  | undo
+  | restart
+
 // Something that the page may want to record, or to sound.
 pub type Event = traded(ship: Height, partner: Height, seconds: F64) | landed | struck | delivered
 
@@ -72,6 +84,20 @@ pub fn Session.partner(self) -> Size? {
 // Whether the player picked the partner, rather than having it suggested.
 pub fn Session.is_aimed(self) -> Bool {
   @hovered_partner is not none or @chosen_partner is not none
+}
+
+pub fn Session.give(edit self, order: Order) {
+  match order {
+    :sail(heading) => @sail(heading)
+    :aim(turn) => @aim(turn)
+    :pick(partner) => @pick(partner)
+    :open_sluice => @open_sluice()
+    :hold_fall => @hold_fall()
+    :take_helm(ship) => @take_helm(ship)
+    :next_ship => @take_helm((@voyage().helm + 1) % @voyage().ship_count())
+    :undo => @undo()
+    :restart => @restart()
+  }
 }
 
 pub fn Session.hover(edit self, partner: Size?) { @hovered_partner = partner }

@@ -111,16 +111,16 @@ type Input =
 
 fn give(edit session: Session, input: Input) {
   match input {
-    :press(heading) => session.sail(heading)
+    :press(heading) => session.give(:sail(heading))
     :lift(heading) => session.release(heading)
-    :aim(turn) => session.aim(turn)
+    :aim(turn) => session.give(:aim(turn))
     :hover(partner) => session.hover(partner)
-    :pick(partner) => session.pick(partner)
-    :helm(ship) => session.take_helm(ship)
-    :sluice => session.open_sluice()
-    :hold => session.hold_fall()
-    :undo => session.undo()
-    :restart => session.restart()
+    :pick(partner) => session.give(:pick(partner))
+    :helm(ship) => session.give(:take_helm(ship))
+    :sluice => session.give(:open_sluice)
+    :hold => session.give(:hold_fall)
+    :undo => session.give(:undo)
+    :restart => session.give(:restart)
 
     // The page only keeps time while the session is busy.
     :frame => if session.is_busy() { session.advance(0.15) }
