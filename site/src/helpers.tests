@@ -15,6 +15,15 @@ pub fn play(tab: BrowserTab, keys: Str) {
   }
 }
 
+// Presses all of the keys before the first has played out.
+pub fn press_quickly(tab: BrowserTab, keys: Str) {
+  for key in keys.split(' ') { tab.press(key) }
+}
+
+pub fn sluices(tab: BrowserTab) -> Text { tab.texts(css(".title-block dd"))[1] }
+
+pub fn revision_count(tab: BrowserTab) -> Int { tab.count(css(".revisions li")) }
+
 pub fn heights(tab: BrowserTab) -> List<Text> { tab.texts(css(".convoy .height")) }
 
 pub fn readout(tab: BrowserTab) -> Text { tab.texts(css(".readout")).join("") }

@@ -1,5 +1,5 @@
 import test_tabs { css, wait }
-import ./helpers { open_sheet }
+import ./helpers { heights, open_sheet, play, press_quickly, readout, revision_count, sluices }
 
 with test_tabs
 
@@ -19,4 +19,20 @@ test "whatever is playing out, Space presses no button until there's a stamp" {
   }
 
   expect stamps == 2
+}
+
+test "a sluice that lapses at an edge says so, and holds the fall" {
+  tab = open_sheet(2)
+  play(tab, "space right right")
+  press_quickly(tab, "left left space")
+  wait(10s)
+  expect heights(tab) == ["3 m"] and sluices(tab) == "1" and revision_count(tab) == 0
+  expect readout(tab)
+    == "The sluice lapsed. Fall held; sail to let go. "
+      + "Meet at 9.5 m: Patience up 6.5 m, Basin B down 6.5 m."
+
+  tab.press("space")
+  expect readout(tab) == "The sluice is open. Kindly stand by."
+  wait(2s)
+  expect heights(tab) == ["9.5 m"] and not readout(tab).contains("lapsed")
 }
