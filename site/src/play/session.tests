@@ -6,6 +6,7 @@ import ../rules/height { meter }
 import ../rules/method { moves_of }
 import ../rules/plan { read_plan }
 import ../rules/sheets { sheets }
+import ./commentary { commentary, is_hopeless }
 import ./scene { scene }
 
 pub fn run(edit session: Session, seconds: F64) {
@@ -127,6 +128,16 @@ fn give(edit session: Session, input: Input) {
   }
 }
 
+fn given(take session: Session, input: Input) -> Session {
+  give(edit session, input)
+  session
+}
+
+fn at_rest(take session: Session) -> Session {
+  while session.motion is not none { give(edit session, :frame) }
+  session
+}
+
 fn drawn_input(edit rng: random.Rng, voyage: Voyage) -> Input {
   body = rng.below(voyage.bodies.size)
   heading: Heading = if rng.below(3) == 0 { :left } else { :right }
@@ -240,8 +251,31 @@ fn would_lapse(session: Session, partner: Size) -> Bool {
   voyage.offer(partner) is :refused(_)
 }
 
+fn tells_of_lapse(session: Session) -> Bool {
+  commentary(session, false).starts_with("The sluice lapsed. ")
+}
+
+// A sluice was ordered in one session, and had lapsed by the time that it came to rest as another.
+fn check_lapse(ordered: Session, rested: Session) {
+  // The ship has lost the first meter of a fall, or the meters that were asked for, and no more.
+  meters = max(1, ordered.waiting.count(move => move == :sink))
+  expect ordered.voyage().ship().height - rested.voyage().ship().height <= meters * meter
+  if rested.is_falling() {
+    expect rested.is_fall_held and rested.partner() == ordered.partner()
+  }
+
+  has_other_news = rested.is_wrecked() or rested.voyage().is_finished() or is_hopeless(rested)
+  for input in [Input.frame, :hover(0), :hover(none), :lift(:left), :lift(:right)] {
+    expect tells_of_lapse(given(rested, input)) == not has_other_news
+  }
+
+  orders = [Input.press(:left), :aim(:lower), :pick(0), :helm(1), :sluice, :hold, :undo, :restart]
+  for order in orders { expect not tells_of_lapse(given(rested, order)) }
+}
+
 // Orders a sluice by key or by pointer, and keeps hands off. Returns whether it opened.
-fn try_the_line(take session: Session, is_picked: Bool) -> Bool {
+fn try_the_line(ordered: Session, is_picked: Bool) -> Bool {
+  var session = copy ordered
   line = if session.is_gliding() { none } else { dashed_line(session) }
   expect session.can_open_sluice() == (line is not none)
   level = line else return false
@@ -254,14 +288,18 @@ fn try_the_line(take session: Session, is_picked: Bool) -> Bool {
   }
 
   expect has_opened == is_due
-  if has_opened { watch_glide(edit session, level) }
+  if has_opened { watch_glide(edit session, level) } else { check_lapse(ordered, session) }
+  if has_opened and not ordered.waiting.any(move => move is :open_sluice(_)) {
+    expect not tells_of_lapse(session)
+  }
+
   has_opened
 }
 
 // Plays some of a method and goes on at random, trying the line on a copy after each input.
-// Returns the sessions in which that opened a sluice.
-fn play_and_try_lines(seed: Int) -> List<Session> {
-  var rng = random.new(seed), opened = List<Session>()
+// Returns the sessions in which that opened a sluice, and those in which the sluice lapsed.
+fn play_and_try_lines(seed: Int) -> (List<Session>, List<Session>) {
+  var rng = random.new(seed), opened = List<Session>(), lapsed = List<Session>()
   sheet = sheets[seed % sheets.size]
   method = moves_of(sheet)
   var session = Session(read_plan(sheet.plan))
@@ -269,12 +307,17 @@ fn play_and_try_lines(seed: Int) -> List<Session> {
   session.advance(0.0)
   for _ in 0..40 {
     give_and_watch(edit session, drawn_input(edit rng, session.voyage()))
-    if try_the_line(session, rng.below(2) == 0) { opened.push(session) }
+    if try_the_line(session, rng.below(2) == 0) {
+      opened.push(session)
+    } else if session.can_open_sluice() {
+      lapsed.push(session)
+    }
+
     pause = if rng.below(3) == 0 { rng.below(10) } else { 0 }
     for _ in 0..pause { give_and_watch(edit session, :frame) }
   }
 
-  opened
+  (opened, lapsed)
 }
 
 test "whatever came before, a sluice ends at the dashed line that was on show" (seed: u32) {
@@ -283,12 +326,25 @@ test "whatever came before, a sluice ends at the dashed line that was on show" (
 
 test "the drawn sluices open in midair, under the pointer, and behind other orders" {
   var opened = List<Session>()
-  for seed in 0..48 { opened += play_and_try_lines(seed) }
+  for seed in 0..48 { opened += play_and_try_lines(seed).0 }
   expect opened.any(session => session.is_falling() and not session.is_fall_held)
   expect opened.any(session => session.is_fall_held)
   expect opened.any(session => session.hovered_partner is not none)
   expect opened.any(session => session.waiting.any(move => move is :sail(_)))
   expect opened.any(session => session.waiting.any(move => move is :open_sluice(_)))
+}
+
+test "the drawn sluices lapse at an edge, and on the level" {
+  var lapsed = List<Session>()
+  for seed in 0..48 { lapsed += play_and_try_lines(seed).1 }
+  ends = lapsed.map(session => (session, at_rest(given(session, :sluice))))
+  expect ends.any(((from, to)) => not from.is_falling() and to.is_falling())
+  expect ends.any(
+    ((from, to)) => to.is_falling() and from.partner() != likeliest_partner(to.voyage())
+  )
+  expect ends.any(
+    ((from, to)) => from.voyage().ship().height == to.voyage().ship().height and tells_of_lapse(to)
+  )
 }
 
 test "the dashed line stays with a sluice that's waiting its turn" {
