@@ -7,14 +7,16 @@ import ./session { Session }
 
 pub fn commentary(session: Session, is_demonstrating: Bool) -> Text {
   if session.voyage().footing is :wrecked(from) { return describe_wreck(session.voyage(), from) }
-  if session.is_gliding() { return "The sluice is open. Kindly stand by." }
+  lapse = if session.has_lapsed { "The sluice lapsed. " } else { "" }
+  if session.is_gliding() { return "{lapse}The sluice is open. Kindly stand by." }
   if session.voyage().is_finished() { return "The whole convoy is berthed." }
   if is_hopeless(session) {
     return "There is no longer enough height on this sheet. Kindly undo."
   }
 
   offer = describe_offer(session.voyage(), session.partner() else return "")
-  (if is_demonstrating { "The engineer has the helm. " } else { situation(session) }) + offer
+  if is_demonstrating { return "The engineer has the helm. {offer}" }
+  "{lapse}{situation(session)}{offer}"
 }
 
 // A falling ship is left to finish its fall before it's told.

@@ -32,6 +32,9 @@ pub type Session {
   pub readonly facing_left: Set<Size> = Set(),
   pub readonly is_fall_held: Bool = false,
   pub readonly has_bumped: Bool = false,
+
+  // Whether a sluice has lapsed since the player's last order.
+  pub readonly has_lapsed: Bool = false,
   chosen_partner: Size? = none,
   hovered_partner: Size? = none,
 
@@ -73,12 +76,17 @@ pub fn Session.partner(self) -> Size? {
   if @is_gliding() or voyage.is_finished() or @is_wrecked() { return none }
 
   // A sluice that's waiting is the next to open, so the dashed line has to stay with it.
+  if @waiting_partner() is some(partner) { return partner }
+  if @hovered_partner is not none { return @hovered_partner }
+  @chosen_partner else likeliest_partner(voyage)
+}
+
+fn Session.waiting_partner(self) -> Size? {
   for move in @waiting {
     if move is :open_sluice(partner) { return partner }
   }
 
-  if @hovered_partner is not none { return @hovered_partner }
-  @chosen_partner else likeliest_partner(voyage)
+  none
 }
 
 // Whether the player picked the partner, rather than having it suggested.
@@ -87,6 +95,7 @@ pub fn Session.is_aimed(self) -> Bool {
 }
 
 pub fn Session.give(edit self, order: Order) {
+  @has_lapsed = false
   match order {
     :sail(heading) => @sail(heading)
     :aim(turn) => @aim(turn)
@@ -179,6 +188,7 @@ pub fn Session.set_aside(edit self) {
 fn Session.stop(edit self) {
   @drop_orders()
   @is_fall_held = @is_falling()
+  @has_lapsed = false
   @motion = none
 }
 
@@ -235,6 +245,7 @@ fn Session.make(edit self, move: Move) {
   @has_bumped = not is_made and move is :sail(_)
   if not is_made {
     if move is :sail(heading) { @release(heading) }
+    if move is :open_sluice(partner) { @lapse(partner) }
     return
   }
 
@@ -246,10 +257,20 @@ fn Session.make(edit self, move: Move) {
   }
 
   // Orders that were given at one height weren't meant for another.
-  if motion.style != :sailing { @waiting = Deque() }
+  if motion.style != :sailing {
+    if @waiting_partner() is some(partner) { @lapse(partner) }
+    @waiting = Deque()
+  }
+
   if not @is_falling() { @is_fall_held = false }
   if @voyage().is_finished() { @events.push(:delivered) }
   @motion = motion
+}
+
+// The player was counting on this sluice, so a fall waits while they look at the new offer.
+fn Session.lapse(edit self, partner: Size) {
+  @has_lapsed = true
+  if @is_falling() { @choose(partner) }
 }
 
 fn Session.turn(edit self, heading: Heading) {

@@ -88,13 +88,13 @@ test "undoing a sluice in midair holds the fall" {
   expect session.voyage().ship().height == 11 * meter and session.is_fall_held
 }
 
-test "a double press opens one sluice" {
+test "a double press opens one sluice, and is no lapse" {
   var session = Session(read_plan(sheets[1].plan))
   if each(false, true) { tap(edit session, :right) }
   session.open_sluice()
   session.open_sluice()
   run(edit session, 5.0)
-  expect session.voyage().sluices == 1
+  expect session.voyage().sluices == 1 and not tells_of_lapse(session)
 }
 
 type Input =
@@ -364,6 +364,19 @@ test "a change of ship cancels the orders that were waiting" {
   session.take_helm(1)
   run(edit session, 3.0)
   expect session.voyage().bodies[..2] == [ship_at(5, 0), ship_at(1, 0)]
+}
+
+test "nothing is said of a sluice that the player cancels" {
+  var session = Session(read_plan(sheets[2].plan))
+  tap(edit session, :right)
+  session.open_sluice()
+  match each(some(Order.next_ship), some(Order.undo), some(Order.restart), none) {
+    some(order) => session.give(order)
+    none => session.set_aside()
+  }
+
+  run(edit session, 3.0)
+  expect session.voyage().sluices == 0 and not tells_of_lapse(session)
 }
 
 test "a convoy that has arrived spreads out along the quay" {
