@@ -1,4 +1,4 @@
-import test_tabs { css, wait }
+import test_tabs { BrowserTab, css, wait }
 import ./helpers { heights, open_sheet, play, press_quickly, readout, revision_count, sluices }
 
 with test_tabs
@@ -35,4 +35,33 @@ test "a sluice that lapses at an edge says so, and holds the fall" {
   expect readout(tab) == "The sluice is open. Kindly stand by."
   wait(2s)
   expect heights(tab) == ["9.5 m"] and not readout(tab).contains("lapsed")
+}
+
+fn held_over_low_bridge() -> BrowserTab {
+  tab = open_sheet(8)
+  play(tab, "right right right f")
+  expect heights(tab) == ["10 m"]
+  tab
+}
+
+test "four quick presses of F drop four meters, and a sluice behind them lapses" {
+  tab = held_over_low_bridge()
+  press_quickly(tab, "f f f f space")
+  wait(10s)
+  expect heights(tab) == ["6 m"] and sluices(tab) == "0"
+  expect readout(tab).starts_with("The sluice lapsed. Fall held;")
+  expect readout(tab).ends_with("Meet at 8.5 m: Patience up 2.5 m, Basin A down 2.5 m.")
+  play(tab, "space")
+  expect heights(tab) == ["8.5 m"]
+}
+
+test "presses of F that are left over after a wreck count for nothing" {
+  tab = held_over_low_bridge()
+  for _ in 0..12 { tab.press("f") }
+  wait(10s)
+  expect tab.texts(css(".revisions li"))
+    == ["Rev. A Patience fell 11 m. Now supplied in two parts."]
+  tab.press("z")
+  wait(10s)
+  expect heights(tab) == ["11 m"] and tab.is_disabled("Hold fall")
 }
