@@ -5,7 +5,7 @@ import ../rules/body { ship_at }
 import ../rules/height { meter }
 import ../rules/method { moves_of }
 import ../rules/plan { read_plan }
-import ../rules/sheets { sheets }
+import ../rules/sheets { Sheet, sheets }
 import ./commentary { commentary, is_hopeless }
 import ./scene { scene }
 
@@ -296,14 +296,18 @@ fn try_the_line(ordered: Session, is_picked: Bool) -> Bool {
   has_opened
 }
 
+fn partway(edit rng: random.Rng, sheet: Sheet) -> Session {
+  method = moves_of(sheet)
+  var session = Session(read_plan(sheet.plan))
+  for move in method[..rng.below(method.size)] { expect session.logbook.make(move) }
+  session
+}
+
 // Plays some of a method and goes on at random, trying the line on a copy after each input.
 // Returns the sessions in which that opened a sluice, and those in which the sluice lapsed.
 fn play_and_try_lines(seed: Int) -> (List<Session>, List<Session>) {
   var rng = random.new(seed), opened = List<Session>(), lapsed = List<Session>()
-  sheet = sheets[seed % sheets.size]
-  method = moves_of(sheet)
-  var session = Session(read_plan(sheet.plan))
-  for move in method[..rng.below(method.size)] { expect session.logbook.make(move) }
+  var session = partway(edit rng, sheets[seed % sheets.size])
   session.advance(0.0)
   for _ in 0..40 {
     give_and_watch(edit session, drawn_input(edit rng, session.voyage()))
@@ -345,6 +349,37 @@ test "the drawn sluices lapse at an edge, and on the level" {
   expect ends.any(
     ((from, to)) => from.voyage().ship().height == to.voyage().ship().height and tells_of_lapse(to)
   )
+}
+
+// Every fall that sailing straight on would begin, from any position in a sheet's method.
+fn falls_on(sheet: Sheet) -> List<Voyage> {
+  var falls = List<Voyage>(), position = read_plan(sheet.plan)
+  for move in moves_of(sheet) {
+    for heading in Heading.all {
+      var voyage = position
+      while not voyage.is_finished() and voyage.make(:sail(heading)) {}
+      if voyage.footing is :falling(_) and not falls.has(voyage) { falls.push(voyage) }
+    }
+
+    expect position.make(move)
+  }
+
+  falls
+}
+
+test "in any held fall, each press of F drops one meter, however soon it comes" (seed: u32) {
+  var rng = random.new(seed)
+  for fall in falls_on(sheets[Int(seed) % sheets.size]) {
+    var session = given(Session(fall), :hold), expected = copy fall
+    for _ in 0..rng.below(15) {
+      give(edit session, :hold)
+      _ = expected.make(:sink)
+      while rng.below(3) == 0 { give(edit session, :frame) }
+    }
+
+    rested = at_rest(session)
+    expect rested.voyage().ship() == expected.ship() and rested.voyage() == expected
+  }
 }
 
 test "the dashed line stays with a sluice that's waiting its turn" {
