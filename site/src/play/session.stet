@@ -256,10 +256,11 @@ fn Session.make(edit self, move: Move) {
     @drop_orders()
   }
 
-  // Orders that were given at one height weren't meant for another.
+  // Sails and sluices that were ordered at one height weren't meant for another.
   if motion.style != :sailing {
     if @waiting_partner() is some(partner) { @lapse(partner) }
-    @waiting = Deque()
+    is_falling = @is_falling()
+    @waiting.retain(next => is_falling and next == :sink)
   }
 
   if not @is_falling() { @is_fall_held = false }

@@ -78,6 +78,15 @@ test "a held fall stays put, goes down a meter at a time, and ends when it's let
   expect session.voyage().footing == :wrecked(12 * meter)
 }
 
+test "presses of F that are left over at a landing don't hold the next fall" {
+  var session = Session(read_plan("1..\n#..\n#..\n#..\n##.\n##_"))
+  tap(edit session, :right)
+  for _ in 0..6 { session.hold_fall() }
+  while session.is_falling() { run(edit session, 0.01) }
+  tap(edit session, :right)
+  expect at_rest(session).voyage().is_finished()
+}
+
 test "undoing a sluice in midair holds the fall" {
   var session = over_the_edge()
   session.open_sluice()
