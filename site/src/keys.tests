@@ -65,3 +65,20 @@ test "presses of F that are left over after a wreck count for nothing" {
   wait(10s)
   expect heights(tab) == ["11 m"] and tab.is_disabled("Hold fall")
 }
+
+test "an F that's pressed behind a waiting sail holds that sail's fall" {
+  tab = open_sheet(7)
+  press_quickly(tab, "right right right")
+  if each(true, false) { tab.press("f") } else { tab.click("Hold fall") }
+  wait(10s)
+  expect heights(tab) == ["11 m"] and readout(tab).starts_with("Fall held;")
+}
+
+test "a sail that lapses at an edge holds nothing" {
+  tab = open_sheet(7)
+  press_quickly(tab, "right right right right")
+  wait(1s)
+  expect readout(tab).starts_with("Falling.")
+  wait(9s)
+  expect readout(tab) == "Patience fell 12 m, and is rated for 3 m. Kindly undo."
+}
