@@ -391,6 +391,67 @@ test "in any held fall, each press of F drops one meter, however soon it comes" 
   }
 }
 
+// What should come of sails, sluices and presses of F that all have to wait their turn.
+data Foreseen { voyage: Voyage, has_lapsed: Bool = false, has_fallen: Bool = false }
+
+fn foresee(start: Voyage, partner: Size, keys: [Input]) -> Foreseen {
+  var end = Foreseen { voyage: start }
+  orders = keys.filter(key => key != :sluice or start.offer(partner) is :meeting(_, _))
+  for at, order in orders {
+    if order == :sluice {
+      if end.voyage.make(:open_sluice(partner)) { break }
+      end.has_lapsed = true
+    }
+
+    if order is :press(heading) { _ = end.voyage.make(:sail(heading)) }
+    if end.voyage.ship().height == start.ship().height and not end.voyage.is_finished() { continue }
+
+    later = orders[at + 1..]
+    end.has_lapsed = end.has_lapsed or later.has(:sluice)
+    end.has_fallen = end.voyage.footing is :falling(_)
+    if later.has(:sluice) or later.has(:hold) {
+      for _ in 1..later.count(key => key == :hold) { _ = end.voyage.make(:sink) }
+    } else {
+      while end.voyage.make(:sink) {}
+    }
+
+    break
+  }
+
+  end
+}
+
+// An undo with nothing to undo still takes a moment, in which all of the keys are pressed.
+fn after_quick_keys(start: Voyage, partner: Size, keys: [Input]) -> Session {
+  var session = given(Session(start), :undo)
+  session.choose(partner)
+  for key in keys {
+    give(edit session, key)
+    if key is :press(heading) { give(edit session, :lift(heading)) }
+  }
+
+  at_rest(session)
+}
+
+test "any quick run of sails, sluices and presses of F ends as foreseen" (seed: u32) {
+  var rng = random.new(seed)
+  for _ in 0..30 {
+    start = copy partway(edit rng, sheets[Int(seed) % sheets.size]).voyage()
+    if start.footing != :steady { continue }
+    partner = rng.below(start.bodies.size)
+    onward = Input.press(Heading.all[rng.below(2)])
+    choices = [onward, onward, :press(:left), :press(:right), :hold, :hold, :sluice]
+    keys = List.filled_by(rng.below(12), _ => choices[rng.below(choices.size)])
+
+    (session, foreseen) = (after_quick_keys(start, partner, keys), foresee(start, partner, keys))
+    expect session.voyage().ship() == foreseen.voyage.ship()
+    expect session.voyage() == foreseen.voyage and session.has_lapsed == foreseen.has_lapsed
+    if foreseen.has_fallen { continue }
+    without_f = after_quick_keys(start, partner, keys.filter(key => key != :hold))
+    expect commentary(session, false) == commentary(without_f, false)
+  }
+}
+
 test "the dashed line stays with a sluice that's waiting its turn" {
   var session = Session(read_plan(sheets[1].plan))
   tap(edit session, :right)
