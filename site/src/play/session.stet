@@ -38,7 +38,7 @@ pub type Session {
   chosen_partner: Size? = none,
   hovered_partner: Size? = none,
 
-  // Moves that were ordered while another was playing out.
+  // Moves that were ordered while another was playing out. A `sink` here is a press of F.
   waiting: Deque<Move> = Deque(),
   held: Heading? = none,
   seconds_held: F64 = 0.0,
@@ -137,9 +137,13 @@ pub fn Session.open_sluice(edit self) {
   @advance(0.0)
 }
 
-// Stops a fall, or lowers one that's stopped by a meter.
+fn Session.is_sail_waiting(self) -> Bool { @waiting.any(move => move is :sail(_)) }
+
+pub fn Session.can_hold_fall(self) -> Bool { @is_falling() or @is_sail_waiting() }
+
+// Stops a fall, even one that a waiting sail has yet to begin, or lowers a stopped one by a meter.
 pub fn Session.hold_fall(edit self) {
-  if @is_fall_held { @waiting.push_back(:sink) }
+  if @is_fall_held or @is_sail_waiting() { @waiting.push_back(:sink) }
   @is_fall_held = @is_falling()
   @advance(0.0)
 }
@@ -240,6 +244,8 @@ fn Session.next_move(edit self) -> Move? {
 }
 
 fn Session.make(edit self, move: Move) {
+  // An F that waited for a fall in vain counts for nothing.
+  if move == :sink and not @is_falling() { return }
   before = copy @voyage()
   is_made = @logbook.make(move)
   @has_bumped = not is_made and move is :sail(_)
@@ -256,16 +262,19 @@ fn Session.make(edit self, move: Move) {
     @drop_orders()
   }
 
-  // Sails and sluices that were ordered at one height weren't meant for another.
-  if motion.style != :sailing {
-    if @waiting_partner() is some(partner) { @lapse(partner) }
-    is_falling = @is_falling()
-    @waiting.retain(next => is_falling and next == :sink)
-  }
-
+  if motion.style != :sailing { @sift_orders_after(move) }
   if not @is_falling() { @is_fall_held = false }
   if @voyage().is_finished() { @events.push(:delivered) }
   @motion = motion
+}
+
+// Sails and sluices that were ordered at one height weren't meant for another. Presses of F last as
+// long as the fall does, and if a sail has just begun it, the first of them holds it.
+fn Session.sift_orders_after(edit self, move: Move) {
+  if @waiting_partner() is some(partner) { @lapse(partner) }
+  is_falling = @is_falling()
+  @waiting.retain(next => is_falling and next == :sink)
+  if move is :sail(_) and @waiting.pop_front() is not none { @is_fall_held = true }
 }
 
 // The player was counting on this sluice, so a fall waits while they look at the new offer.

@@ -33,7 +33,7 @@ pub view Controls() {
       <button
         class="hold"
         aria-label={hold_label}
-        disabled={not game.session.is_falling()}
+        disabled={not game.session.can_hold_fall()}
         on.click={game.give(:hold_fall)}
       >
         {hold_label} <kbd>"F"</kbd>
