@@ -1,5 +1,5 @@
 import test_tabs { becomes_true, css, wait }
-import ./helpers { heights, open_sheet, play }
+import ./helpers { heights, open_sheet, play, readout, revision_count }
 
 with test_tabs
 
@@ -116,4 +116,28 @@ test "a finished sheet is found at its start, and an undo leads back to the fini
   expect heights(tab) == ["0 m"] and not tab.is_visible("Approved")
   play(tab, "z")
   expect tab.is_visible("Approved")
+}
+
+test "a dialog holds a fall, which is still held when it closes" {
+  tab = open_sheet(7)
+  play(tab, "right right right")
+  tab.click(each("How to play", "All sheets"))
+  wait(10s)
+  tab.click("Close")
+  wait(10s)
+  expect heights(tab) == ["11 m"] and revision_count(tab) == 0
+  expect readout(tab).starts_with("Fall held;")
+  play(tab, "space")
+  expect heights(tab) == ["6.5 m"]
+}
+
+test "a demonstration waits behind a dialog, and then carries on" {
+  tab = open_sheet(1)
+  tab.click("Ask the engineer to demonstrate")
+  tab.click(each("How to play", "All sheets"))
+  wait(10s)
+  expect heights(tab) == ["0 m"]
+  tab.click("Close")
+  wait(5s)
+  expect tab.is_visible("Demonstrated")
 }
