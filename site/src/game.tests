@@ -1,5 +1,5 @@
-import test_tabs { becomes_true, css, wait }
-import ./helpers { heights, open_sheet, play, readout, revision_count }
+import test_tabs { BrowserTab, becomes_true, css, wait }
+import ./helpers { heights, open_sheet, play, press_quickly, readout, revision_count, sluices }
 
 with test_tabs
 
@@ -140,4 +140,47 @@ test "a demonstration waits behind a dialog, and then carries on" {
   tab.click("Close")
   wait(5s)
   expect tab.is_visible("Demonstrated")
+}
+
+type Activity = tapping | holding_a_key | awaiting_a_sluice | falling | lowering | watching
+
+// Gets something under way on sheet 7, and returns the number of moves that have begun.
+fn begin(tab: BrowserTab, activity: Activity) -> Int {
+  is_in_midair = activity is :awaiting_a_sluice | :falling | :lowering
+  if is_in_midair { play(tab, "right right right") }
+  match activity {
+    :tapping => press_quickly(tab, "right right right")
+    :holding_a_key => tab.key_down("right")
+    :awaiting_a_sluice => tab.press("space")
+    :falling => {}
+    :lowering => press_quickly(tab, "f f f")
+    :watching => {
+      tab.click("Ask the engineer to demonstrate")
+      while tab.is_disabled("Undo") { wait(100ms) }
+    }
+  }
+
+  if is_in_midair { 3 } else { 1 }
+}
+
+test "no move begins behind a dialog, whatever was under way and whichever key is pressed" {
+  set_time_limit(120s)
+  tab = open_sheet(7)
+  (activity, opener) = (each(Activity.all), each("How to play", "All sheets"))
+  moves = begin(tab, activity)
+  before = (heights(tab), sluices(tab))
+  tab.click(opener)
+  for target in [css("dialog h2"), "Close"] {
+    press_quickly(tab, "right space f f z r")
+    wait(1s)
+    expect (heights(tab), sluices(tab)) == before
+    tab.click(target)
+  }
+
+  // Nor is any of the player's orders left over for afterward.
+  if activity == :watching { tab.click("Take over from here") }
+  wait(1s)
+  expect (heights(tab), sluices(tab)) == before and not readout(tab).contains("lapsed")
+  for _ in 0..moves { tab.click("Undo") }
+  expect tab.is_disabled("Undo")
 }
