@@ -8,9 +8,12 @@ import ./rules/sheets { sheets }
 import ./rules/voyage { Heading }
 import ./sound
 
+pub type Dialog = register | instructions
+
 pub var sheet_index: Size = records.last_sheet_index()
 pub var session = Session(read_plan(sheets[@sheet_index].plan))
 var demonstration: Demonstration? = none
+pub var dialog: Dialog? = none
 
 // The sheets that were on the board earlier in this visit, by index.
 var other_sessions = Map<Size, Session>()
@@ -34,7 +37,18 @@ pub fn demonstrate() {
 
 pub fn take_over() { @demonstration = none }
 
+pub fn open_dialog(wanted: Dialog) {
+  @dialog = wanted
+  @session.stand_by()
+}
+
+pub fn close_dialog() {
+  @dialog = none
+  if edit @demonstration is some(demonstration) { demonstration.prepare(edit @session) }
+}
+
 pub fn give(order: Order) {
+  if @dialog is not none { return }
   take_over()
   @session.give(order)
   handle_events()
@@ -68,7 +82,10 @@ task keep_time {
     // A hidden tab gets no frames, so a long gap counts as a short one.
     seconds = min(now - last_frame, 100.0) / 1000.0
     @session.advance(seconds)
-    if edit @demonstration is some(demonstration) { demonstration.advance(edit @session, seconds) }
+    if @dialog is none and edit @demonstration is some(demonstration) {
+      demonstration.advance(edit @session, seconds)
+    }
+
     handle_events()
     last_frame = now
   }

@@ -142,6 +142,31 @@ test "a demonstration waits behind a dialog, and then carries on" {
   expect tab.is_visible("Demonstrated")
 }
 
+test "the engineer's dashed line gets a whole second after a dialog closes" {
+  tab = open_sheet(1)
+  tab.click("Ask the engineer to demonstrate")
+  wait(900ms)
+  tab.click("How to play")
+  tab.press("escape")
+  wait(800ms)
+  expect readout(tab).starts_with("The engineer has the helm. Meet at 5 m")
+  wait(500ms)
+  expect heights(tab) == ["5 m"]
+}
+
+test "a dialog leaves the aim, and the news of a lapse, as they were" {
+  tab = open_sheet(2)
+  play(tab, "space right right")
+  press_quickly(tab, "left left space")
+  wait(1s)
+  (keys, line) =
+    each(("", "The sluice lapsed."), ("down", "Fall held; sail to let go. Meet at 3.5 m"))
+  if keys != "" { play(tab, keys) }
+  tab.click("How to play")
+  tab.click("Close")
+  expect readout(tab).starts_with(line)
+}
+
 type Activity = tapping | holding_a_key | awaiting_a_sluice | falling | lowering | watching
 
 // Gets something under way on sheet 7, and returns the number of moves that have begun.
@@ -177,8 +202,12 @@ test "no move begins behind a dialog, whatever was under way and whichever key i
     tab.click(target)
   }
 
-  // Nor is any of the player's orders left over for afterward.
-  if activity == :watching { tab.click("Take over from here") }
+  // The engineer's next move begins at once, but none of the player's orders is left over.
+  if activity == :watching {
+    tab.click("Take over from here")
+    tab.click("Undo")
+  }
+
   wait(1s)
   expect (heights(tab), sluices(tab)) == before and not readout(tab).contains("lapsed")
   for _ in 0..moves { tab.click("Undo") }

@@ -39,8 +39,9 @@ pub fn Demonstration.advance(edit self, edit session: Session, seconds: F64) {
   @prepare(edit session)
 }
 
-// If a sluice is next, its dashed line is left on show for a moment.
-fn Demonstration.prepare(edit self, edit session: Session) {
+// If a sluice is next, its dashed line is left on show for a moment. That starts over each time this
+// is called, so call it whenever the drawing comes back into view.
+pub fn Demonstration.prepare(edit self, edit session: Session) {
   some(:open_sluice(partner)) = @moves.get(@made) else return
   session.choose(partner)
   @pause = seconds_to_read_offer

@@ -1,3 +1,4 @@
+import random
 import ../drawing/lettering { glyph }
 import ../drawing/reading { outlines, words }
 import ../rules/method { estimate_for, moves_of }
@@ -20,14 +21,21 @@ test "every sheet can be finished with a player's controls, and lettered along t
   expect session.voyage().is_finished() and session.voyage().sluices == estimate_for(sheet)
 }
 
-test "each of the engineer's sluices has its dashed line on show for a second beforehand" {
-  sheet = sheets[each(0..sheets.size)]
-  var session = Session(read_plan(sheet.plan))
+test "with or without dialogs, each of the engineer's dashed lines is in view for a second" {
+  (sheet, has_dialogs) = (sheets[each(0..sheets.size)], each(false, true))
+  var rng = random.new(1), session = Session(read_plan(sheet.plan))
   var demonstration = Demonstration.begin(edit session, moves_of(sheet))
 
   // What was on offer at each tenth of a second. The line of a glide isn't an offer.
   var offers = List<List<Text>>()
   while not demonstration.is_over() {
+    if has_dialogs and rng.below(8) == 0 {
+      session.stand_by()
+      session.advance(rng.float())
+      offers.push([])
+      demonstration.prepare(edit session)
+    }
+
     session.advance(0.1)
     demonstration.advance(edit session, 0.1)
     lines = outlines(scene(session), :dashed)
@@ -37,4 +45,6 @@ test "each of the engineer's sluices has its dashed line on show for a second be
 
     offers.push(if session.is_gliding() { [] } else { lines })
   }
+
+  expect session.voyage().is_finished() and session.voyage().sluices == estimate_for(sheet)
 }

@@ -183,6 +183,13 @@ pub fn Session.restart(edit self) {
   @rewind(from)
 }
 
+// No move begins until the next order, though one that's playing out will finish. The aim stays.
+pub fn Session.stand_by(edit self) {
+  @waiting = Deque()
+  @held = none
+  @is_fall_held = @is_falling()
+}
+
 // Stops everything until the player comes back. A finished sheet is made ready to play again.
 pub fn Session.set_aside(edit self) {
   if @voyage().is_finished() { @restart() }

@@ -8,9 +8,6 @@ import ./register { Register }
 import ./stencil { Stencil }
 
 pub view Heading() {
-  var shows_register = false
-  var shows_instructions = false
-
   <header>
     <h1><Stencil text="Kindly Meet Me Halfway"/></h1>
     <nav aria-label="Sheets">
@@ -36,8 +33,8 @@ pub view Heading() {
       </button>
     </nav>
     <div class="group">
-      <button on.click={@shows_register = true}>"All sheets"</button>
-      <button on.click={@shows_instructions = true}>"How to play"</button>
+      <button on.click={game.open_dialog(:register)}>"All sheets"</button>
+      <button on.click={game.open_dialog(:instructions)}>"How to play"</button>
       <button
         class="icon"
         aria-label={if sound.is_on { "Mute" } else { "Unmute" }}
@@ -47,6 +44,6 @@ pub view Heading() {
       </button>
     </div>
   </header>
-  if @shows_register { <Register on.close={@shows_register = false}/> }
-  if @shows_instructions { <Instructions on.close={@shows_instructions = false}/> }
+  if game.dialog == :register { <Register on.close={game.close_dialog()}/> }
+  if game.dialog == :instructions { <Instructions on.close={game.close_dialog()}/> }
 }
