@@ -63,7 +63,7 @@ fn handle_events() {
 
 fn note_delivery() {
   @demonstration = none
-  if not @voyage.was_demonstrated { records.note_delivery(@sheet, @voyage.sluices) }
+  if not @voyage.was_demonstrated { records.note_delivery(@sheet, @voyage) }
 }
 
 pub fn hover(partner: Size?) {

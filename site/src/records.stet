@@ -2,6 +2,7 @@
 import json { Json }
 import storage
 import ./rules/sheets { Sheet, sheets }
+import ./rules/voyage { Voyage }
 
 // Sheets are known by their titles, so that they can be reordered.
 data Records { last_sheet: Text = "", fewest_sluices: Map<Text, Int> = Map() }
@@ -19,10 +20,13 @@ pub fn note_visit(sheet: Sheet) { @saved.change(it => it.last_sheet = sheet.titl
 // This is none until the sheet has been finished.
 pub fn best_for(sheet: Sheet) -> Int? { @saved.value.fewest_sluices.get(sheet.title) }
 
-pub fn note_delivery(sheet: Sheet, sluices: Int) {
+pub fn note_delivery(sheet: Sheet, finish: Voyage) {
+  // No approval or best includes any of the engineer's sluices.
+  proved require finish.engineer_sluices == 0 and not finish.was_demonstrated
+
   @saved.change(it => {
-    edit best = it.fewest_sluices.get_or_insert(sheet.title, sluices)
-    best = min(best, sluices)
+    edit best = it.fewest_sluices.get_or_insert(sheet.title, finish.sluices)
+    best = min(best, finish.sluices)
   })
 }
 

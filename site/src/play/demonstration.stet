@@ -17,6 +17,10 @@ pub fn Demonstration.begin(edit session: Session, take moves: List<Move>) -> Dem
 pub fn Demonstration.is_over(self) -> Bool { @made == @moves.size }
 
 pub fn Demonstration.advance(edit self, edit session: Session, seconds: F64) {
+  // The engineer's share grows by just the sluices that the engineer opens.
+  spec before = old session.voyage()
+  claim session.voyage().engineer_sluices - before.engineer_sluices == session.voyage().sluices - before.sluices
+
   // No offer is drawn during a glide, so the time to read one starts afterward.
   if not session.is_gliding() { @pause -= seconds }
   if @pause > 0.0 or session.motion is not none { return }

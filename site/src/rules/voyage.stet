@@ -29,6 +29,9 @@ pub type Voyage {
   pub readonly footing: Footing = :steady,
   pub readonly sluices: Int = 0,
 
+  // How many of those sluices the engineer opened.
+  pub engineer_sluices: Int = 0,
+
   // Whether the engineer, and not the player, made the move that finished the sheet.
   pub was_demonstrated: Bool = false,
 }
@@ -108,6 +111,7 @@ pub fn Voyage.make(edit self, move: Move) -> Bool {
 
   // A result is the number of sluices that were opened.
   claim @sluices == old @sluices + (if result and move is :open_sluice(_) { 1 } else { 0 })
+  claim @engineer_sluices == old @engineer_sluices
 
   match move {
     :take_helm(ship) => @take_helm(ship)
