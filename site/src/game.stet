@@ -63,7 +63,8 @@ fn handle_events() {
 
 fn note_delivery() {
   @demonstration = none
-  if not @voyage.was_demonstrated { records.note_delivery(@sheet, @voyage) }
+  finish = @voyage
+  if finish.credit() == :approved { records.note_delivery(@sheet, finish) }
 }
 
 pub fn hover(partner: Size?) {

@@ -22,7 +22,7 @@ test "a player can take over from the engineer, and finish the sheet" {
   wait(5s)
   expect heights(tab) == ["5 m"] and not tab.is_visible("Demonstrated")
   play(tab, "right right right right right right right right")
-  expect tab.is_visible("Approved")
+  expect tab.is_visible("Assisted")
 }
 
 test "a demonstration doesn't carry on to another sheet" {

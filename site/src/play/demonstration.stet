@@ -19,11 +19,13 @@ pub fn Demonstration.is_over(self) -> Bool { @made == @moves.size }
 pub fn Demonstration.advance(edit self, edit session: Session, seconds: F64) {
   // The engineer's share grows by just the sluices that the engineer opens.
   spec before = old session.voyage()
-  claim session.voyage().engineer_sluices - before.engineer_sluices == session.voyage().sluices - before.sluices
+  claim session.voyage().engineer_sluices - before.engineer_sluices
+    == session.voyage().sluices - before.sluices
 
   // No offer is drawn during a glide, so the time to read one starts afterward.
   if not session.is_gliding() { @pause -= seconds }
   if @pause > 0.0 or session.motion is not none { return }
+  earlier_sluices = session.voyage().sluices
   match @moves.get(@made) else return {
     :take_helm(ship) => {
       session.take_helm(ship)
@@ -38,13 +40,13 @@ pub fn Demonstration.advance(edit self, edit session: Session, seconds: F64) {
     :open_sluice(partner) => session.pick(partner)
   }
 
-  if session.voyage().is_finished() { session.credit_engineer() }
+  session.credit_engineer(session.voyage().sluices - earlier_sluices)
   @made += 1
   @prepare(edit session)
 }
 
-// If a sluice is next, its dashed line is left on show for a moment. That starts over each time this
-// is called, so call it whenever the drawing comes back into view.
+// If a sluice is next, its dashed line is left on show for a moment. That starts over each time
+// this is called, so call it whenever the drawing comes back into view.
 pub fn Demonstration.prepare(edit self, edit session: Session) {
   some(:open_sluice(partner)) = @moves.get(@made) else return
   session.choose(partner)

@@ -168,7 +168,7 @@ pub fn Session.take_helm(edit self, ship: Size) {
   if @logbook.make(:take_helm(ship)) { @drop_orders() }
 }
 
-pub fn Session.credit_engineer(edit self) { @logbook.credit_engineer() }
+pub fn Session.credit_engineer(edit self, sluices: Int) { @logbook.credit_engineer(sluices) }
 
 pub fn Session.undo(edit self) {
   from = @places()

@@ -56,11 +56,11 @@ pub fn Logbook.make(edit self, move: Move) -> Bool {
   true
 }
 
-// This is part of the position, so an undo that leads back to a finish brings its credit back too.
-pub fn Logbook.credit_engineer(edit self) {
-  require @voyage.is_finished()
-
-  @voyage.was_demonstrated = true
+// Gives the engineer the credit for the latest move, which opened this many sluices. That's part of
+// the position, so it comes and goes with undos and restarts.
+pub fn Logbook.credit_engineer(edit self, sluices: Int) {
+  @voyage.engineer_sluices += sluices
+  @voyage.was_demonstrated = @voyage.is_finished()
 }
 
 pub fn Logbook.can_undo(self) -> Bool { @history.can_undo() }

@@ -22,6 +22,9 @@ pub type Footing = steady | falling(from: Height) | wrecked(from: Height)
 // Ships and basins are named by their places in `bodies`. A fall takes a `sink` for each meter.
 pub type Move = take_helm(ship: Size) | sail(Heading) | sink | open_sluice(partner: Size)
 
+// What a finished sheet is stamped. Only an approval goes in the register.
+pub type Credit = approved | assisted | demonstrated
+
 pub type Voyage {
   pub readonly terrain: Terrain,
   pub readonly bodies: List<Body>,
@@ -46,6 +49,7 @@ pub fn Voyage.begin(take terrain: Terrain, take bodies: List<Body>) -> Voyage? {
       and start.bodies == bodies
       and start.footing == :steady
       and start.sluices == 0
+      and start.engineer_sluices == 0
   }
 
   if bodies.is_empty() or bodies[0].kind != :ship { return none }
@@ -81,6 +85,11 @@ pub fn Voyage.is_finished(self) -> Bool {
   }
 
   true
+}
+
+pub fn Voyage.credit(self) -> Credit {
+  if @was_demonstrated { return :demonstrated }
+  if @engineer_sluices == 0 { :approved } else { :assisted }
 }
 
 // Returns false if the move can't be made.

@@ -5,36 +5,61 @@ import ../rules/height { sheet_columns }
 import ../rules/method { estimate_for }
 import ../rules/sheets { sheets }
 
+// After the last sheet comes the first one that was skipped.
+live next = if game.sheet_index + 1 < sheets.size {
+  some(game.sheet_index + 1)
+} else {
+  sheets.find_where(sheet => records.best_for(sheet) is none)
+}
+
 pub view Stamp() {
   // The stamp keeps clear of the harbor.
   <section class="stamp" class.on-right={game.voyage.terrain.harbor.first < sheet_columns / 2}>
-    if game.voyage.was_demonstrated {
-      <h2>"Demonstrated"</h2>
-      <p>"The engineer cannot approve the engineer’s own work."</p>
-      <button class="primary" autofocus on.click={game.give(:restart)}>"Your turn"</button>
-    } else {
-      <Approval/>
+    match game.voyage.credit() {
+      :approved => <Approval/>
+      :assisted => <Assistance/>
+      :demonstrated => {
+        <h2>"Demonstrated"</h2>
+        <p>"The engineer cannot approve the engineer’s own work."</p>
+        <YourTurn is_primary={true}/>
+      }
     }
   </section>
 }
 
 view Approval() {
-  // After the last sheet comes the first one that was skipped.
-  live next = if game.sheet_index + 1 < sheets.size {
-    some(game.sheet_index + 1)
-  } else {
-    sheets.find_where(sheet => records.best_for(sheet) is none)
-  }
-
   <h2>"Approved"</h2>
   <p>{verdict(game.voyage.sluices, estimate_for(game.sheet))}</p>
   if @next is some(index) {
-    <button class="primary" aria-label="Proceed" autofocus on.click={game.turn_to(index)}>
-      "Proceed to sheet {index + 1}" <kbd>"Enter"</kbd>
-    </button>
+    <Proceed index={index}/>
   } else {
     <p>"That completes the set. The Board now asks for the gravel to be brought back down."</p>
   }
+}
+
+view Assistance() {
+  count = game.voyage.sluices.with_noun("sluice", "sluices")
+
+  <h2>"Assisted"</h2>
+  <p>"{count}, {game.voyage.engineer_sluices} by the engineer."</p>
+  if @next is some(index) and index != game.sheet_index {
+    <YourTurn is_primary={false}/>
+    <Proceed index={index}/>
+  } else {
+    <YourTurn is_primary={true}/>
+  }
+}
+
+view YourTurn(is_primary: Bool) {
+  <button class.primary={is_primary} autofocus={is_primary} on.click={game.give(:restart)}>
+    "Your turn"
+  </button>
+}
+
+view Proceed(index: Size) {
+  <button class="primary" aria-label="Proceed" autofocus on.click={game.turn_to(index)}>
+    "Proceed to sheet {index + 1}" <kbd>"Enter"</kbd>
+  </button>
 }
 
 fn verdict(sluices: Int, estimate: Int) -> Text {

@@ -54,3 +54,37 @@ test "the engineer's share comes back with an undone restart, and goes with an u
   tab.click("All sheets")
   expect tab.texts(css(".sheets small"))[0] == "✓ Best 1, estimate 1"
 }
+
+test "neither the engineer's sailing nor a sluice that was restarted away counts against a finish" {
+  tab = open_sheet(2)
+  take_over_in_first_glide(tab)
+  tab.click("Ask the engineer to demonstrate")
+  wait(1500ms)
+  play(tab, "space right right right right right space right right")
+  expect stamp(tab) == ["Approved", "2 sluices, as estimated. Nobody jumped."]
+}
+
+// Saves a best of 99 for each of the first sheets.
+fn save_bests(tab: BrowserTab, count: Size) {
+  bests = sheets[..count].map(sheet => "\"{sheet.title}\": 99").join(", ")
+  tab.store(:local, "records", `{"fewest_sluices": {` + bests + "}}")
+}
+
+test "the last sheet's assisted finish leads to another that was skipped, and changes no best" {
+  set_time_limit(120s)
+  tab = open_sheet(12)
+  watch_to_the_end(tab)
+  save_bests(tab, 12)
+  saved = tab.stored(:local, "records")
+  play(tab, "z right")
+  expect tab.stored(:local, "records") == saved
+  for approved in [12, 11] {
+    save_bests(tab, approved)
+    expect stamp(tab) == ["Assisted", "11 sluices, 11 by the engineer."]
+    expect tab.texts(css(".stamp button")) == ["Your turn"] and tab.is_focused("Your turn")
+  }
+
+  save_bests(tab, 10)
+  tab.click("Proceed")
+  expect tab.is_visible("Sheet 11 of 12")
+}
