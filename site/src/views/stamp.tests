@@ -88,3 +88,11 @@ test "the last sheet's assisted finish leads to another that was skipped, and ch
   tab.click("Proceed")
   expect tab.is_visible("Sheet 11 of 12")
 }
+
+test "the stamp's buttons fit inside it on a phone" {
+  tab = open_sheet(1)
+  tab.resize(360, 740)
+  watch_to_the_end(tab)
+  play(tab, "z right")
+  expect tab.is_visible("Proceed") and not tab.overflows_horizontally(css(".stamp"))
+}
