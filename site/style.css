@@ -246,7 +246,7 @@ dialog {
   .controls { padding: 0.5rem; }
   .controls .sluice { flex: 1 1 14rem; min-height: 3rem; }
   .controls .group:last-child, .controls .group:last-child button { flex: auto; }
-  .controls kbd, .convoy h2, .convoy i { display: none; }
+  .controls kbd, .stamp kbd, .convoy h2, .convoy i { display: none; }
   .controls .icon { width: 3.4rem; height: 3rem; }
   aside { border-top: var(--rule); border-left: none; }
   aside .convoy { grid-template-columns: repeat(auto-fit, minmax(9.5rem, 1fr)); padding: 0.5rem; }
