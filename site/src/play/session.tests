@@ -302,11 +302,15 @@ fn tells_of_lapse(session: Session) -> Bool {
 
 // A sluice was ordered in one session, and had lapsed by the time that it came to rest as another.
 fn check_lapse(ordered: Session, rested: Session) {
+  // Unless the lapse holds a fall, a key that's still down sails on, so that much is left out.
+  let_go = at_rest(given(given(given(ordered, :sluice), :lift(:left)), :lift(:right)))
+  end = if let_go.is_falling() { rested } else { let_go }
+
   // The ship has lost the first meter of a fall, or the meters that were asked for, and no more.
   meters = max(1, ordered.waiting.count(move => move == :sink))
-  expect ordered.voyage().ship().height - rested.voyage().ship().height <= meters * meter
-  if rested.is_falling() {
-    expect rested.is_fall_held and rested.partner() == ordered.partner()
+  expect ordered.voyage().ship().height - end.voyage().ship().height <= meters * meter
+  if end.is_falling() {
+    expect end.is_fall_held and end.partner() == ordered.partner()
   }
 
   has_other_news = rested.is_wrecked() or rested.voyage().is_finished() or is_hopeless(rested)
