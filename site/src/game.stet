@@ -37,6 +37,8 @@ pub fn demonstrate() {
 
 pub fn take_over() { @demonstration = none }
 
+tested claim if @dialog is not none { @session.is_standing_by() }
+
 pub fn open_dialog(wanted: Dialog) {
   @dialog = wanted
   @session.stand_by()

@@ -185,9 +185,15 @@ pub fn Session.restart(edit self) {
 
 // No move begins until the next order, though one that's playing out will finish. The aim stays.
 pub fn Session.stand_by(edit self) {
+  claim @is_standing_by() and identical(@logbook, old @logbook)
+
   @waiting = Deque()
   @held = none
   @is_fall_held = @is_falling()
+}
+
+pub fn Session.is_standing_by(self) -> Bool {
+  @waiting.is_empty() and @held is none and (@is_fall_held or not @is_falling())
 }
 
 // Stops everything until the player comes back. A finished sheet is made ready to play again.
@@ -217,6 +223,10 @@ fn Session.drop_orders(edit self) {
 }
 
 pub fn Session.advance(edit self, seconds: F64) {
+  // Time alone begins no move in a session that's standing by.
+  claim if (old self).is_standing_by() { @is_standing_by() and identical(@logbook, old @logbook) }
+  claim @voyage().engineer_sluices == old @voyage().engineer_sluices
+
   @seconds_held += seconds
   if edit @motion is some(motion) {
     motion.elapsed += seconds
@@ -250,7 +260,19 @@ fn Session.next_move(edit self) -> Move? {
   :sail(try @held)
 }
 
+spec fn Session.is_sluice_waiting(self) -> Bool { @waiting.any(move => move is :open_sluice(_)) }
+
 fn Session.make(edit self, move: Move) {
+  // A sluice goes on waiting only while every height, and so its meeting level, stays the same.
+  claim if @is_sluice_waiting() {
+    every index, body in old @voyage().bodies { @voyage().bodies[index].height == body.height }
+  }
+
+  // No ship is left to fall because its sluice has stopped waiting.
+  claim if (old self).is_sluice_waiting() and not @is_sluice_waiting() and @is_falling() {
+    @is_fall_held and @has_lapsed
+  }
+
   // An F that waited for a fall in vain counts for nothing.
   if move == :sink and not @is_falling() { return }
   before = copy @voyage()
