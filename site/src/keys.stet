@@ -39,5 +39,7 @@ pub fn release(event: KeyEvent) {
   if event.key == " " and not is_space_free(event) { event.prevent_default() }
 }
 
-// Once the sheet is stamped, Space presses buttons as it usually does.
-fn is_space_free(event: KeyEvent) -> Bool { event.key == " " and game.session.has_arrived() }
+// In a dialog, or once the sheet is stamped, Space presses buttons as it usually does.
+fn is_space_free(event: KeyEvent) -> Bool {
+  event.key == " " and (game.dialog is not none or game.session.has_arrived())
+}

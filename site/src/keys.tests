@@ -82,3 +82,13 @@ test "a sail that lapses at an edge holds nothing" {
   wait(9s)
   expect readout(tab) == "Patience fell 12 m, and is rated for 3 m. Kindly undo."
 }
+
+test "Space presses a dialog's focused button, and opens no sluice" {
+  tab = open_sheet(1)
+  tab.click(each("How to play", "All sheets"))
+  expect tab.is_focused("Close")
+  play(tab, "space")
+  expect tab.count(css("dialog")) == 0 and heights(tab) == ["0 m"]
+  play(tab, "space")
+  expect tab.count(css("dialog")) == 0 and heights(tab) == ["5 m"]
+}
