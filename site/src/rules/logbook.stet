@@ -16,17 +16,30 @@ pub fn Revision.drop(self) -> Height {
 // No list can be this long, so no move is ever forgotten.
 const unlimited_steps = 1 << 56
 
+// A position, and the stretch of the log that led to it from the start.
+data Entry { voyage: Voyage, stretch: Stretch }
+data Stretch { from: Size = 0, to: Size = 0 }
+
 pub type Logbook {
   pub readonly voyage: Voyage,
 
   // Undoing a wreck brings the ship back, but the revision stays on the drawing.
   pub readonly revisions: List<Revision> = [],
   start: Voyage,
-  history: undo.History<Voyage> = undo.History<Voyage>.new(max_steps: unlimited_steps),
+
+  // All of the entries share one log of moves, so that a move costs no more in a long game.
+  log: List<Move> = [],
+  stretch: Stretch = Stretch {},
+  history: undo.History<Entry> = undo.History<Entry>.new(max_steps: unlimited_steps),
 }
   claim @history.max_steps == unlimited_steps
 
 pub fn Logbook.new(start: Voyage) -> Logbook { Logbook { voyage: start, start } }
+
+// The moves that led here, without any that stand undone or restarted away.
+pub fn Logbook.moves(self) -> [Move] { @log[@stretch.from..@stretch.to] }
+
+fn Logbook.entry(self) -> Entry { Entry { voyage: @voyage, stretch: @stretch } }
 
 // Returns false if the move can't be made.
 pub fn Logbook.make(edit self, move: Move) -> Bool {
@@ -47,11 +60,14 @@ pub fn Logbook.make(edit self, move: Move) -> Bool {
   next = @voyage.after(move) else return false
 
   // A fall is part of the move that began it, and they're undone together.
-  if move != :sink { @history.record(@voyage) }
+  if move != :sink { @history.record(@entry()) }
   if next.footing is :wrecked(from) {
     @revisions.push(Revision { ship: next.helm, from, site: next.ship().spot() })
   }
 
+  @log.truncate(@stretch.to)
+  @log.push(move)
+  @stretch.to = @log.size
   @voyage = next
   true
 }
@@ -70,7 +86,10 @@ pub fn Logbook.undo(edit self) {
   claim @revisions == old @revisions and @start == old @start
   claim if not (old self).can_undo() { identical(self, old self) }
 
-  @history.undo(edit @voyage)
+  var entry = @entry()
+  @history.undo(edit entry)
+  @stretch = entry.stretch
+  @voyage = entry.voyage
 }
 
 // Starting over can be undone too. After a wreck, that leads back to before the fatal move, so the
@@ -78,15 +97,15 @@ pub fn Logbook.undo(edit self) {
 pub fn Logbook.restart(edit self) {
   claim @voyage == old @start and @start == old @start and @revisions == old @revisions
 
-  if not @can_restart() { return }
-  if @voyage.footing is not :wrecked(_) { @history.record(@voyage) }
+  if @can_restart() and @voyage.footing is not :wrecked(_) { @history.record(@entry()) }
+  @stretch.from = @stretch.to
   @voyage = @start
 }
 
 // The position, and every earlier one that undoing would lead back through, as a single value.
-fn Logbook.trail(self) -> undo.History<Voyage> {
+fn Logbook.trail(self) -> undo.History<Entry> {
   var steps = @history
-  steps.record(@voyage)
+  steps.record(@entry())
   steps
 }
 

@@ -52,10 +52,25 @@ test "thousands of moves and a restart can all be undone" {
   expect steps == 3002
 }
 
+test "a restart drops the moves of a round trip, though it has nothing else to take back" {
+  var logbook = Logbook(read_plan("1.._"))
+  expect logbook.make(:sail(:right)) and logbook.make(:sail(:left))
+  logbook.restart()
+  expect logbook.moves().is_empty()
+  logbook.undo()
+  expect logbook.moves() == [Move.sail(:right)]
+}
+
 type Step = make(Move) | restart | undo
 
 // What a logbook should hold, kept in plain lists.
-data Model { start: Voyage, now: Voyage, earlier: List<Voyage> = [], wrecks: List<Revision> = [] }
+data Model {
+  start: Voyage,
+  now: Voyage,
+  moves: List<Move> = [],
+  earlier: List<(Voyage, List<Move>)> = [],
+  wrecks: List<Revision> = [],
+}
 
 // Takes a step in both, and compares them.
 fn take_step(edit logbook: Logbook, edit model: Model, step: Step) {
@@ -64,19 +79,25 @@ fn take_step(edit logbook: Logbook, edit model: Model, step: Step) {
     :restart => {
       logbook.restart()
       if model.now != model.start and model.now.footing is not :wrecked(_) {
-        model.earlier.push(model.now)
+        model.earlier.push((model.now, model.moves))
       }
 
       model.now = model.start
+      model.moves = []
     }
     :undo => {
       logbook.undo()
-      if model.earlier.pop() is some(position) { model.now = position }
+      if model.earlier.pop() is some((position, moves)) {
+        model.now = position
+        model.moves = moves
+      }
+
       expect logbook.voyage.footing is not :wrecked(_)
     }
   }
 
   expect logbook.voyage == model.now and logbook.revisions == model.wrecks
+  expect logbook.moves() == model.moves
   expect logbook.can_undo() == (model.earlier.size > 0)
   expect logbook.can_restart() == (model.now != model.start)
 }
@@ -84,12 +105,13 @@ fn take_step(edit logbook: Logbook, edit model: Model, step: Step) {
 fn Model.make(edit self, move: Move) -> Bool {
   if @now.is_finished() { return false }
   next = @now.after(move) else return false
-  if move != :sink { @earlier.push(@now) }
+  if move != :sink { @earlier.push((@now, @moves)) }
+  @moves.push(move)
   @now = next
 
   // The fall began at the height that an undo would go back to.
   if @now.footing is :wrecked(_) {
-    from = @earlier[@earlier.size - 1].ship().height
+    from = @earlier[@earlier.size - 1].0.ship().height
     @wrecks.push(Revision { ship: @now.helm, from, site: @now.ship().spot() })
   }
 
