@@ -9,9 +9,11 @@ pub table Vessel | title: Str    | cargo: Str {
   forbearance    | "Forbearance" | "timber"
 }
 
+pub const basin_letters = "ABCDEF"
+
 pub fn basin_letter(voyage: Voyage, index: Size) -> Text {
   position = index - voyage.ship_count()
-  "ABCDEF"[position..position + 1]
+  basin_letters[position..position + 1]
 }
 
 pub fn name_of(voyage: Voyage, index: Size) -> Text {

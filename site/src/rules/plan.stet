@@ -26,7 +26,7 @@ fn find(rows: [Str], mark: u8, kind: Kind) -> Body? {
 }
 
 // Cells that are stacked on one another become one block.
-fn blocks_in(rows: [Str]) -> List<Block> {
+pub fn blocks_in(rows: [Str]) -> List<Block> {
   var blocks = List<Block>()
   for row, line in rows {
     for column, cell in line.bytes {
