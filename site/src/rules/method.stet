@@ -3,6 +3,7 @@
 //     < >  sail                  1 to 4  take that ship's helm
 //     v    fall another meter    @A, @2  open a sluice to that basin or ship
 import ./budget { is_finished_by }
+import ./names { basin_letters }
 import ./plan { read_plan }
 import ./sheets { Sheet, sheets }
 import ./voyage { Move, Voyage }
@@ -12,9 +13,12 @@ const unfinishable_sheets = sheets.count(sheet => not is_finished_by_method(shee
 claim unfinishable_sheets == 0
 
 pub fn moves_of(sheet: Sheet) -> List<Move> {
-  ship_count = read_plan(sheet.plan).ship_count()
+  read_method(sheet.method, read_plan(sheet.plan).ship_count())
+}
+
+pub fn read_method(method: Str, ship_count: Size) -> List<Move> {
   var moves = List<Move>(), names_partner = false
-  for mark in sheet.method.bytes {
+  for mark in method.bytes {
     match mark {
       '<' => moves.push(:sail(:left))
       '>' => moves.push(:sail(:right))
@@ -31,6 +35,22 @@ pub fn moves_of(sheet: Sheet) -> List<Move> {
   moves
 }
 
+pub fn write_method(moves: [Move], ship_count: Size) -> Text {
+  var method = ""
+  for move in moves {
+    method.add(match move {
+      :sail(:left) => "<"
+      :sail(:right) => ">"
+      :sink => "v"
+      :take_helm(ship) => "{ship + 1}"
+      :open_sluice(ship) if ship < ship_count => "@{ship + 1}"
+      :open_sluice(basin) => "@{Char(basin_letters[basin - ship_count])}"
+    })
+  }
+
+  method
+}
+
 // How many sluices the method opens. It may be possible to do better.
 pub fn estimate_for(sheet: Sheet) -> Int { sheet.method.bytes.count(mark => mark == '@') }
 
@@ -41,7 +61,7 @@ fn is_finished_by_method(sheet: Sheet) -> Bool {
 }
 
 // No move may be refused, or left over.
-fn ends_at_the_finish(voyage: Voyage, moves: [Move]) -> Bool {
+pub fn ends_at_the_finish(voyage: Voyage, moves: [Move]) -> Bool {
   claim if result { is_finished_by(voyage, moves) }
 
   move = moves.first() else return voyage.is_finished()

@@ -8,3 +8,9 @@ test "a method that leaves a ship behind, or makes a refused move, doesn't count
 }
 
 expect sheets.map(estimate_for) == [1, 2, 2, 3, 3, 6, 1, 1, 3, 3, 4, 11]
+
+test "every method is written as it was read, but for its spaces" {
+  sheet = sheets[each(0..sheets.size)]
+  expect write_method(moves_of(sheet), read_plan(sheet.plan).ship_count())
+    == sheet.method.replace(" ", "")
+}
