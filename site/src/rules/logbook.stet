@@ -14,7 +14,7 @@ pub fn Revision.drop(self) -> Height {
 }
 
 // No list can be this long, so no move is ever forgotten.
-const unlimited_steps = 1 << 56
+pub const unlimited_steps = 1 << 56
 
 // A position, and the stretch of the log that led to it from the start.
 data Entry { voyage: Voyage, stretch: Stretch }

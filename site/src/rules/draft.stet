@@ -1,0 +1,47 @@
+// The sheet that's being drawn, and the desk on which its layout is changed.
+import json { Json }
+import extra/undo
+import ./issued { max_note, max_notes, max_title }
+import ./layout { Fault, Layout, blank }
+import ./logbook { unlimited_steps }
+
+pub type Title = Text where it.char_count() <= max_title
+pub type Note = Text where it.char_count() <= max_note
+
+pub data Draft is Json {
+  title: Title = "",
+  notes: List<Note> = ["", "", ""],
+  layout: Layout = blank,
+} where notes.size == max_notes and layout.fault() is none
+
+pub type Desk {
+  pub readonly draft: Draft,
+  history: undo.History<Layout> = undo.History<Layout>.new(max_steps: unlimited_steps),
+}
+  claim @history.max_steps == unlimited_steps
+
+pub fn Desk.new(take draft: Draft) -> Desk { Desk { draft } }
+
+// Replaces the draft. If its layout is different, that's one change to undo.
+pub fn Desk.take_up(edit self, take draft: Draft) {
+  if draft.layout != @draft.layout { @history.record(@draft.layout) }
+  @draft = draft
+}
+
+// Returns the reason if the layout is refused.
+pub fn Desk.lay_out(edit self, layout: Layout) -> Fault? {
+  claim result == layout.fault()
+  claim if result is none { @draft.layout == layout } else { identical(self, old self) }
+
+  if layout.fault() is some(fault) { return fault }
+  @take_up(Draft { ..@draft, layout })
+  none
+}
+
+pub fn Desk.can_undo(self) -> Bool { @history.can_undo() }
+
+pub fn Desk.undo(edit self) {
+  var layout = @draft.layout
+  @history.undo(edit layout)
+  @draft = Draft { ..@draft, layout }
+}
