@@ -1,12 +1,15 @@
 // The harbor, and the things that are only drawn for completeness.
+import ../rules/body { Body }
 import ../rules/height { in_meters, meter, sheet_columns, sheet_rows }
-import ../rules/terrain { Harbor }
+import ../rules/terrain { Harbor, Terrain }
 import ../rules/voyage { Voyage }
 import ./marks { Mark, Point, circle, label, shape, x_of, y_of }
 
-pub fn fixtures(start: Voyage) -> List<Mark> { cloud(start) + harbor_works(start.terrain.harbor) }
+pub fn fixtures(start: Voyage) -> List<Mark> {
+  cloud(start.terrain, start.bodies) + harbor_works(start.terrain.harbor)
+}
 
-fn harbor_works(harbor: Harbor) -> List<Mark> {
+pub fn harbor_works(harbor: Harbor) -> List<Mark> {
   (left, right, quay) = (x_of(harbor.first), x_of(harbor.last + 1), y_of(harbor.level))
   gantry(left, right, quay) + engineer(Point { x: right - 18.0, y: quay - 72.0 }) + [
     shape("M{left} {quay + 5.0}v17H{right}v-17", :medium),
@@ -43,14 +46,12 @@ fn engineer(at: Point) -> List<Mark> {
 }
 
 // The cloud takes the first stretch of sky that nothing else needs.
-fn cloud(start: Voyage) -> List<Mark> {
+pub fn cloud(terrain: Terrain, bodies: [Body]) -> List<Mark> {
   sky = 13 * meter
   for first in 1..sheet_columns - 2 {
     last = first + 2
-    if not start.terrain.is_clear(first, last, sky, sheet_rows * meter) { continue }
-    if start.bodies.any(it => it.height >= sky and it.first <= last and first <= it.last) {
-      continue
-    }
+    if not terrain.is_clear(first, last, sky, sheet_rows * meter) { continue }
+    if bodies.any(it => it.height >= sky and it.first <= last and first <= it.last) { continue }
 
     at = Point { x: x_of(first) + 14.0, y: y_of(15 * meter) }
     return [

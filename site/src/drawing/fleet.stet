@@ -35,7 +35,10 @@ pub fn fleet(
 ) -> List<Mark> {
   ships = places[..voyage.ship_count()]
   var marks = List<Mark>()
-  for index in ships.size..places.size { marks += basin(voyage, index, places[index]) }
+  for index in ships.size..places.size {
+    marks += basin(voyage.bodies[index], basin_letter(voyage, index), places[index])
+  }
+
   for index in back_to_front(voyage) {
     if index == voyage.helm and is_helm_lost { continue }
     marks += ship(voyage, index, spread_out(ships, index), facing_left.has(index))
@@ -50,8 +53,7 @@ pub fn back_to_front(voyage: Voyage) -> List<Size> {
   List.filled_by(count, turn => (voyage.helm + 1 + turn) % count)
 }
 
-fn basin(voyage: Voyage, index: Size, at: Point) -> List<Mark> {
-  body = voyage.bodies[index]
+pub fn basin(body: Body, letter: Str, at: Point) -> List<Mark> {
   reach = half_width(body)
   pool(at.x - reach, at.x + reach, at.y) + [
     shape(trough(reach - 1.0), :medium, fill: :paper, at: at),
@@ -60,7 +62,7 @@ fn basin(voyage: Voyage, index: Size, at: Point) -> List<Mark> {
       :faint,
       at: at,
     ),
-    label("BASIN {basin_letter(voyage, index)}  {gauge(body, at)}", at.x, at.y + 21.0, size: 11.0),
+    label("BASIN {letter}  {gauge(body, at)}", at.x, at.y + 21.0, size: 11.0),
   ]
 }
 
