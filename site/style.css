@@ -201,6 +201,19 @@ aside {
   .client { grid-column: 1 / -1; }
 }
 
+/* The drawing office */
+
+#grid { cursor: crosshair; user-select: none; }
+#grid canvas { touch-action: none; }
+.tools { flex-wrap: wrap; }
+
+.office {
+  section { display: grid; grid-template-columns: minmax(0, 1fr); gap: 0.4rem; }
+  h2 { margin: 0; }
+  .group button { flex: auto; }
+  :is(input, textarea, select) { border: var(--rule); background-color: var(--paper); color: var(--ink); }
+}
+
 /* Dialogs */
 
 dialog {
@@ -248,6 +261,7 @@ dialog {
   .controls .group:last-child, .controls .group:last-child button { flex: auto; }
   .controls kbd, .stamp kbd, .convoy h2, .convoy i { display: none; }
   .controls .icon { width: 3.4rem; height: 3rem; }
+  .tools { display: grid; flex: 1 1 100%; grid-template-columns: repeat(3, 1fr); }
   aside { border-top: var(--rule); border-left: none; }
   aside .convoy { grid-template-columns: repeat(auto-fit, minmax(9.5rem, 1fr)); padding: 0.5rem; }
   .convoy button { min-height: 2.5rem; font-size: 0.7rem; }

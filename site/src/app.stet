@@ -1,15 +1,21 @@
 // A platform game for cargo ships that cannot jump.
+import ./game
 import ./keys
 import ./views/board { Board }
 import ./views/controls { Controls }
 import ./views/heading { Heading }
 import ./views/margin { Margin }
+import ./views/office { Office }
 
 view Page() {
   <main class="dark drawing" on.keydown={keys.press(event)} on.keyup={keys.release(event)}>
     <Heading/>
-    <Board/>
-    <Controls/>
-    <Margin/>
+    if game.is_in_office {
+      <Office/>
+    } else {
+      <Board/>
+      <Controls/>
+      <Margin/>
+    }
   </main>
 }

@@ -15,6 +15,9 @@ pub var session = Session(read_plan(sheets[@sheet_index].plan))
 var demonstration: Demonstration? = none
 pub var dialog: Dialog? = none
 
+// While this is true, the session has been set aside and isn't on show.
+pub var is_in_office = records.was_in_office()
+
 // The sheets that were on the board earlier in this visit, by index.
 var other_sessions = Map<Size, Session>()
 
@@ -28,7 +31,15 @@ pub fn turn_to(index: Size) {
   @other_sessions[@sheet_index] = @session
   @sheet_index = index
   @session = @other_sessions.swap_remove(index) else Session(read_plan(sheets[index].plan))
+  @is_in_office = false
   records.note_visit(sheets[index])
+}
+
+pub fn leave_for_office() {
+  @demonstration = none
+  @session.set_aside()
+  @is_in_office = true
+  records.note_office_visit()
 }
 
 pub fn demonstrate() {
@@ -37,7 +48,7 @@ pub fn demonstrate() {
 
 pub fn take_over() { @demonstration = none }
 
-tested claim if @dialog is not none { @session.is_standing_by() }
+tested claim if @dialog is not none or @is_in_office { @session.is_standing_by() }
 
 pub fn open_dialog(wanted: Dialog) {
   @dialog = wanted
@@ -50,7 +61,7 @@ pub fn close_dialog() {
 }
 
 pub fn give(order: Order) {
-  if @dialog is not none { return }
+  if @dialog is not none or @is_in_office { return }
   take_over()
   @session.give(order)
   handle_events()

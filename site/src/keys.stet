@@ -26,7 +26,7 @@ const other_keys: List<Command<Order>> = [
 var listener = shortcuts.Listener()
 
 pub fn press(event: KeyEvent) {
-  if is_space_free(event) { return }
+  if is_space_free(event) or game.is_in_office { return }
   order = @listener.press(event, commands + other_keys) else return
   if order == :undo or not event.repeat { game.give(order) }
 }
@@ -39,7 +39,7 @@ pub fn release(event: KeyEvent) {
   if event.key == " " and not is_space_free(event) { event.prevent_default() }
 }
 
-// In a dialog, or once the sheet is stamped, Space presses buttons as it usually does.
+// In a dialog or the office, or once the sheet is stamped, Space presses buttons as it usually does.
 fn is_space_free(event: KeyEvent) -> Bool {
-  event.key == " " and (game.dialog is not none or game.session.has_arrived())
+  event.key == " " and (game.dialog is not none or game.is_in_office or game.session.has_arrived())
 }

@@ -5,7 +5,12 @@ import ./rules/sheets { Sheet, sheets }
 import ./rules/voyage { Voyage }
 
 // Sheets are known by their titles, so that they can be reordered.
-data Records { last_sheet: Text = "", fewest_sluices: Map<Text, Int> = Map() }
+data Records {
+  last_sheet: Text = "",
+  fewest_sluices: Map<Text, Int> = Map(),
+  is_in_office: Bool = false,
+}
+
 Records is Json
 
 live saved = storage.slot("records", Records {})
@@ -15,7 +20,15 @@ pub fn last_sheet_index() -> Size {
   sheets.find_where(sheet => sheet.title == title) else 0
 }
 
-pub fn note_visit(sheet: Sheet) { @saved.change(it => it.last_sheet = sheet.title) }
+pub fn note_visit(sheet: Sheet) {
+  @saved.change(it => {
+    it.last_sheet = sheet.title
+    it.is_in_office = false
+  })
+}
+
+pub fn was_in_office() -> Bool { @saved.value.is_in_office }
+pub fn note_office_visit() { @saved.change(it => it.is_in_office = true) }
 
 // This is none until the sheet has been finished.
 pub fn best_for(sheet: Sheet) -> Int? { @saved.value.fewest_sluices.get(sheet.title) }

@@ -13,7 +13,7 @@ import ./stamp { Stamp }
 live start = read_plan(game.sheet.plan)
 live backdrop = scenery(@start.terrain) + fixtures(@start)
 
-fn point_of(event: PointerEvent) -> Point {
+pub fn point_of(event: PointerEvent) -> Point {
   scale = paper_width / event.width
   Point { x: event.x * scale, y: event.y * scale }
 }

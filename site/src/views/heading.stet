@@ -14,19 +14,24 @@ pub view Heading() {
       <button
         class="icon"
         aria-label="Previous sheet"
-        disabled={game.sheet_index == 0}
+        disabled={game.is_in_office or game.sheet_index == 0}
         on.click={game.turn_to(game.sheet_index - 1)}
       >
         <Icon name={icons.chevron_left}/>
       </button>
       <h2>
-        <small>"Sheet {game.sheet_index + 1} of {sheets.size}"</small>
-        <span>{game.sheet.title}</span>
+        if game.is_in_office {
+          <small>"Draft"</small>
+          <span>"Drawing office"</span>
+        } else {
+          <small>"Sheet {game.sheet_index + 1} of {sheets.size}"</small>
+          <span>{game.sheet.title}</span>
+        }
       </h2>
       <button
         class="icon"
         aria-label="Next sheet"
-        disabled={game.sheet_index + 1 == sheets.size}
+        disabled={game.is_in_office or game.sheet_index + 1 == sheets.size}
         on.click={game.turn_to(game.sheet_index + 1)}
       >
         <Icon name={icons.chevron_right}/>

@@ -6,6 +6,7 @@ import ../drawing/fleet { fleet, place_of }
 import ../drawing/marks { Mark, Shape }
 import ../drawing/scenery { scenery }
 import ../game
+import ../office
 import ../records
 import ../rules/method { estimate_for }
 import ../rules/plan { read_plan }
@@ -14,7 +15,7 @@ import ../rules/sheets { Sheet, sheets }
 pub view Register(on.close) {
   // Choosing the sheet that's already on the board leaves it as it stands.
   fn choose(index: Size) {
-    if index != game.sheet_index { game.turn_to(index) }
+    if not is_on_board(index) { game.turn_to(index) }
     on.close()
   }
 
@@ -23,9 +24,20 @@ pub view Register(on.close) {
       <h2>"Drawing register: {records.approved_count} of {sheets.size} approved"</h2>
       <button on.click={on.close()}>"Close"</button>
     </header>
+    <p class="group">
+      <button
+        on.click={
+          office.enter()
+          on.close()
+        }
+      >
+        "Drawing office"
+      </button>
+      <small>"Further sheets may be drawn there."</small>
+    </p>
     <div class="sheets">
       for index, sheet in sheets key index {
-        <button aria-current={index == game.sheet_index} on.click={choose(index)}>
+        <button aria-current={is_on_board(index)} on.click={choose(index)}>
           <Blueprint marks={thumbnail(sheet)} aria-hidden="true"/>
           <b>"{index + 1}. {sheet.title}"</b>
           <small>{standing(sheet, records.best_for(sheet))}</small>
@@ -34,6 +46,8 @@ pub view Register(on.close) {
     </div>
   </dialog.Dialog>
 }
+
+fn is_on_board(index: Size) -> Bool { index == game.sheet_index and not game.is_in_office }
 
 fn standing(sheet: Sheet, best: Int?) -> Text {
   estimate = estimate_for(sheet)

@@ -1,0 +1,56 @@
+// Helpers for the tests of the drawing office, and of the sheets that it issues.
+import json
+import test_tabs { BrowserTab, css }
+import ./helpers { open_sheet, pixel_at }
+import ./rules/draft { Draft }
+import ./rules/layout { Layout }
+
+pub fn open_office() -> BrowserTab {
+  tab = open_sheet(1)
+  enter_office(tab)
+  tab
+}
+
+pub fn enter_office(tab: BrowserTab) {
+  tab.click("All sheets")
+  tab.click(css("dialog button", text: "Drawing office"))
+}
+
+pub fn choose_sheet(tab: BrowserTab, name: Str) {
+  tab.click("All sheets")
+  tab.click(css(".sheets b", text: name))
+}
+
+pub fn middle_of(tab: BrowserTab, cell: (Int, Int)) -> (F64, F64) {
+  pixel_at(tab, F64(cell.0) - 0.5, F64(cell.1) + 0.5)
+}
+
+pub fn point_at(tab: BrowserTab, cell: (Int, Int)) {
+  (x, y) = middle_of(tab, cell)
+  tab.point_at(css(".board canvas"), x, y)
+}
+
+pub fn draw(tab: BrowserTab, tool: Str, from: (Int, Int), to: (Int, Int)) {
+  tab.click(tool)
+  point_at(tab, from)
+  tab.pointer_down()
+  point_at(tab, to)
+  tab.pointer_up()
+}
+
+pub fn copy_sheet(tab: BrowserTab, name: Str) {
+  tab.type("Sheet to copy", name)
+  tab.click("Copy sheet")
+}
+
+pub fn saved_layout(tab: BrowserTab) -> Layout {
+  json.decode<Draft>(tab.stored(:local, "draft") else "\{}").layout
+}
+
+// Opens the office on a layout that was drawn in an earlier visit.
+pub fn open_draft(layout: Layout) -> BrowserTab {
+  tab = open_office()
+  tab.store(:local, "draft", json.encode(Draft { layout }))
+  tab.reload()
+  tab
+}

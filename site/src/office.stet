@@ -1,0 +1,66 @@
+// The drawing office's state: the draft, and the pen that's drawing it.
+import storage
+import ./game
+import ./rules/draft { Desk, Draft }
+import ./rules/layout { Cell, Layout }
+import ./rules/stroke { Stroke, Tool }
+
+live saved = storage.slot("draft", Draft {}, on.outside_change: follow_other_tab())
+
+pub var desk = Desk(@saved.value)
+pub var tool = Tool.rock
+pub var pen = Cell { column: 1, height: 0 }
+
+// Where the drag that's under way began.
+var anchor: Cell? = none
+
+// Why the last thing that was asked for wasn't done.
+pub var refusal: Text? = none
+
+pub live draft = @desk.draft
+pub live drag = @anchor.map(from => Stroke { tool: @tool, from, to: @pen })
+
+fn follow_other_tab() { @desk.take_up(@saved.value) }
+
+pub fn enter() {
+  lift_pen()
+  game.leave_for_office()
+}
+
+pub fn choose_tool(wanted: Tool) {
+  lift_pen()
+  @tool = wanted
+}
+
+pub fn move_pen(cell: Cell) { @pen = cell }
+
+pub fn begin_drag() {
+  @refusal = none
+  @anchor = @pen
+}
+
+pub fn end_drag() {
+  stroke = @drag else return
+  lay_out(stroke.drawn_on(@draft.layout))
+}
+
+// Gives up any drag, without drawing it.
+pub fn lift_pen() {
+  @refusal = none
+  @anchor = none
+}
+
+pub fn lay_out(layout: Layout) {
+  lift_pen()
+  if @desk.lay_out(layout) is some(fault) {
+    @refusal = "Edit refused. {fault.reason()}"
+  } else {
+    @saved.set(@draft)
+  }
+}
+
+pub fn undo() {
+  lift_pen()
+  @desk.undo()
+  @saved.set(@draft)
+}

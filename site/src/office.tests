@@ -1,0 +1,104 @@
+import test_tabs { css, open_tab, wait }
+import ./drafting {
+  choose_sheet, copy_sheet, draw, enter_office, open_draft, open_office, point_at, saved_layout,
+}
+import ./helpers { heights, is_inked, open_sheet, play, readout, revision_count }
+import ./rules/layout { blank, cell }
+import ./rules/stroke { first_layout }
+
+with test_tabs
+
+test "a drag is previewed, drawn when it ends, and undone as one change" {
+  tab = open_office()
+  point_at(tab, (3, 2))
+  expect readout(tab) == "Pen at column 3, 2 m." and tab.is_disabled("Undo")
+  tab.pointer_down()
+  for corner in [(9, 9), (6, 0)] { point_at(tab, corner) }
+  wait(200ms)
+  expect readout(tab) == "Rock from (3, 0) to (6, 2). Pen at column 6, 0 m."
+  expect is_inked(tab, 2.1, 3.0) and saved_layout(tab) == blank
+
+  tab.pointer_up()
+  expect saved_layout(tab).ground[2..4] == ["..####..........", "................"]
+  tab.click("Undo")
+  wait(200ms)
+  expect not is_inked(tab, 2.1, 3.0) and saved_layout(tab) == blank and tab.is_disabled("Undo")
+}
+
+test "a drag may end off the grid, but not begin there" {
+  tab = open_office()
+  draw(tab, "Bridge", (0, 0), (2, 0))
+  expect saved_layout(tab) == blank
+  draw(tab, "Bridge", (2, 0), (0, -1))
+  expect saved_layout(tab).ground[0] == "==.............."
+}
+
+test "an edit that leaves no room, or passes a limit, is refused with the reason" {
+  set_time_limit(120s)
+  tab = open_draft(first_layout())
+  draw(tab, "Rock", (3, 1), (5, 1))
+  expect readout(tab).starts_with("Edit refused. Patience would have no room.")
+  draw(tab, "Basin", (7, 3), (10, 3))
+  expect readout(tab).starts_with("Edit refused. Basin B would have no room.")
+  expect saved_layout(tab) == first_layout() and tab.is_disabled("Undo")
+
+  for (tool, more, limit) in [("Ship", 3, "4 ships"), ("Basin", 5, "6 basins")] {
+    for column in 1..=more { draw(tab, tool, (column, 12), (column, 12)) }
+    expect readout(tab).starts_with("Pen at")
+    draw(tab, tool, (9, 14), (9, 14))
+    expect readout(tab).starts_with("Edit refused. A sheet has {limit} at most.")
+  }
+
+  expect (saved_layout(tab).ships.size, saved_layout(tab).basins.size) == (4, 6)
+}
+
+test "copying and clearing can be undone, and the draft outlasts a reload" {
+  tab = open_draft(first_layout())
+  copy_sheet(tab, "4. Gravel")
+  tab.click("Clear")
+  expect saved_layout(tab) == blank
+  tab.click("Undo")
+  expect saved_layout(tab).ships == [cell(7, 0), cell(4, 0)]
+  tab.click("Undo")
+  tab.reload()
+  wait(200ms)
+  expect saved_layout(tab) == first_layout() and is_inked(tab, 3.5, 1.55)
+}
+
+test "two tabs draw on the one draft, and either can undo each change" {
+  (one, other) = (open_office(), open_tab("/"))
+  draw(one, "Ship", (1, 0), (1, 0))
+  draw(other, "Ship", (2, 0), (2, 0))
+  expect saved_layout(one).ships == [cell(1, 0), cell(2, 0)]
+  one.click("Undo")
+  expect saved_layout(one).ships == [cell(1, 0)]
+}
+
+test "a saved draft that couldn't have been drawn gives way to a blank one" {
+  tab = open_draft(first_layout())
+  text = tab.stored(:local, "draft") else ""
+  tab.store(:local, "draft", text.replace(`"column":4`, each(`"column":9`, `"column":17`)))
+  tab.reload()
+  draw(tab, "Ship", (1, 0), (1, 0))
+  expect saved_layout(tab) == Layout { ..blank, ships: [cell(1, 0)] }
+}
+
+test "entering the office leaves the sheet, with its fall held and its keys idle" {
+  tab = open_sheet(7)
+  play(tab, "right right right")
+  enter_office(tab)
+  play(tab, "right f z r")
+  wait(10s)
+  choose_sheet(tab, "7. Controlled Descent")
+  expect heights(tab) == ["11 m"] and revision_count(tab) == 0
+}
+
+test "entering the office ends a demonstration" {
+  tab = open_sheet(1)
+  tab.click("Ask the engineer to demonstrate")
+  enter_office(tab)
+  expect tab.texts(css("nav h2 > *")) == ["Draft", "Drawing office"]
+  choose_sheet(tab, "1. General Arrangement")
+  wait(5s)
+  expect heights(tab) == ["0 m"]
+}

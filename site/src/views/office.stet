@@ -1,0 +1,87 @@
+// The drawing office, which takes the place of the board, its controls and its margin.
+import ../drawing/blueprint { Blueprint }
+import ../drawing/sketch { cell_near, is_on_grid, pen_marks, preview, sketch }
+import ../office
+import ../rules/stroke { Stroke, Tool }
+import ./board { point_of }
+import ./office_margin { OfficeMargin }
+
+pub view Office() {
+  <Grid/>
+  <p class="readout" role="status">
+    if office.refusal is some(refusal) { <b>"{refusal} "</b> }
+    if office.drag is some(stroke) { "{describe(stroke)} " }
+    "Pen at column {office.pen.column}, {office.pen.height} m."
+  </p>
+  <Tools/>
+  <OfficeMargin/>
+}
+
+fn describe(stroke: Stroke) -> Text {
+  (low, high) = stroke.corners()
+  "{stroke.tool.label} from ({low.column}, {low.height}) to ({high.column}, {high.height})."
+}
+
+view Grid() {
+  // The mouse or finger that's dragging. Any other is ignored until it lifts.
+  var pointer: Int? = none
+  live backdrop = sketch(office.draft.layout)
+  live dragged = if office.drag is some(stroke) { preview(stroke) } else { [] }
+
+  fn press(event: PointerEvent) {
+    if event.button != 0 or @pointer is not none or not is_on_grid(point_of(event)) { return }
+    @pointer = event.id
+    office.move_pen(cell_near(point_of(event)))
+    office.begin_drag()
+  }
+
+  fn follow(event: PointerEvent) {
+    is_hovering = office.drag is none and is_on_grid(point_of(event))
+    if is_hovering or @pointer == event.id { office.move_pen(cell_near(point_of(event))) }
+  }
+
+  fn release(event: PointerEvent, is_canceled: Bool) {
+    if @pointer != event.id { return }
+    @pointer = none
+    if is_canceled { office.lift_pen() } else { office.end_drag() }
+  }
+
+  <div class="board">
+    <div
+      id="grid"
+      role="application"
+      aria-label="Drawing grid"
+      on.pointerdown={press(event)}
+      on.pointermove={follow(event)}
+      on.pointerup={release(event, false)}
+      on.pointercancel={release(event, true)}
+    >
+      <Blueprint
+        marks={@backdrop + @dragged + pen_marks(office.pen)}
+        role="img"
+        aria-label="The draft, in section"
+      />
+    </div>
+  </div>
+}
+
+view Tools() {
+  <div class="controls">
+    <div class="group tools" role="group" aria-label="Tools">
+      for tool in Tool.all {
+        <button
+          aria-label={tool.label}
+          aria-pressed={tool == office.tool}
+          on.click={office.choose_tool(tool)}
+        >
+          {tool.label}
+        </button>
+      }
+    </div>
+    <div class="group">
+      <button aria-label="Undo" disabled={not office.desk.can_undo()} on.click={office.undo()}>
+        "Undo"
+      </button>
+    </div>
+  </div>
+}
