@@ -204,12 +204,14 @@ aside {
 /* The drawing office */
 
 #grid { cursor: crosshair; user-select: none; }
+#grid:focus-visible { outline: 1px dashed var(--ink); }
 #grid canvas { touch-action: none; }
 .tools { flex-wrap: wrap; }
 
 .office {
   section { display: grid; grid-template-columns: minmax(0, 1fr); gap: 0.4rem; }
   h2 { margin: 0; }
+  p { margin: 0; color: var(--pale-ink); font: italic 0.95rem / 1.3 var(--font-notes); }
   .group button { flex: auto; }
   :is(input, textarea, select) { border: var(--rule); background-color: var(--paper); color: var(--ink); }
 }

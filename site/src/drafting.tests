@@ -1,7 +1,7 @@
 // Helpers for the tests of the drawing office, and of the sheets that it issues.
 import json
 import test_tabs { BrowserTab, css }
-import ./helpers { open_sheet, pixel_at }
+import ./helpers { open_sheet, pixel_at, press_quickly }
 import ./rules/draft { Draft }
 import ./rules/layout { Layout }
 
@@ -53,4 +53,31 @@ pub fn open_draft(layout: Layout) -> BrowserTab {
   tab.store(:local, "draft", json.encode(Draft { layout }))
   tab.reload()
   tab
+}
+
+pub fn tab_to(tab: BrowserTab, target: Str) {
+  for _ in 0..40 {
+    if tab.is_focused(target) { return }
+    tab.press("tab")
+  }
+
+  panic("Tab never reaches {target}")
+}
+
+pub fn press_by_keyboard(tab: BrowserTab, target: Str) {
+  tab_to(tab, target)
+  tab.press("enter")
+}
+
+// Draws a ship in a basin, four sails from the harbor.
+pub fn draw_by_keyboard(tab: BrowserTab) {
+  press_by_keyboard(tab, "All sheets")
+  press_by_keyboard(tab, "Drawing office")
+  expect tab.is_focused(css("#grid"))
+  tab_to(tab, "Basin")
+  press_quickly(tab, "space left up up up up up space right right right space")
+  press_quickly(tab, "3 left left space")
+  press_quickly(tab, "1 right right right down down down down down down enter")
+  press_quickly(tab, "right right right up up enter")
+  press_quickly(tab, "5 left left up space right space")
 }

@@ -2,7 +2,7 @@
 import storage
 import ./game
 import ./rules/draft { Desk, Draft }
-import ./rules/layout { Cell, Layout }
+import ./rules/layout { Cell, GridColumn, GridHeight, Layout }
 import ./rules/stroke { Stroke, Tool }
 
 live saved = storage.slot("draft", Draft {}, on.outside_change: follow_other_tab())
@@ -33,6 +33,19 @@ pub fn choose_tool(wanted: Tool) {
 }
 
 pub fn move_pen(cell: Cell) { @pen = cell }
+
+pub fn step_pen(across: Int, up: Int) {
+  column = GridColumn.of(@pen.column + across) else return
+  height = GridHeight.of(@pen.height + up) else return
+  @pen = Cell { column, height }
+}
+
+// By keyboard, one press begins a drag and the next ends it. A ship needs only one.
+pub fn press_pen() {
+  was_dragging = @anchor is not none
+  if not was_dragging { begin_drag() }
+  if was_dragging or @tool == :ship { end_drag() }
+}
 
 pub fn begin_drag() {
   @refusal = none

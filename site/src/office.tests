@@ -1,9 +1,10 @@
 import test_tabs { css, open_tab, wait }
 import ./drafting {
-  choose_sheet, copy_sheet, draw, enter_office, open_draft, open_office, point_at, saved_layout,
+  choose_sheet, copy_sheet, draw, draw_by_keyboard, enter_office, open_draft, open_office, point_at,
+  saved_layout,
 }
-import ./helpers { heights, is_inked, open_sheet, play, readout, revision_count }
-import ./rules/layout { blank, cell }
+import ./helpers { heights, is_inked, open_sheet, play, press_quickly, readout, revision_count }
+import ./rules/layout { blank, cell, span }
 import ./rules/stroke { first_layout }
 
 with test_tabs
@@ -101,4 +102,28 @@ test "entering the office ends a demonstration" {
   choose_sheet(tab, "1. General Arrangement")
   wait(5s)
   expect heights(tab) == ["0 m"]
+}
+
+test "the keyboard alone draws, cancels a drag and undoes" {
+  tab = open_sheet(1)
+  draw_by_keyboard(tab)
+  layout = saved_layout(tab)
+  expect layout.basins == [span(1, 4, 5)] and layout.ships == [cell(2, 5)]
+  expect layout.harbor == span(6, 7, 3) and layout.ground.count(it => it == "....####........") == 3
+
+  press_quickly(tab, "6 space down")
+  expect readout(tab) == "Erase from (7, 2) to (7, 3). Pen at column 7, 2 m."
+  tab.press("escape")
+  expect readout(tab) == "Pen at column 7, 2 m." and saved_layout(tab) == layout
+  tab.press("z")
+  expect saved_layout(tab) == Layout { ..layout, harbor: none }
+}
+
+test "a Space that's held down places one ship" {
+  tab = open_office()
+  tab.press("3")
+  tab.key_down("space")
+  tab.key_repeat("space")
+  tab.key_up("space")
+  expect saved_layout(tab).ships == [cell(1, 0)]
 }

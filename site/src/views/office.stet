@@ -51,6 +51,10 @@ view Grid() {
       id="grid"
       role="application"
       aria-label="Drawing grid"
+      tabindex="0"
+      autofocus
+      on.keydown.space.prevent={if not event.repeat { office.press_pen() }}
+      on.keydown.enter.prevent={if not event.repeat { office.press_pen() }}
       on.pointerdown={press(event)}
       on.pointermove={follow(event)}
       on.pointerup={release(event, false)}
@@ -74,13 +78,13 @@ view Tools() {
           aria-pressed={tool == office.tool}
           on.click={office.choose_tool(tool)}
         >
-          {tool.label}
+          {tool.label} <kbd>"{Int(tool) + 1}"</kbd>
         </button>
       }
     </div>
     <div class="group">
       <button aria-label="Undo" disabled={not office.desk.can_undo()} on.click={office.undo()}>
-        "Undo"
+        "Undo" <kbd>"Z"</kbd>
       </button>
     </div>
   </div>

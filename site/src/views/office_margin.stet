@@ -7,6 +7,12 @@ import ../rules/sheets { sheets }
 pub view OfficeMargin() {
   <aside class="office">
     <StartOver/>
+    <section>
+      <p>
+        "Choose a tool and drag. Or move the pen with the arrow keys, and press Space at each end. "
+        "Escape thinks better of it."
+      </p>
+    </section>
   </aside>
 }
 
