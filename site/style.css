@@ -212,6 +212,8 @@ aside {
   section { display: grid; grid-template-columns: minmax(0, 1fr); gap: 0.4rem; }
   h2 { margin: 0; }
   p { margin: 0; color: var(--pale-ink); font: italic 0.95rem / 1.3 var(--font-notes); }
+  [role="alert"] { color: var(--ink); }
+  ::placeholder { color: var(--pale-ink); }
   .group button { flex: auto; }
   :is(input, textarea, select) { border: var(--rule); background-color: var(--paper); color: var(--ink); }
 }

@@ -1,7 +1,7 @@
 // The drawing office's state: the draft, and the pen that's drawing it.
 import storage
 import ./game
-import ./rules/draft { Desk, Draft }
+import ./rules/draft { Desk, Draft, Note, Title }
 import ./rules/layout { Cell, GridColumn, GridHeight, Layout }
 import ./rules/stroke { Stroke, Tool }
 
@@ -76,4 +76,17 @@ pub fn undo() {
   lift_pen()
   @desk.undo()
   @saved.set(@draft)
+}
+
+pub fn set_title(title: Title) { revise(Draft { ..@draft, title }) }
+
+pub fn set_note(index: Size, note: Note) {
+  var notes = @draft.notes
+  notes[index] = note
+  revise(Draft { ..@draft, notes })
+}
+
+fn revise(revised: Draft) {
+  @desk.take_up(revised)
+  @saved.set(revised)
 }

@@ -127,3 +127,32 @@ test "a Space that's held down places one ship" {
   tab.key_up("space")
   expect saved_layout(tab).ships == [cell(1, 0)]
 }
+
+test "typing works neither the pen nor a ship, and outlasts a reload" {
+  tab = open_office()
+  draw(tab, "Ship", (1, 0), (1, 0))
+  for field in ["Title", "Note 2"] {
+    tab.focus(field)
+    press_quickly(tab, "f i z z space 1 space c r w left e")
+  }
+
+  expect tab.attribute("Ship", "aria-pressed") == "true"
+  choose_sheet(tab, "1. General Arrangement")
+  expect heights(tab) == ["0 m"] and tab.is_disabled("Undo")
+  enter_office(tab)
+  tab.reload()
+  expect ["Title", "Note 1", "Note 2"].map(it => tab.value(it))
+    == ["fizz 1 crew", "", "fizz 1 crew"]
+  expect saved_layout(tab).ships == [cell(1, 0)]
+}
+
+test "words that pass their limit are refused whole, with the reason" {
+  tab = open_office()
+  for (field, noun, limit) in [("Title", "title", 30), ("Note 3", "note", 120)] {
+    tab.type(field, "🚢".repeat(limit))
+    expect not tab.has_text(css("aside"), "at most")
+    for _ in 0..2 { tab.press_in(field, "x") }
+    expect tab.value(field) == "🚢".repeat(limit)
+    expect tab.is_visible("A {noun} has {limit} characters at most.")
+  }
+}

@@ -1,11 +1,14 @@
 // The margin of the draft.
 import ../office
+import ../rules/draft { Note, Title }
+import ../rules/issued { max_note, max_title }
 import ../rules/layout { blank, layout_of }
 import ../rules/plan { read_plan }
 import ../rules/sheets { sheets }
 
 pub view OfficeMargin() {
   <aside class="office">
+    <Wording/>
     <StartOver/>
     <section>
       <p>
@@ -14,6 +17,32 @@ pub view OfficeMargin() {
       </p>
     </section>
   </aside>
+}
+
+view Wording() {
+  var refusal = ""
+
+  fn retitle(text: Str) {
+    @refusal = ""
+    if Title.of(text) is some(title) { return office.set_title(title) }
+    @refusal = "A title has {max_title} characters at most."
+  }
+
+  fn annotate(index: Size, text: Str) {
+    @refusal = ""
+    if Note.of(text) is some(note) { return office.set_note(index, note) }
+    @refusal = "A note has {max_note} characters at most."
+  }
+
+  <section>
+    <h2>"Title and notes"</h2>
+    <input aria-label="Title" placeholder="Untitled" value={office.draft.title[..]} on.input={retitle(value)}/>
+    for index, note in office.draft.notes key index {
+      name = "Note {index + 1}"
+      <input aria-label={name} placeholder={name} value={note[..]} on.input={annotate(index, value)}/>
+    }
+    <p role="alert">{@refusal}</p>
+  </section>
 }
 
 view StartOver() {
