@@ -195,8 +195,10 @@ test "no move begins behind a dialog, whatever was under way and whichever key i
   moves = begin(tab, activity)
   before = (heights(tab), sluices(tab))
   tab.click(opener)
+
+  // Space would press Close, until the click on the heading has taken the focus from that.
   for target in [css("dialog h2"), "Close"] {
-    press_quickly(tab, "right space f f z r")
+    press_quickly(tab, if target == "Close" { "right space f f z r" } else { "right f f z r" })
     wait(1s)
     expect (heights(tab), sluices(tab)) == before
     tab.click(target)
