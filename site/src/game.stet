@@ -2,37 +2,40 @@
 import ./play/demonstration { Demonstration }
 import ./play/session { Order, Session }
 import ./records
-import ./rules/method { moves_of }
-import ./rules/plan { read_plan }
-import ./rules/sheets { sheets }
+import ./rules/print { Print }
 import ./rules/voyage { Heading }
 import ./sound
 
 pub type Dialog = register | instructions
 
-pub var sheet_index: Size = records.last_sheet_index()
-pub var session = Session(read_plan(sheets[@sheet_index].plan))
+pub var sheet = records.last_sheet()
+pub var session = Session(@sheet.start())
 var demonstration: Demonstration? = none
 pub var dialog: Dialog? = none
 
 // While this is true, the session has been set aside and isn't on show.
 pub var is_in_office = records.was_in_office()
 
-// The sheets that were on the board earlier in this visit, by index.
-var other_sessions = Map<Size, Session>()
+// The sheets that were on the board earlier in this visit. A trial isn't kept.
+var other_sessions = Map<Print, Session>()
 
 pub live is_demonstrating = @demonstration is not none
-pub live sheet = sheets[@sheet_index]
 pub live voyage = @session.logbook.voyage
 
-pub fn turn_to(index: Size) {
+// The sheets that go with the one on the board, and its place among them. The office has none.
+pub live series = if @is_in_office { [] } else { records.series_of(@sheet) }
+pub live sheet_index = @series.find(@sheet)
+
+pub fn neighbor(step: Int) -> Print? { @series.get(try @sheet_index + step) }
+
+pub fn turn_to(wanted: Print) {
   @demonstration = none
   @session.set_aside()
-  @other_sessions[@sheet_index] = @session
-  @sheet_index = index
-  @session = @other_sessions.swap_remove(index) else Session(read_plan(sheets[index].plan))
+  if @sheet is not :trial(_, _) { @other_sessions[@sheet] = @session }
+  @sheet = wanted
+  @session = @other_sessions.swap_remove(wanted) else Session(wanted.start())
   @is_in_office = false
-  records.note_visit(sheets[index])
+  records.note_visit(wanted)
 }
 
 pub fn leave_for_office() {
@@ -43,7 +46,7 @@ pub fn leave_for_office() {
 }
 
 pub fn demonstrate() {
-  @demonstration = Demonstration.begin(edit @session, moves_of(@sheet))
+  @demonstration = Demonstration.begin(edit @session, @sheet.method() else return)
 }
 
 pub fn take_over() { @demonstration = none }

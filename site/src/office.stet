@@ -90,3 +90,13 @@ fn revise(revised: Draft) {
   @desk.take_up(revised)
   @saved.set(revised)
 }
+
+pub fn begin_trial() {
+  lift_pen()
+  start = @draft.layout.start() catch fault {
+    @refusal = "Trial refused. {fault.reason()}"
+    return
+  }
+
+  game.turn_to(:trial(@draft.design(), start))
+}

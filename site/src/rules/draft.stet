@@ -1,7 +1,7 @@
 // The sheet that's being drawn, and the desk on which its layout is changed.
 import json { Json }
 import extra/undo
-import ./issued { max_note, max_notes, max_title }
+import ./issued { Design, max_note, max_notes, max_title }
 import ./layout { Fault, Layout, blank }
 import ./logbook { unlimited_steps }
 
@@ -13,6 +13,10 @@ pub data Draft is Json {
   notes: List<Note> = ["", "", ""],
   layout: Layout = blank,
 } where notes.size == max_notes and layout.fault() is none
+
+pub fn Draft.design(self, method: Str = "") -> Design {
+  Design { title: @title, notes: @notes, layout: @layout, method }.tidied()
+}
 
 pub type Desk {
   pub readonly draft: Draft,

@@ -7,10 +7,9 @@ import ../game
 import ../play/commentary { commentary }
 import ../play/pointing { Handle, handle_at }
 import ../play/scene { scene }
-import ../rules/plan { read_plan }
 import ./stamp { Stamp }
 
-live start = read_plan(game.sheet.plan)
+live start = game.sheet.start()
 live backdrop = scenery(@start.terrain) + fixtures(@start)
 
 pub fn point_of(event: PointerEvent) -> Point {

@@ -1,7 +1,6 @@
 // The top of the sheet, with the way to the others.
 import icons { Icon }
 import ../game
-import ../rules/sheets { sheets }
 import ../sound
 import ./instructions { Instructions }
 import ./register { Register }
@@ -14,25 +13,20 @@ pub view Heading() {
       <button
         class="icon"
         aria-label="Previous sheet"
-        disabled={game.is_in_office or game.sheet_index == 0}
-        on.click={game.turn_to(game.sheet_index - 1)}
+        disabled={game.neighbor(-1) is none}
+        on.click={game.turn_to(game.neighbor(-1) else return)}
       >
         <Icon name={icons.chevron_left}/>
       </button>
       <h2>
-        if game.is_in_office {
-          <small>"Draft"</small>
-          <span>"Drawing office"</span>
-        } else {
-          <small>"Sheet {game.sheet_index + 1} of {sheets.size}"</small>
-          <span>{game.sheet.title}</span>
-        }
+        <small>{numbering()}</small>
+        <span>{if game.is_in_office { "Drawing office" } else { game.sheet.title() }}</span>
       </h2>
       <button
         class="icon"
         aria-label="Next sheet"
-        disabled={game.is_in_office or game.sheet_index + 1 == sheets.size}
-        on.click={game.turn_to(game.sheet_index + 1)}
+        disabled={game.neighbor(1) is none}
+        on.click={game.turn_to(game.neighbor(1) else return)}
       >
         <Icon name={icons.chevron_right}/>
       </button>
@@ -51,4 +45,9 @@ pub view Heading() {
   </header>
   if game.dialog == :register { <Register on.close={game.close_dialog()}/> }
   if game.dialog == :instructions { <Instructions on.close={game.close_dialog()}/> }
+}
+
+fn numbering() -> Text {
+  index = game.sheet_index else return "Draft"
+  "Sheet {index + 1} of {game.series.size}"
 }

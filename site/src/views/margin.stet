@@ -1,7 +1,7 @@
 // The margin of the sheet.
 import ../game
+import ../office
 import ../rules/height { in_meters }
-import ../rules/method { estimate_for }
 import ../rules/names { Vessel }
 import ../rules/voyage { rated_drop }
 import ./revisions { Revisions }
@@ -12,19 +12,23 @@ pub view Margin() {
     <section class="notes">
       <h2>"Engineer’s notes"</h2>
       <ol>
-        for note in game.sheet.notes { <li>{note}</li> }
+        for index, note in game.sheet.notes() key index { <li>{note}</li> }
       </ol>
-      <button on.click={if game.is_demonstrating { game.take_over() } else { game.demonstrate() }}>
-        if game.is_demonstrating {
-          "Take over from here"
-        } else {
-          "Ask the engineer to demonstrate"
-        }
-      </button>
+      if game.sheet is :trial(_, _) {
+        <button on.click={office.enter()}>"Back to the office"</button>
+      } else {
+        <Demonstrate/>
+      }
     </section>
     <Revisions/>
     <TitleBlock/>
   </aside>
+}
+
+view Demonstrate() {
+  <button on.click={if game.is_demonstrating { game.take_over() } else { game.demonstrate() }}>
+    if game.is_demonstrating { "Take over from here" } else { "Ask the engineer to demonstrate" }
+  </button>
 }
 
 view Convoy() {
@@ -55,7 +59,7 @@ view TitleBlock() {
   <dl class="title-block">
     <div class="client"><dt>"Client"</dt><dd>"Board of Upland Navigation"</dd></div>
     <div><dt>"Sluices"</dt><dd>{game.voyage.sluices}</dd></div>
-    <div><dt>"Estimate"</dt><dd>{estimate_for(game.sheet)}</dd></div>
+    if game.sheet.estimate() is some(estimate) { <div><dt>"Estimate"</dt><dd>{estimate}</dd></div> }
     <div><dt>"Rated drop"</dt><dd>{in_meters(rated_drop)}</dd></div>
   </dl>
 }

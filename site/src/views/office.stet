@@ -86,6 +86,7 @@ view Tools() {
       <button aria-label="Undo" disabled={not office.desk.can_undo()} on.click={office.undo()}>
         "Undo" <kbd>"Z"</kbd>
       </button>
+      <button class="primary" on.click={office.begin_trial()}>"Trial"</button>
     </div>
   </div>
 }

@@ -8,14 +8,13 @@ import ../drawing/scenery { scenery }
 import ../game
 import ../office
 import ../records
-import ../rules/method { estimate_for }
-import ../rules/plan { read_plan }
-import ../rules/sheets { Sheet, sheets }
+import ../rules/print { Print }
+import ../rules/sheets { sheets }
 
 pub view Register(on.close) {
   // Choosing the sheet that's already on the board leaves it as it stands.
-  fn choose(index: Size) {
-    if not is_on_board(index) { game.turn_to(index) }
+  fn choose(sheet: Print) {
+    if not is_on_board(sheet) { game.turn_to(sheet) }
     on.close()
   }
 
@@ -36,10 +35,10 @@ pub view Register(on.close) {
       <small>"Further sheets may be drawn there."</small>
     </p>
     <div class="sheets">
-      for index, sheet in sheets key index {
-        <button aria-current={is_on_board(index)} on.click={choose(index)}>
+      for index, sheet in records.standard_sheets key index {
+        <button aria-current={is_on_board(sheet)} on.click={choose(sheet)}>
           <Blueprint marks={thumbnail(sheet)} aria-hidden="true"/>
-          <b>"{index + 1}. {sheet.title}"</b>
+          <b>"{index + 1}. {sheet.title()}"</b>
           <small>{standing(sheet, records.best_for(sheet))}</small>
         </button>
       }
@@ -47,17 +46,17 @@ pub view Register(on.close) {
   </dialog.Dialog>
 }
 
-fn is_on_board(index: Size) -> Bool { index == game.sheet_index and not game.is_in_office }
+fn is_on_board(sheet: Print) -> Bool { sheet == game.sheet and not game.is_in_office }
 
-fn standing(sheet: Sheet, best: Int?) -> Text {
-  estimate = estimate_for(sheet)
+fn standing(sheet: Print, best: Int?) -> Text {
+  estimate = sheet.estimate() else panic("a trial is in the register")
   sluices = best else return "Estimate: {estimate.with_noun("sluice", "sluices")}"
   "✓ Best {sluices}, estimate {estimate}"
 }
 
 // At this size no lettering can be read, and the main lines need a broader pen.
-fn thumbnail(sheet: Sheet) -> List<Mark> {
-  start = read_plan(sheet.plan)
+fn thumbnail(sheet: Print) -> List<Mark> {
+  start = sheet.start()
   marks = scenery(start.terrain) + fixtures(start) + fleet(start, start.bodies.map(place_of), Set())
   marks.filter_map(mark => {
     :shape(shape) = mark else return none

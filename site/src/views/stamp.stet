@@ -1,21 +1,21 @@
 // The stamp on a finished sheet. It isn't a dialog, since the last move can still be undone.
 import ../game
+import ../office
 import ../records
 import ../rules/height { sheet_columns }
-import ../rules/method { estimate_for }
-import ../rules/sheets { sheets }
 
 // After the last sheet comes the first one that was skipped.
-live next = if game.sheet_index + 1 < sheets.size {
-  some(game.sheet_index + 1)
+live next = if game.sheet_index is some(index) and index + 1 < game.series.size {
+  some(index + 1)
 } else {
-  sheets.find_where(sheet => records.best_for(sheet) is none)
+  game.series.find_where(sheet => records.best_for(sheet) is none)
 }
 
 pub view Stamp() {
   // The stamp keeps clear of the harbor.
   <section class="stamp" class.on-right={game.voyage.terrain.harbor.first < sheet_columns / 2}>
     match game.voyage.credit() {
+      :approved if game.sheet is :trial(_, _) => <Check/>
       :approved => <Approval/>
       :assisted => <Assistance/>
       :demonstrated => {
@@ -27,9 +27,14 @@ pub view Stamp() {
   </section>
 }
 
+view Check() {
+  <h2>"Checked"</h2>
+  <button class="primary" autofocus on.click={office.enter()}>"To the office"</button>
+}
+
 view Approval() {
   <h2>"Approved"</h2>
-  <p>{verdict(game.voyage.sluices, estimate_for(game.sheet))}</p>
+  if game.sheet.estimate() is some(estimate) { <p>{verdict(game.voyage.sluices, estimate)}</p> }
   if @next is some(index) {
     <Proceed index={index}/>
   } else {
@@ -57,7 +62,12 @@ view YourTurn(is_primary: Bool) {
 }
 
 view Proceed(index: Size) {
-  <button class="primary" aria-label="Proceed" autofocus on.click={game.turn_to(index)}>
+  <button
+    class="primary"
+    aria-label="Proceed"
+    autofocus
+    on.click={game.turn_to(game.series[index])}
+  >
     "Proceed to sheet {index + 1}" <kbd>"Enter"</kbd>
   </button>
 }

@@ -1,5 +1,6 @@
 import test_tabs { BrowserTab, becomes_true, css, wait }
 import ../helpers { heights, open_sheet, play, readout }
+import ../rules/sheets { sheets }
 
 with test_tabs
 

@@ -1,0 +1,44 @@
+// Anything that can be put on the board and played.
+import ./issued { Design }
+import ./method { estimate_for, moves_of }
+import ./plan { read_plan }
+import ./sheets { sheets }
+import ./voyage { Move, Voyage }
+
+// A standard sheet is one of the twelve. A trial's design has no method yet.
+pub type Print = standard(index: Size) | trial(design: Design, start: Voyage)
+
+pub fn Print.title(self) -> Text {
+  match self {
+    :standard(index) => sheets[index].title
+    :trial(design, _) => design.title
+  }
+}
+
+pub fn Print.notes(self) -> List<Text> {
+  match self {
+    :standard(index) => sheets[index].notes
+    :trial(design, _) => design.notes
+  }
+}
+
+pub fn Print.start(self) -> Voyage {
+  match self {
+    :standard(index) => read_plan(sheets[index].plan)
+    :trial(_, start) => start
+  }
+}
+
+pub fn Print.method(self) -> List<Move>? {
+  match self {
+    :standard(index) => moves_of(sheets[index])
+    :trial(_, _) => none
+  }
+}
+
+pub fn Print.estimate(self) -> Int? {
+  match self {
+    :standard(index) => estimate_for(sheets[index])
+    :trial(_, _) => none
+  }
+}
