@@ -1,7 +1,7 @@
 // Helpers for the tests of the drawing office, and of the sheets that it issues.
 import json
 import test_tabs { BrowserTab, css }
-import ./helpers { open_sheet, pixel_at, press_quickly }
+import ./helpers { open_sheet, pixel_at, play, press_quickly }
 import ./rules/draft { Draft }
 import ./rules/layout { Layout }
 
@@ -81,3 +81,11 @@ pub fn draw_by_keyboard(tab: BrowserTab) {
   press_quickly(tab, "right right right up up enter")
   press_quickly(tab, "5 left left up space right space")
 }
+
+pub fn sail_right(tab: BrowserTab, lengths: Int) {
+  for _ in 0..lengths { play(tab, "right") }
+}
+
+pub fn stamp_text(tab: BrowserTab) -> List<Text> { tab.texts(css(".stamp h2, .stamp p")) }
+
+pub fn is_checked(tab: BrowserTab) -> Bool { tab.is_visible("✓ Checked") }

@@ -1,4 +1,5 @@
 // The page's state: which sheet is on the board, and the session that's playing it.
+import ./office
 import ./play/demonstration { Demonstration }
 import ./play/session { Order, Session }
 import ./records
@@ -68,6 +69,9 @@ pub fn give(order: Order) {
   take_over()
   @session.give(order)
   handle_events()
+
+  // An undo can lead back to an earlier finish, and its stamp.
+  if order == :undo and @voyage.is_finished() { note_check() }
 }
 
 fn handle_events() {
@@ -81,6 +85,11 @@ fn note_delivery() {
   @demonstration = none
   finish = @voyage
   if finish.credit() == :approved { records.note_delivery(@sheet, finish) }
+  note_check()
+}
+
+fn note_check() {
+  if @sheet is :trial(design, _) { office.note_finish(design.layout, @session.logbook.moves()) }
 }
 
 pub fn hover(partner: Size?) {

@@ -4,6 +4,7 @@ import ./game
 import ./rules/draft { Desk, Draft, Note, Title }
 import ./rules/layout { Cell, GridColumn, GridHeight, Layout }
 import ./rules/stroke { Stroke, Tool }
+import ./rules/voyage { Move }
 
 live saved = storage.slot("draft", Draft {}, on.outside_change: follow_other_tab())
 
@@ -18,6 +19,7 @@ var anchor: Cell? = none
 pub var refusal: Text? = none
 
 pub live draft = @desk.draft
+pub live issuable = @draft.issued()
 pub live drag = @anchor.map(from => Stroke { tool: @tool, from, to: @pen })
 
 fn follow_other_tab() { @desk.take_up(@saved.value) }
@@ -99,4 +101,9 @@ pub fn begin_trial() {
   }
 
   game.turn_to(:trial(@draft.design(), start))
+}
+
+pub fn note_finish(layout: Layout, moves: [Move]) {
+  @desk.note_finish(layout, moves)
+  @saved.set(@draft)
 }

@@ -1,4 +1,5 @@
 import ./layout { layout_of }
+import ./method { read_method }
 import ./plan { read_plan }
 import ./sheets { sheets }
 import ./stroke { Stroke, first_layout, stroke }
@@ -46,4 +47,25 @@ test "more than a thousand changes can all be undone" {
   for turn in 0..1200 { _ = desk.draw(stroke(:harbor, (1, turn % 2), (1, 0))) }
   for _ in 0..1200 { desk.undo() }
   expect desk.draft.layout == blank
+}
+
+test "Issue is offered just while the layout is the last that was finished in 1,000 moves" {
+  var desk = Desk(Draft { layout: first_layout() })
+  (moves, detour) = (read_method("@A>>>>>>>>>", 1), read_method("<>".repeat(495), 1))
+  expect desk.draft.issued() is none
+  desk.note_finish(first_layout(), detour + moves)
+  expect desk.draft.issued()?.moves == detour + moves
+
+  _ = desk.draw(stroke(:harbor, (14, 4), (15, 4)))
+  (moved, longer) = (copy desk.draft.layout, moves + [Move.sail(:right)])
+  desk.note_finish(moved, detour + longer)
+  expect desk.draft.issued() is none
+  _ = desk.draw(stroke(:harbor, (15, 4), (13, 4)))
+  expect desk.draft.issued()?.moves == detour + moves
+
+  desk.undo()
+  desk.note_finish(moved, longer)
+  expect desk.draft.issued()?.moves == longer
+  desk.undo()
+  expect desk.draft.issued() is none
 }

@@ -1,7 +1,10 @@
 import test_tabs { css, wait }
-import ../drafting { choose_sheet, draw, enter_office, open_draft, open_office, saved_layout }
-import ../helpers { heights, open_sheet, play, readout, revision_count }
-import ../rules/stroke { first_layout }
+import ../drafting {
+  choose_sheet, draw, enter_office, is_checked, open_draft, open_office, sail_right, saved_layout,
+  stamp_text,
+}
+import ../helpers { heights, open_sheet, play, press_quickly, readout, revision_count }
+import ../rules/stroke { drawn, first_layout, stroke }
 
 with test_tabs
 
@@ -52,4 +55,59 @@ test "each trial begins afresh, and leaves the sheet that was on the board as it
 
   choose_sheet(tab, "1. General Arrangement")
   expect heights(tab) == ["5 m"] and revision_count(tab) == 0
+}
+
+test "a check comes and goes with its layout, and outlasts a new title and a reload" {
+  set_time_limit(120s)
+  tab = open_draft(first_layout())
+  expect not is_checked(tab)
+  tab.click("Trial")
+  play(tab, "space")
+  sail_right(tab, 9)
+  expect stamp_text(tab) == ["Checked", "1 sluice in 10 moves. The engineer adopts your method."]
+  tab.press("enter")
+  for is_cleared in [false, true] {
+    expect is_checked(tab) and saved_layout(tab) == first_layout()
+    if is_cleared { tab.click("Clear") } else { draw(tab, "Erase", (6, 8), (6, 8)) }
+    expect not is_checked(tab) and saved_layout(tab).basins == []
+    tab.click("Undo")
+  }
+
+  tab.type("Title", "fizz 1 crew")
+  tab.reload()
+  expect is_checked(tab) and saved_layout(tab) == first_layout()
+  expect tab.value("Title") == "fizz 1 crew"
+}
+
+test "a drawn bridge stops a sluice in a trial" {
+  tab = open_draft(first_layout())
+  draw(tab, "Bridge", (4, 2), (4, 2))
+  tab.click("Trial")
+  play(tab, "space")
+  expect heights(tab) == ["0 m"]
+  play(tab, "right space")
+  sail_right(tab, 8)
+  expect tab.is_visible("Checked")
+}
+
+test "undoing back to an earlier finish makes that one the method" {
+  tab = open_draft(drawn([stroke(:ship, (2, 0), (2, 0)), stroke(:harbor, (3, 0), (3, 0))]))
+  tab.click("Trial")
+  for (keys, method) in [("left right right", "<>>"), ("r right", ">"), ("z z", "<>>")] {
+    play(tab, keys)
+    expect tab.is_visible("Checked")
+    expect (tab.stored(:local, "draft") else "").contains("\"method\":\"{method}\"")
+  }
+}
+
+test "a finish of over 1,000 moves checks nothing, and says why" {
+  set_time_limit(240s)
+  ships = [stroke(:ship, (2, 0), (2, 0)), stroke(:ship, (3, 0), (3, 0))]
+  tab = open_draft(drawn(ships + [stroke(:harbor, (3, 0), (3, 0))]))
+  tab.click("Trial")
+  press_quickly(tab, "c ".repeat(1000) + "right")
+  wait(1s)
+  expect stamp_text(tab) == ["Not checked", "That took 1,001 moves. A method has 1,000 at most."]
+  tab.click("To the office")
+  expect not is_checked(tab)
 }

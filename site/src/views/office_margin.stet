@@ -8,6 +8,7 @@ import ../rules/sheets { sheets }
 
 pub view OfficeMargin() {
   <aside class="office">
+    <Standing/>
     <Wording/>
     <StartOver/>
     <section>
@@ -17,6 +18,17 @@ pub view OfficeMargin() {
       </p>
     </section>
   </aside>
+}
+
+view Standing() {
+  <section>
+    if office.issuable is not none {
+      <h2>"✓ Checked"</h2>
+    } else {
+      <h2>"Not checked"</h2>
+      <p>"This layout may be issued once you have finished a trial of it."</p>
+    }
+  </section>
 }
 
 view Wording() {

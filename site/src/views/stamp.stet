@@ -3,6 +3,7 @@ import ../game
 import ../office
 import ../records
 import ../rules/height { sheet_columns }
+import ../rules/issued { max_moves }
 
 // After the last sheet comes the first one that was skipped.
 live next = if game.sheet_index is some(index) and index + 1 < game.series.size {
@@ -28,7 +29,18 @@ pub view Stamp() {
 }
 
 view Check() {
-  <h2>"Checked"</h2>
+  moves = game.session.logbook.moves().size
+
+  if moves > max_moves {
+    <h2>"Not checked"</h2>
+    <p>"That took {moves.with_commas()} moves. A method has {max_moves.with_commas()} at most."</p>
+  } else {
+    <h2>"Checked"</h2>
+    <p>
+      "{game.voyage.sluices.with_noun("sluice", "sluices")} in {moves.with_noun("move", "moves")}. "
+      "The engineer adopts your method."
+    </p>
+  }
   <button class="primary" autofocus on.click={office.enter()}>"To the office"</button>
 }
 
