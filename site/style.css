@@ -241,10 +241,16 @@ dialog {
   grid-template-columns: repeat(auto-fill, minmax(min(13rem, 45%), 1fr));
   gap: 0.6rem;
 
-  button { display: block; height: auto; padding: 0.5rem; text-align: left; white-space: normal; }
-  button > * { display: block; width: 100%; }
+  .sheet { display: block; height: auto; padding: 0.5rem; text-align: left; white-space: normal; }
+  .sheet > * { display: block; width: 100%; }
   [aria-current="true"] { outline: 2px solid var(--ink); }
 }
+
+/* A player's words are shown as they were typed, and may have nowhere to break. */
+nav h2 span, aside .notes li, .sheet b { white-space: pre-wrap; overflow-wrap: anywhere; }
+nav h2 .as-typed { text-transform: none; }
+
+.yours > div { display: grid; grid-template: 1fr auto / minmax(0, 1fr); gap: 0.4rem; }
 
 /* On a narrow screen the margin goes underneath, and the page scrolls. */
 @media (width < 60rem) {

@@ -3,7 +3,9 @@ import json
 import test_tabs { BrowserTab, css }
 import ./helpers { open_sheet, pixel_at, play, press_quickly }
 import ./rules/draft { Draft }
+import ./rules/issued { Design }
 import ./rules/layout { Layout }
+import ./rules/shelf { Entry }
 
 pub fn open_office() -> BrowserTab {
   tab = open_sheet(1)
@@ -89,3 +91,20 @@ pub fn sail_right(tab: BrowserTab, lengths: Int) {
 pub fn stamp_text(tab: BrowserTab) -> List<Text> { tab.texts(css(".stamp h2, .stamp p")) }
 
 pub fn is_checked(tab: BrowserTab) -> Bool { tab.is_visible("✓ Checked") }
+
+pub fn save_sheets(tab: BrowserTab, designs: [Design]) {
+  entries = json.encode(designs.map(design => Entry { design }))
+  tab.store(:local, "shelf", "\{\"entries\": {entries}}")
+}
+
+pub fn heading(tab: BrowserTab) -> List<Text> { tab.texts(css("nav h2 > *")) }
+
+pub fn estimate(tab: BrowserTab) -> Text { tab.texts(css(".title-block dd"))[2] }
+
+// The title and standing of each of the player's own sheets, from a look at the register.
+pub fn listed(tab: BrowserTab) -> List<Text> {
+  tab.click("All sheets")
+  texts = tab.texts(css(".yours b, .yours small"))
+  tab.click("Close")
+  texts
+}

@@ -3,6 +3,7 @@ import ./office
 import ./play/demonstration { Demonstration }
 import ./play/session { Order, Session }
 import ./records
+import ./rules/issued { Issued }
 import ./rules/print { Print }
 import ./rules/voyage { Heading }
 import ./sound
@@ -37,6 +38,19 @@ pub fn turn_to(wanted: Print) {
   @session = @other_sessions.swap_remove(wanted) else Session(wanted.start())
   @is_in_office = false
   records.note_visit(wanted)
+}
+
+pub fn is_on_board(wanted: Print) -> Bool { wanted == @sheet and not @is_in_office }
+
+// Choosing the sheet that's already on the board leaves it as it stands.
+pub fn choose(wanted: Print) {
+  if not is_on_board(wanted) { turn_to(wanted) }
+  close_dialog()
+}
+
+pub fn add_and_choose(own: Issued) {
+  records.add(own)
+  choose(:issued(own))
 }
 
 pub fn leave_for_office() {

@@ -103,6 +103,8 @@ pub fn begin_trial() {
   game.turn_to(:trial(@draft.design(), start))
 }
 
+pub fn issue() { game.add_and_choose(@issuable else return) }
+
 pub fn note_finish(layout: Layout, moves: [Move]) {
   @desk.note_finish(layout, moves)
   @saved.set(@draft)

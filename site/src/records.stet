@@ -1,22 +1,40 @@
 // What the browser remembers between visits.
 import json { Json }
 import storage
+import ./rules/issued { Issued }
 import ./rules/print { Print }
 import ./rules/sheets { sheets }
+import ./rules/shelf { Shelf, read_shelf }
 import ./rules/voyage { Voyage }
 
-// Sheets are known by their titles, so that they can be reordered.
+// The twelve are known by their titles, so that they can be reordered.
 data Records {
   last_sheet: Text = "",
   fewest_sluices: Map<Text, Int> = Map(),
   is_in_office: Bool = false,
+
+  // The JSON of the design on the board, if it's one of the player's own.
+  last_issued: Text = "",
 }
 
 Records is Json
 
 live saved = storage.slot("records", Records {})
+live shelf = storage.slot("shelf", Shelf(), from_text: read_shelf)
+
+// This is apart from the bests, so that a new best doesn't have every sheet checked again.
+live designs = @shelf.value.entries.map(entry => entry.design)
+
+pub live your_sheets = @designs.filter_map(design => Issued.from(design))
+pub live issued_sheets = @your_sheets.map(sheet => Print.issued(sheet))
+
+pub fn add(sheet: Issued) { @shelf.change(it => it.add(sheet)) }
 
 pub fn last_sheet() -> Print {
+  for sheet in @your_sheets {
+    if json.encode(sheet.design) == @saved.value.last_issued { return :issued(sheet) }
+  }
+
   title = @saved.value.last_sheet
   :standard(sheets.find_where(sheet => sheet.title == title) else 0)
 }
@@ -25,7 +43,8 @@ pub fn note_visit(sheet: Print) {
   // A reload ends a trial, and leads back to the office.
   if sheet is :trial(_, _) { return }
   @saved.change(it => {
-    it.last_sheet = sheet.title()
+    if sheet is :standard(_) { it.last_sheet = sheet.title() }
+    it.last_issued = if sheet is :issued(own) { json.encode(own.design) } else { "" }
     it.is_in_office = false
   })
 }
@@ -37,6 +56,7 @@ pub fn note_office_visit() { @saved.change(it => it.is_in_office = true) }
 pub fn best_for(sheet: Print) -> Int? {
   match sheet {
     :standard(_) => @saved.value.fewest_sluices.get(sheet.title())
+    :issued(own) => @shelf.value.best_for(own)
     :trial(_, _) => none
   }
 }
@@ -50,6 +70,7 @@ pub fn note_delivery(sheet: Print, finish: Voyage) {
       edit best = it.fewest_sluices.get_or_insert(sheet.title(), finish.sluices)
       best = min(best, finish.sluices)
     })
+    :issued(own) => @shelf.change(it => it.note_result(own, finish.sluices))
     :trial(_, _) => {}
   }
 }
@@ -62,6 +83,7 @@ pub live approved_count = standard_sheets.count(sheet => best_for(sheet) is not 
 pub fn series_of(sheet: Print) -> List<Print> {
   match sheet {
     :standard(_) => standard_sheets
+    :issued(_) => @issued_sheets
     :trial(_, _) => []
   }
 }

@@ -1,10 +1,16 @@
 import ./layout { cell, layout_of, span }
 import ./plan { read_plan }
 import ./sheets { sheets }
-import ./stroke { first_layout }
+import ./stroke { drawn, first_layout, stroke }
 
 pub fn first_design() -> Design {
   Design { title: "General Arrangement", notes: [], layout: first_layout(), method: "@A>>>>>>>>>" }
+}
+
+// One sail to the right finishes this.
+pub fn short_design(title: Str) -> Design {
+  layout = drawn([stroke(:ship, (2, 0), (2, 0)), stroke(:harbor, (3, 0), (3, 0))])
+  Design { title, notes: [], layout, method: ">" }
 }
 
 pub fn issue(design: Design) -> Issued { Issued.from(design) else panic("it failed its check") }

@@ -1,16 +1,17 @@
 // Anything that can be put on the board and played.
-import ./issued { Design }
+import ./issued { Design, Issued }
 import ./method { estimate_for, moves_of }
 import ./plan { read_plan }
 import ./sheets { sheets }
 import ./voyage { Move, Voyage }
 
 // A standard sheet is one of the twelve. A trial's design has no method yet.
-pub type Print = standard(index: Size) | trial(design: Design, start: Voyage)
+pub type Print = standard(index: Size) | issued(Issued) | trial(design: Design, start: Voyage)
 
 pub fn Print.title(self) -> Text {
   match self {
     :standard(index) => sheets[index].title
+    :issued(sheet) => sheet.design.title
     :trial(design, _) => design.title
   }
 }
@@ -18,6 +19,7 @@ pub fn Print.title(self) -> Text {
 pub fn Print.notes(self) -> List<Text> {
   match self {
     :standard(index) => sheets[index].notes
+    :issued(sheet) => sheet.design.notes
     :trial(design, _) => design.notes
   }
 }
@@ -25,6 +27,7 @@ pub fn Print.notes(self) -> List<Text> {
 pub fn Print.start(self) -> Voyage {
   match self {
     :standard(index) => read_plan(sheets[index].plan)
+    :issued(sheet) => sheet.start
     :trial(_, start) => start
   }
 }
@@ -32,6 +35,7 @@ pub fn Print.start(self) -> Voyage {
 pub fn Print.method(self) -> List<Move>? {
   match self {
     :standard(index) => moves_of(sheets[index])
+    :issued(sheet) => sheet.moves
     :trial(_, _) => none
   }
 }
@@ -39,6 +43,7 @@ pub fn Print.method(self) -> List<Move>? {
 pub fn Print.estimate(self) -> Int? {
   match self {
     :standard(index) => estimate_for(sheets[index])
+    :issued(sheet) => sheet.moves.count(move => move is :open_sluice(_))
     :trial(_, _) => none
   }
 }

@@ -20,7 +20,11 @@ pub view Heading() {
       </button>
       <h2>
         <small>{numbering()}</small>
-        <span>{if game.is_in_office { "Drawing office" } else { game.sheet.title() }}</span>
+        if game.is_in_office {
+          <span>"Drawing office"</span>
+        } else {
+          <span class.as-typed={game.sheet is not :standard(_)}>{game.sheet.title()}</span>
+        }
       </h2>
       <button
         class="icon"
@@ -49,5 +53,6 @@ pub view Heading() {
 
 fn numbering() -> Text {
   index = game.sheet_index else return "Draft"
-  "Sheet {index + 1} of {game.series.size}"
+  series = if game.sheet is :issued(_) { "Your sheet" } else { "Sheet" }
+  "{series} {index + 1} of {game.series.size}"
 }

@@ -86,7 +86,10 @@ view Tools() {
       <button aria-label="Undo" disabled={not office.desk.can_undo()} on.click={office.undo()}>
         "Undo" <kbd>"Z"</kbd>
       </button>
-      <button class="primary" on.click={office.begin_trial()}>"Trial"</button>
+      <button on.click={office.begin_trial()}>"Trial"</button>
+      <button class="primary" disabled={office.issuable is none} on.click={office.issue()}>
+        "Issue"
+      </button>
     </div>
   </div>
 }

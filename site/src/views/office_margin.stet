@@ -1,16 +1,15 @@
 // The margin of the draft.
 import ../office
+import ../records
 import ../rules/draft { Note, Title }
 import ../rules/issued { max_note, max_title }
 import ../rules/layout { blank, layout_of }
-import ../rules/plan { read_plan }
-import ../rules/sheets { sheets }
 
 pub view OfficeMargin() {
   <aside class="office">
     <Standing/>
     <Wording/>
-    <StartOver/>
+    <StartOver key={records.your_sheets.size}/>
     <section>
       <p>
         "Choose a tool and drag. Or move the pen with the arrow keys, and press Space at each end. "
@@ -59,14 +58,17 @@ view Wording() {
 
 view StartOver() {
   var chosen = 0
+  live choices = records.standard_sheets + records.issued_sheets
 
-  fn copy_sheet() { office.lay_out(layout_of(read_plan(sheets[@chosen].plan))) }
+  fn copy_sheet() { office.lay_out(layout_of(@choices[@chosen].start())) }
 
   <section>
     <h2>"Start over"</h2>
     <select aria-label="Sheet to copy" value={edit @chosen}>
-      for index, sheet in sheets key index {
-        <option value="{index}">"{index + 1}. {sheet.title}"</option>
+      for index, sheet in @choices key index {
+        own_number = index + 1 - records.standard_sheets.size
+        number = if sheet is :issued(_) { "Your sheet {own_number}" } else { "{index + 1}" }
+        <option value="{index}">"{number}. {sheet.title()}"</option>
       }
     </select>
     <div class="group">

@@ -12,12 +12,6 @@ import ../rules/print { Print }
 import ../rules/sheets { sheets }
 
 pub view Register(on.close) {
-  // Choosing the sheet that's already on the board leaves it as it stands.
-  fn choose(sheet: Print) {
-    if not is_on_board(sheet) { game.turn_to(sheet) }
-    on.close()
-  }
-
   <dialog.Dialog class="register" aria-label="Drawing register" on.close={on.close()}>
     <header>
       <h2>"Drawing register: {records.approved_count} of {sheets.size} approved"</h2>
@@ -36,17 +30,31 @@ pub view Register(on.close) {
     </p>
     <div class="sheets">
       for index, sheet in records.standard_sheets key index {
-        <button aria-current={is_on_board(sheet)} on.click={choose(sheet)}>
-          <Blueprint marks={thumbnail(sheet)} aria-hidden="true"/>
-          <b>"{index + 1}. {sheet.title()}"</b>
-          <small>{standing(sheet, records.best_for(sheet))}</small>
-        </button>
+        <Card sheet={sheet} number={index + 1}/>
       }
     </div>
+    if records.your_sheets.size > 0 { <YourSheets/> }
   </dialog.Dialog>
 }
 
-fn is_on_board(sheet: Print) -> Bool { sheet == game.sheet and not game.is_in_office }
+view YourSheets() {
+  <h2>"Your sheets"</h2>
+  <div class="sheets yours">
+    for index, sheet in records.your_sheets key index {
+      <div>
+        <Card sheet={:issued(sheet)} number={index + 1}/>
+      </div>
+    }
+  </div>
+}
+
+view Card(sheet: Print, number: Int) {
+  <button class="sheet" aria-current={game.is_on_board(sheet)} on.click={game.choose(sheet)}>
+    <Blueprint marks={thumbnail(sheet)} aria-hidden="true"/>
+    <b>"{number}. {sheet.title()}"</b>
+    <small>{standing(sheet, records.best_for(sheet))}</small>
+  </button>
+}
 
 fn standing(sheet: Print, best: Int?) -> Text {
   estimate = sheet.estimate() else panic("a trial is in the register")

@@ -1,5 +1,12 @@
-import test_tabs { css }
-import ../helpers { heights, open_sheet, play }
+import json
+import test_tabs { becomes_true, css, wait }
+import ../drafting {
+  choose_sheet, copy_sheet, draw, enter_office, estimate, heading, listed, open_draft, open_office,
+  sail_right, save_sheets, saved_layout, stamp_text,
+}
+import ../helpers { heights, open_sheet, play, readout, revision_count }
+import ../rules/issued { first_design, short_design }
+import ../rules/stroke { first_layout }
 
 with test_tabs
 
@@ -20,4 +27,107 @@ test "a look at the register doesn't disturb the sheet in hand" {
   play(tab, "r")
   tab.click(css(".sheets b", text: "2. Order of Works"))
   expect heights(tab) == ["4 m"]
+}
+
+test "an issued sheet has only the moves that stood, and its own stamps and best" {
+  set_time_limit(240s)
+  tab = open_draft(first_layout())
+  expect tab.is_disabled("Issue")
+  tab.click("Trial")
+  play(tab, "space left")
+  wait(3s)
+  expect readout(tab).starts_with("Patience fell 4 m")
+  play(tab, "z z space right r z")
+  sail_right(tab, 8)
+  tab.click("To the office")
+  tab.type("Title", "General Arrangement")
+  tab.click("Issue")
+  expect heading(tab) == ["Your sheet 1 of 1", "General Arrangement"]
+  expect estimate(tab) == "1" and revision_count(tab) == 0
+  expect listed(tab) == ["1. General Arrangement", "Estimate: 1 sluice"]
+  expect (tab.stored(:local, "shelf") else "").contains(json.encode(first_design()))
+
+  tab.click("Ask the engineer to demonstrate")
+  expect becomes_true(10s, () => tab.is_visible("Demonstrated"))
+  play(tab, "z right")
+  expect stamp_text(tab)[0] == "Assisted" and tab.texts(css(".stamp button")) == ["Your turn"]
+  tab.click("Your turn")
+  play(tab, "space")
+  sail_right(tab, 9)
+  expect stamp_text(tab)[0] == "Approved"
+  tab.reload()
+  expect heading(tab)[0] == "Your sheet 1 of 1" and listed(tab)[1] == "✓ Best 1, estimate 1"
+  tab.click("All sheets")
+  expect tab.is_visible("Drawing register: 0 of 12 approved")
+  expect tab.texts(css(".sheets small"))[0] == "Estimate: 1 sluice"
+}
+
+test "a changed copy of a sheet is issued, and neither follows the draft" {
+  set_time_limit(120s)
+  tab = open_office()
+  copy_sheet(tab, "4. Gravel")
+  draw(tab, "Erase", (7, 0), (7, 0))
+  layout = saved_layout(tab)
+  tab.click("Trial")
+  expect tab.texts(css(".convoy b")) == ["1 Patience"]
+  play(tab, "right right right space")
+  sail_right(tab, 4)
+
+  // The fourth sail begins a fall, which has to play out.
+  wait(1s)
+  sail_right(tab, 2)
+  for _ in 0..2 {
+    tab.click("Issue")
+    enter_office(tab)
+  }
+
+  tab.click("Clear")
+  expect listed(tab) == ["1. Untitled", "Estimate: 1 sluice"]
+  copy_sheet(tab, "Your sheet 1. Untitled")
+  expect saved_layout(tab) == layout
+  choose_sheet(tab, "4. Gravel")
+  expect heights(tab) == ["0 m", "0 m"] and estimate(tab) == "3"
+}
+
+test "Previous sheet, Next sheet and Proceed stay within your sheets, or within the twelve" {
+  tab = open_sheet(1)
+  save_sheets(tab, ["One", "Two", "Three"].map(title => short_design(title)))
+  choose_sheet(tab, "12. The Summit")
+  expect tab.is_disabled("Next sheet")
+  choose_sheet(tab, "2. Two")
+  play(tab, "right enter")
+  expect heading(tab) == ["Your sheet 3 of 3", "Three"] and tab.is_disabled("Next sheet")
+  play(tab, "right enter")
+  expect heading(tab) == ["Your sheet 1 of 3", "One"] and tab.is_disabled("Previous sheet")
+  play(tab, "right enter")
+  tab.click("Next sheet")
+  play(tab, "right")
+  expect stamp_text(tab)[2].starts_with("That completes your sheets.")
+  tab.click("Previous sheet")
+  expect heading(tab)[1] == "Two"
+}
+
+test "a saved sheet that fails its check is left out, and the others stay" {
+  tab = open_sheet(1)
+  var designs = ["One", "Two", "Three"].map(title => short_design(title))
+  designs[1].method = "<"
+  save_sheets(tab, designs)
+  tab.reload()
+  expect listed(tab) == ["1. One", "Estimate: 0 sluices", "2. Three", "Estimate: 0 sluices"]
+}
+
+test "if nothing can be saved the page says so, and sheets last for the visit" {
+  tab = open_draft(short_design("").layout)
+  tab.set_storage_full(true)
+  for title in ["One", "Two"] {
+    tab.type("Title", title)
+    expect tab.screen().contains("be saved")
+    tab.click("Trial")
+    play(tab, "right")
+    tab.click("Issue")
+    play(tab, "right")
+    enter_office(tab)
+  }
+
+  expect listed(tab) == ["1. One", "✓ Best 0, estimate 0", "2. Two", "✓ Best 0, estimate 0"]
 }

@@ -41,7 +41,12 @@ view Check() {
       "The engineer adopts your method."
     </p>
   }
-  <button class="primary" autofocus on.click={office.enter()}>"To the office"</button>
+  <div class="group">
+    <button class="primary" autofocus on.click={office.enter()}>"To the office"</button>
+    if moves <= max_moves and office.issuable is not none {
+      <button on.click={office.issue()}>"Issue"</button>
+    }
+  </div>
 }
 
 view Approval() {
@@ -49,6 +54,8 @@ view Approval() {
   if game.sheet.estimate() is some(estimate) { <p>{verdict(game.voyage.sluices, estimate)}</p> }
   if @next is some(index) {
     <Proceed index={index}/>
+  } else if game.sheet is :issued(_) {
+    <p>"That completes your sheets. The drawing office is open."</p>
   } else {
     <p>"That completes the set. The Board now asks for the gravel to be brought back down."</p>
   }
