@@ -251,6 +251,7 @@ nav h2 span, aside .notes li, .sheet b { white-space: pre-wrap; overflow-wrap: a
 nav h2 .as-typed { text-transform: none; }
 
 .yours > div { display: grid; grid-template: 1fr auto / minmax(0, 1fr); gap: 0.4rem; }
+.yours .group button { flex: auto; }
 
 /* On a narrow screen the margin goes underneath, and the page scrolls. */
 @media (width < 60rem) {

@@ -1,11 +1,15 @@
 // A platform game for cargo ships that cannot jump.
+import widgets/dialog
 import ./game
 import ./keys
+import ./records
 import ./views/board { Board }
 import ./views/controls { Controls }
 import ./views/heading { Heading }
 import ./views/margin { Margin }
 import ./views/office { Office }
+
+claim before records.remove(_) { dialog.confirm returned true }
 
 view Page() {
   <main class="dark drawing" on.keydown={keys.press(event)} on.keyup={keys.release(event)}>
@@ -17,5 +21,6 @@ view Page() {
       <Controls/>
       <Margin/>
     }
+    <dialog.ConfirmDialog/>
   </main>
 }

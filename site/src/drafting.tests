@@ -108,3 +108,10 @@ pub fn listed(tab: BrowserTab) -> List<Text> {
   tab.click("Close")
   texts
 }
+
+pub fn remove_sheet(tab: BrowserTab, number: Int, answer: Str = "Remove") {
+  tab.click("All sheets")
+  tab.click(css(".yours > :nth-child({number}) button", text: "Remove"))
+  tab.press_in(css("dialog.confirm button", text: answer), "space")
+  tab.click("Close")
+}

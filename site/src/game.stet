@@ -31,13 +31,17 @@ pub live sheet_index = @series.find(@sheet)
 pub fn neighbor(step: Int) -> Print? { @series.get(try @sheet_index + step) }
 
 pub fn turn_to(wanted: Print) {
+  change_session(wanted)
+  @is_in_office = false
+  records.note_visit(wanted)
+}
+
+fn change_session(wanted: Print) {
   @demonstration = none
   @session.set_aside()
   if @sheet is not :trial(_, _) { @other_sessions[@sheet] = @session }
   @sheet = wanted
   @session = @other_sessions.swap_remove(wanted) else Session(wanted.start())
-  @is_in_office = false
-  records.note_visit(wanted)
 }
 
 pub fn is_on_board(wanted: Print) -> Bool { wanted == @sheet and not @is_in_office }
@@ -129,6 +133,15 @@ task keep_time {
     handle_events()
     last_frame = now
   }
+}
+
+// A sheet may be removed in this tab or in another.
+task forget_removed_sheets {
+  restart on records.issued_sheets
+
+  listed = records.issued_sheets
+  if @sheet is :issued(_) and not listed.has(@sheet) { change_session(records.last_standard_sheet()) }
+  @other_sessions.retain((left, _) => left is :standard(_) or listed.has(left))
 }
 
 // A key that's let go in another window is never reported.

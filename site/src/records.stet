@@ -29,12 +29,17 @@ pub live your_sheets = @designs.filter_map(design => Issued.from(design))
 pub live issued_sheets = @your_sheets.map(sheet => Print.issued(sheet))
 
 pub fn add(sheet: Issued) { @shelf.change(it => it.add(sheet)) }
+pub fn remove(sheet: Issued) { @shelf.change(it => it.remove(sheet)) }
 
 pub fn last_sheet() -> Print {
   for sheet in @your_sheets {
     if json.encode(sheet.design) == @saved.value.last_issued { return :issued(sheet) }
   }
 
+  last_standard_sheet()
+}
+
+pub fn last_standard_sheet() -> Print {
   title = @saved.value.last_sheet
   :standard(sheets.find_where(sheet => sheet.title == title) else 0)
 }

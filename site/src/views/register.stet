@@ -8,6 +8,7 @@ import ../drawing/scenery { scenery }
 import ../game
 import ../office
 import ../records
+import ../rules/issued { Issued }
 import ../rules/print { Print }
 import ../rules/sheets { sheets }
 
@@ -37,12 +38,27 @@ pub view Register(on.close) {
   </dialog.Dialog>
 }
 
+action ask_to_remove(sheet: Issued) {
+  skip if running
+
+  is_sure = await dialog.confirm(
+    "Remove this sheet?",
+    detail: "“{sheet.design.title}” will be withdrawn, with its best.",
+    accept: "Remove",
+    is_destructive: true,
+  )
+  if is_sure { records.remove(sheet) }
+}
+
 view YourSheets() {
   <h2>"Your sheets"</h2>
   <div class="sheets yours">
     for index, sheet in records.your_sheets key index {
       <div>
         <Card sheet={:issued(sheet)} number={index + 1}/>
+        <div class="group" role="group" aria-label={sheet.design.title}>
+          <button on.click={ask_to_remove(sheet)}>"Remove"</button>
+        </div>
       </div>
     }
   </div>

@@ -1,8 +1,8 @@
 import json
-import test_tabs { becomes_true, css, wait }
+import test_tabs { becomes_true, css, open_tab, wait }
 import ../drafting {
   choose_sheet, copy_sheet, draw, enter_office, estimate, heading, listed, open_draft, open_office,
-  sail_right, save_sheets, saved_layout, stamp_text,
+  remove_sheet, sail_right, save_sheets, saved_layout, stamp_text,
 }
 import ../helpers { heights, open_sheet, play, readout, revision_count }
 import ../rules/issued { first_design, short_design }
@@ -130,4 +130,48 @@ test "if nothing can be saved the page says so, and sheets last for the visit" {
   }
 
   expect listed(tab) == ["1. One", "✓ Best 0, estimate 0", "2. Two", "✓ Best 0, estimate 0"]
+}
+
+test "a sheet is removed only after confirmation, and takes just its own best with it" {
+  tab = open_sheet(3)
+  save_sheets(tab, ["One", "Two", "Three"].map(title => short_design(title)))
+  choose_sheet(tab, "1. One")
+  play(tab, "right enter right")
+  remove_sheet(tab, 1, answer: "Cancel")
+  expect heading(tab) == ["Your sheet 2 of 3", "Two"]
+  remove_sheet(tab, 1)
+  expect heading(tab) == ["Your sheet 1 of 2", "Two"] and tab.is_visible("Approved")
+  tab.reload()
+  expect listed(tab) == ["1. Two", "✓ Best 0, estimate 0", "2. Three", "Estimate: 0 sluices"]
+  remove_sheet(tab, 1)
+  expect heading(tab)[0] == "Sheet 3 of 12" and heights(tab) == ["0 m", "0 m"]
+}
+
+test "a sheet that's removed and issued again has no best, and nothing to undo" {
+  tab = open_draft(short_design("").layout)
+  for button in ["Trial", "Issue"] {
+    tab.click(button)
+    play(tab, "right")
+  }
+
+  enter_office(tab)
+  remove_sheet(tab, 1)
+  tab.click("Issue")
+  expect tab.is_disabled("Undo") and listed(tab) == ["1. Untitled", "Estimate: 0 sluices"]
+}
+
+test "two tabs share their sheets, even while one is asking about a removal" {
+  one = open_sheet(1)
+  save_sheets(one, ["One", "Two", "Three"].map(title => short_design(title)))
+  other = open_tab("/")
+  choose_sheet(one, "1. One")
+  one.click("All sheets")
+  one.click(css(".yours > :nth-child(2) button", text: "Remove"))
+  choose_sheet(other, "3. Three")
+  play(other, "right")
+  remove_sheet(other, 1)
+  one.click(css("dialog.confirm button", text: "Remove"))
+  one.click("Close")
+  expect heading(one)[0] == "Sheet 1 of 12"
+  for tab in [one, other] { expect listed(tab) == ["1. Three", "✓ Best 0, estimate 0"] }
 }
