@@ -251,6 +251,8 @@ nav h2 span, aside .notes li, .sheet b { white-space: pre-wrap; overflow-wrap: a
 nav h2 .as-typed { text-transform: none; }
 
 .yours > div { display: grid; grid-template: 1fr auto / minmax(0, 1fr); gap: 0.4rem; }
+.yours .group, .stamp .group { flex-wrap: wrap; justify-content: center; }
+.shared-link { order: 1; width: 100%; margin-top: 0.4rem; font-size: 0.75rem; }
 .yours .group button { flex: auto; }
 
 /* On a narrow screen the margin goes underneath, and the page scrolls. */

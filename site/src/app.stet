@@ -1,5 +1,6 @@
 // A platform game for cargo ships that cannot jump.
 import widgets/dialog
+import widgets/toasts
 import ./game
 import ./keys
 import ./records
@@ -22,5 +23,6 @@ view Page() {
       <Margin/>
     }
     <dialog.ConfirmDialog/>
+    <toasts.ToastList/>
   </main>
 }

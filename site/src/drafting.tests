@@ -1,6 +1,6 @@
 // Helpers for the tests of the drawing office, and of the sheets that it issues.
 import json
-import test_tabs { BrowserTab, css }
+import test_tabs { BrowserTab, css, open_blank_tab }
 import ./helpers { open_sheet, pixel_at, play, press_quickly }
 import ./rules/draft { Draft }
 import ./rules/issued { Design }
@@ -23,7 +23,7 @@ pub fn choose_sheet(tab: BrowserTab, name: Str) {
   tab.click(css(".sheets b", text: name))
 }
 
-pub fn middle_of(tab: BrowserTab, cell: (Int, Int)) -> (F64, F64) {
+fn middle_of(tab: BrowserTab, cell: (Int, Int)) -> (F64, F64) {
   pixel_at(tab, F64(cell.0) - 0.5, F64(cell.1) + 0.5)
 }
 
@@ -114,4 +114,20 @@ pub fn remove_sheet(tab: BrowserTab, number: Int, answer: Str = "Remove") {
   tab.click(css(".yours > :nth-child({number}) button", text: "Remove"))
   tab.press_in(css("dialog.confirm button", text: answer), "space")
   tab.click("Close")
+}
+
+pub fn open_phone() -> BrowserTab {
+  tab = open_blank_tab()
+  tab.add_touch_screen()
+  tab.resize(390, 800)
+  tab.visit("/")
+  tab.set_frame_rate(10)
+  tab
+}
+
+// This leaves the finger down.
+pub fn drag_finger(tab: BrowserTab, from: (Int, Int), to: (Int, Int), finger: Int = 1) {
+  (start, end) = (middle_of(tab, from), middle_of(tab, to))
+  tab.finger_down(css(".board canvas"), start.0, start.1, finger: finger)
+  tab.finger_move(css(".board canvas"), end.0, end.1, finger: finger)
 }

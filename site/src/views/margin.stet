@@ -4,6 +4,7 @@ import ../office
 import ../rules/height { in_meters }
 import ../rules/names { Vessel }
 import ../rules/voyage { rated_drop }
+import ./copy_link { CopyLink }
 import ./revisions { Revisions }
 
 pub view Margin() {
@@ -19,6 +20,7 @@ pub view Margin() {
       } else {
         <Demonstrate/>
       }
+      if game.sheet is :issued(sheet) { <CopyLink key={sheet.design} sheet={sheet}/> }
     </section>
     <Revisions/>
     <TitleBlock/>

@@ -11,6 +11,7 @@ import ../records
 import ../rules/issued { Issued }
 import ../rules/print { Print }
 import ../rules/sheets { sheets }
+import ./copy_link { CopyLink }
 
 pub view Register(on.close) {
   <dialog.Dialog class="register" aria-label="Drawing register" on.close={on.close()}>
@@ -57,6 +58,7 @@ view YourSheets() {
       <div>
         <Card sheet={:issued(sheet)} number={index + 1}/>
         <div class="group" role="group" aria-label={sheet.design.title}>
+          <CopyLink key={sheet.design} sheet={sheet}/>
           <button on.click={ask_to_remove(sheet)}>"Remove"</button>
         </div>
       </div>
