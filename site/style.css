@@ -199,6 +199,7 @@ aside {
   div:nth-child(n + 3) { border-left: var(--rule); }
   dd { margin: 0; font-size: 0.9rem; }
   .client { grid-column: 1 / -1; }
+  div:nth-child(3):last-child { grid-column: span 2; }
 }
 
 /* The drawing office */
@@ -234,7 +235,14 @@ dialog {
   dl * { border-color: #ffffff55; }
   dt { color: var(--ink); font-size: 0.85rem; letter-spacing: 0; text-transform: none; }
   kbd.shortcut { border: none; opacity: 1; }
+  &.register > h2 { margin-bottom: 0.6rem; }
+  &.confirm { width: min(30rem, 100vw - 1.5rem); }
+  &.confirm p { margin-top: 0.5rem; color: var(--pale-ink); overflow-wrap: anywhere; }
 }
+
+/* A notice keeps clear of the controls. */
+.toasts { --toasts-inset: 1rem auto auto 1rem; }
+.toast { border: 2px solid var(--ink); background: var(--paper); color: var(--ink); }
 
 .sheets {
   display: grid;

@@ -47,10 +47,20 @@ view Wording() {
 
   <section>
     <h2>"Title and notes"</h2>
-    <input aria-label="Title" placeholder="Untitled" value={office.draft.title[..]} on.input={retitle(value)}/>
+    <input
+      aria-label="Title"
+      placeholder="Untitled"
+      value={office.draft.title[..]}
+      on.input={retitle(value)}
+    />
     for index, note in office.draft.notes key index {
       name = "Note {index + 1}"
-      <input aria-label={name} placeholder={name} value={note[..]} on.input={annotate(index, value)}/>
+      <input
+        aria-label={name}
+        placeholder={name}
+        value={note[..]}
+        on.input={annotate(index, value)}
+      />
     }
     <p role="alert">{@refusal}</p>
   </section>
