@@ -84,7 +84,7 @@ fn objection(text: Str, body: Body) -> List<Mark> {
     label(
       text,
       at.x.clamp(left_edge + 66.0, right_edge - 66.0),
-      at.y - (if body.kind == :ship { 74.0 } else { 40.0 }),
+      max(at.y - (if body.kind == :ship { 74.0 } else { 40.0 }), 10.0),
     ),
   ]
 }

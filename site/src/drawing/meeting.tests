@@ -16,3 +16,8 @@ test "a refusal has a reason, and no dashed line" {
   marks = proposal(read_plan(plan), 1)
   expect words(marks) == [reason] and outlines(marks, :dashed) == []
 }
+
+test "the reason stays on the paper for a ship in the top row" {
+  marks = proposal(read_plan("1.2_" + "\n....".repeat(17)), 1)
+  expect marks.any(mark => mark is :label(it) and it.at.y >= it.size / 2.0)
+}

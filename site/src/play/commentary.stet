@@ -14,7 +14,11 @@ pub fn commentary(session: Session, is_demonstrating: Bool) -> Text {
     return "There is no longer enough height on this sheet. Kindly undo."
   }
 
-  offer = describe_offer(session.voyage(), session.partner() else return "")
+  offer = match session.partner() {
+    some(partner) => describe_offer(session.voyage(), partner)
+    none => "There is nothing to open a sluice to."
+  }
+
   if is_demonstrating { return "The engineer has the helm. {offer}" }
   "{lapse}{situation(session)}{offer}"
 }

@@ -65,7 +65,7 @@ fn valves(session: Session) -> List<(Size, Point)> {
   willing_partners(session.voyage()).map(partner => {
     at = shown_place(session, partner)
     lift = if session.voyage().bodies[partner].kind == :ship { 62.0 } else { 22.0 }
-    (partner, Point { ..at, y: at.y - lift })
+    (partner, Point { ..at, y: max(at.y - lift, wheel_radius + 1.0) })
   })
 }
 

@@ -25,6 +25,12 @@ test "a ship that's beside a basin's valve wheel can be clicked" {
   expect handle_at(session, Point { x: 264.0, y: 554.0 - 8.0 }) == :hull(0)
 }
 
+test "a ship in the top row has its valve wheel on the paper" {
+  session = Session(read_plan("..2.\n" + "....\n".repeat(16) + "1.._"))
+  expect handle_at(session, Point { x: 264.0, y: 12.0 }) == :sluice(1)
+  expect handle_at(session, Point { x: 264.0, y: 40.0 }) == :hull(1)
+}
+
 // The last wheel or hull to be painted at a point. A hull is found by its number.
 fn painted_at(session: Session, marks: [Mark], point: Point) -> Handle? {
   var found: Handle? = none, wheels = 0
