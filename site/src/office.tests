@@ -1,7 +1,7 @@
 import test_tabs { css, open_tab, wait }
 import ./drafting {
-  choose_sheet, copy_sheet, draw, draw_by_keyboard, enter_office, open_draft, open_office, point_at,
-  saved_layout,
+  choose_sheet, copy_sheet, drag_finger, draw, draw_by_keyboard, enter_office, open_draft,
+  open_office, open_phone, point_at, saved_layout,
 }
 import ./helpers { heights, is_inked, open_sheet, play, press_quickly, readout, revision_count }
 import ./rules/layout { blank, cell, span }
@@ -155,4 +155,20 @@ test "words that pass their limit are refused whole, with the reason" {
     expect tab.value(field) == "🚢".repeat(limit)
     expect tab.is_visible("A {noun} has {limit} characters at most.")
   }
+}
+
+test "a second finger doesn't disturb a drag, and a touch that's canceled draws nothing" {
+  tab = open_phone()
+  enter_office(tab)
+  drag_finger(tab, (5, 5), (9, 9))
+  tab.cancel_touch()
+  drag_finger(tab, (1, 0), (3, 0))
+  drag_finger(tab, (12, 12), (14, 14), finger: 2)
+  for finger in [2, 1] { tab.finger_up(finger: finger) }
+  expect saved_layout(tab).ground.filter(line => line.has('#')) == ["###............."]
+}
+
+test "random use doesn't break the office" {
+  set_time_limit(120s)
+  open_draft(first_layout()).run_random_steps(60)
 }

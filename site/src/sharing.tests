@@ -99,6 +99,22 @@ test "the register copies each sheet's link, and shows it" {
   expect tab.is_visible("Link copied.") and tab.copied() == tab.value("Link")
 }
 
+// This is at every limit, and most of its cells are blocks of their own.
+fn largest_design() -> Design {
+  ground = List.filled_by(18, row => "..." + (if row % 2 == 0 { "#" } else { "=" }).repeat(13))
+  ships = [cell(1, 0)] + List.filled(3, cell(3, 0))
+  layout = Layout { ground, ships, basins: List.filled(6, span(1, 3, 17)), harbor: span(3, 3, 0) }
+  notes = List.filled(3, "🚢".repeat(120))
+  Design { title: "🚢".repeat(30), notes, layout, method: "><".repeat(499) + ">>" }
+}
+
+test "the largest sheet opens from its link, and outlasts a reload" {
+  tab = open_tab(address_of(largest_design()))
+  tab.reload()
+  tab.click("Copy link")
+  expect sheet_in(copied_code(tab))?.design == largest_design()
+}
+
 fn expect_ship_in_basin(author: BrowserTab) {
   layout = sheet_in(copied_code(author))?.design.layout else panic("the link was refused")
   expect layout.ships == [cell(2, 5)] and layout.basins == [span(1, 4, 5)]

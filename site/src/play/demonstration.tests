@@ -1,10 +1,16 @@
 import random
 import ../drawing/lettering { glyph }
 import ../drawing/reading { outlines, words }
+import ../rules/draft { Desk, Draft }
+import ../rules/layout { cell }
+import ../rules/link { code_of, sheet_in }
 import ../rules/method { estimate_for, moves_of }
 import ../rules/plan { read_plan }
 import ../rules/sheets { sheets }
+import ../rules/stroke { Stroke, Tool }
+import ./commentary { commentary }
 import ./scene { scene }
+import ./session { drawn_input, give }
 
 test "every sheet can be finished with a player's controls, and lettered along the way" {
   sheet = sheets[each(0..sheets.size)]
@@ -47,4 +53,59 @@ test "with or without dialogs, each of the engineer's dashed lines is in view fo
   }
 
   expect session.voyage().is_finished() and session.voyage().sluices == estimate_for(sheet)
+}
+
+// Everything is drawn in a corner of the grid, so that things overlap and some trials finish.
+fn drawn_desk(edit rng: random.Rng) -> Desk {
+  var desk = Desk(Draft {})
+  for tool in [Tool.ship, :harbor] + List.filled_by(rng.below(8), _ => Tool.all[rng.below(4)]) {
+    rows = if tool == :harbor { 2 } else { 6 }
+    ends = List.filled_by(2, _ => cell(1 + rng.below(5), rng.below(rows)))
+    _ = desk.lay_out(Stroke { tool, from: ends[0], to: ends[1] }.drawn_on(desk.draft.layout))
+  }
+
+  desk
+}
+
+// Plays a drawn layout at random. If that finishes it, it's issued, shared and demonstrated, and
+// this returns its method.
+fn try_and_demonstrate(edit rng: random.Rng) -> List<Move> {
+  var desk = drawn_desk(edit rng)
+  start = desk.draft.layout.start() catch _ { return [] }
+  var trial = Session(start)
+  for _ in 0..300 {
+    if not trial.voyage().is_finished() { give(edit trial, drawn_input(edit rng, trial.voyage())) }
+  }
+
+  expect scene(trial).size > 0 and commentary(trial, false) != ""
+  if not trial.voyage().is_finished() { return [] }
+  desk.note_finish(copy desk.draft.layout, trial.logbook.moves())
+  issued = desk.draft.issued() else panic("a finish didn't check the draft")
+  sheet = sheet_in(code_of(issued)) else panic("an issued sheet's link was refused")
+
+  var session = Session(sheet.start)
+  var demonstration = Demonstration.begin(edit session, sheet.moves)
+  while not demonstration.is_over() {
+    session.advance(0.1)
+    demonstration.advance(edit session, 0.1)
+  }
+
+  expect session.logbook.moves() == trial.logbook.moves()
+  expect session.voyage().bodies == trial.voyage().bodies and session.voyage().was_demonstrated
+  sheet.moves
+}
+
+test "however a trial is finished, the sheet's link demonstrates the same moves" (seed: u32) {
+  var rng = random.new(seed)
+  for _ in 0..5 { _ = try_and_demonstrate(edit rng) }
+}
+
+test "the drawn trials change ship, open sluices in midair and finish by falling" {
+  var rng = random.new(1)
+  methods = List.filled_by(1000, _ => try_and_demonstrate(edit rng))
+  expect methods.any(moves => moves.any(move => move is :take_helm(_)))
+  expect methods.any(moves => moves.last() == :sink)
+  expect methods.any(
+    moves => moves.find(:sink) is some(at) and moves.get(at + 1) is some(:open_sluice(_))
+  )
 }

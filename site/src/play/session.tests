@@ -107,7 +107,7 @@ test "a double press opens one sluice, and is no lapse" {
   expect session.voyage().sluices == 1 and not tells_of_lapse(session)
 }
 
-type Input =
+pub type Input =
   | press(Heading)
   | lift(Heading)
   | aim(Turn)
@@ -120,7 +120,7 @@ type Input =
   | restart
   | frame
 
-fn give(edit session: Session, input: Input) {
+pub fn give(edit session: Session, input: Input) {
   match input {
     :press(heading) => session.give(:sail(heading))
     :lift(heading) => session.release(heading)
@@ -148,7 +148,7 @@ fn at_rest(take session: Session) -> Session {
   session
 }
 
-fn drawn_input(edit rng: random.Rng, voyage: Voyage) -> Input {
+pub fn drawn_input(edit rng: random.Rng, voyage: Voyage) -> Input {
   body = rng.below(voyage.bodies.size)
   heading: Heading = if rng.below(3) == 0 { :left } else { :right }
   match rng.below(40) {
