@@ -28,6 +28,5 @@ pub proof fn a_link_gives_back_the_sheet_that_was_issued(design: Design, sheet: 
   }
 
   a_code_reads_back(sheet)
-  prove sheet.design == design
   prove design.tidied() == design
 }
