@@ -140,7 +140,10 @@ task forget_removed_sheets {
   restart on records.issued_sheets
 
   listed = records.issued_sheets
-  if @sheet is :issued(_) and not listed.has(@sheet) { change_session(records.last_standard_sheet()) }
+  if @sheet is :issued(_) and not listed.has(@sheet) {
+    change_session(records.last_standard_sheet())
+  }
+
   @other_sessions.retain((left, _) => left is :standard(_) or listed.has(left))
 }
 

@@ -37,7 +37,11 @@ const pen_keys: List<Command<Drafting>> = [
   Command { id: :undo, label: "Undo", keys: "mod+z" },
 ]
 
-const tool_keys = Tool.all.map(tool => Command { id: Drafting.tool(tool), label: tool.label, keys: "{Int(tool) + 1}" })
+const tool_keys = Tool.all.map(tool => Command {
+  id: Drafting.tool(tool),
+  label: tool.label,
+  keys: "{Int(tool) + 1}",
+})
 
 var listener = shortcuts.Listener()
 
@@ -69,7 +73,8 @@ pub fn release(event: KeyEvent) {
   if event.key == " " and not is_space_free(event) { event.prevent_default() }
 }
 
-// In a dialog or the office, or once the sheet is stamped, Space presses buttons as it usually does.
+// In a dialog or the office, or once the sheet is stamped, Space presses buttons as it usually
+// does.
 fn is_space_free(event: KeyEvent) -> Bool {
   event.key == " " and (game.dialog is not none or game.is_in_office or game.session.has_arrived())
 }
