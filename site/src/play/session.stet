@@ -3,6 +3,7 @@
 import ../drawing/fleet { moorings, place_of }
 import ../drawing/marks { Point }
 import ../rules/height { Height }
+import ../rules/journal { Step, step_for }
 import ../rules/logbook { Logbook }
 import ../rules/voyage { Heading, Move, Voyage }
 import ./aim { Turn, likeliest_partner, next_partner }
@@ -28,6 +29,7 @@ pub type Event = traded(ship: Height, partner: Height, seconds: F64) | landed | 
 
 pub type Session {
   pub readonly logbook: Logbook,
+  pub readonly journal: List<Step> = [],
   pub readonly motion: Motion? = none,
   pub readonly facing_left: Set<Size> = Set(),
   pub readonly is_fall_held: Bool = false,
@@ -48,6 +50,13 @@ pub type Session {
 pub fn Session.new(start: Voyage) -> Session { Session { logbook: Logbook(start) } }
 
 pub fn Session.voyage(self) -> read Voyage { @logbook.voyage }
+
+// Every change to the logbook is made here. Returns false if there was none.
+fn Session.take_step(edit self, step: Step) -> ignorable Bool {
+  if not step.apply(edit @logbook) { return false }
+  @journal.push(step)
+  true
+}
 
 // Whether the move that finished the sheet has played out.
 pub fn Session.has_arrived(self) -> Bool {
@@ -165,20 +174,24 @@ pub fn Session.release(edit self, heading: Heading) {
 }
 
 pub fn Session.take_helm(edit self, ship: Size) {
-  if @logbook.make(:take_helm(ship)) { @drop_orders() }
+  if @take_step(:helm(ship)) { @drop_orders() }
 }
 
-pub fn Session.credit_engineer(edit self, sluices: Int) { @logbook.credit_engineer(sluices) }
+pub fn Session.credit_engineer(edit self, sluices: Int) {
+  require 0 <= sluices <= @voyage().sluices - @voyage().engineer_sluices
+
+  @take_step(:credit(sluices))
+}
 
 pub fn Session.undo(edit self) {
   from = @places()
-  @logbook.undo()
+  @take_step(:undo)
   @rewind(from)
 }
 
 pub fn Session.restart(edit self) {
   from = @places()
-  @logbook.restart()
+  @take_step(:restart)
   @facing_left = Set()
   @rewind(from)
 }
@@ -276,7 +289,7 @@ fn Session.make(edit self, move: Move) {
   // An F that waited for a fall in vain counts for nothing.
   if move == :sink and not @is_falling() { return }
   before = copy @voyage()
-  is_made = @logbook.make(move)
+  is_made = @take_step(step_for(move))
   @has_bumped = not is_made and move is :sail(_)
   if not is_made {
     if move is :sail(heading) { @release(heading) }

@@ -25,7 +25,7 @@ pub type Logbook {
 
   // Undoing a wreck brings the ship back, but the revision stays on the drawing.
   pub readonly revisions: List<Revision> = [],
-  start: Voyage,
+  pub readonly start: Voyage,
 
   // All of the entries share one log of moves, so that a move costs no more in a long game.
   log: List<Move> = [],

@@ -1,0 +1,62 @@
+// A journal lists all that has been done to a logbook. Replaying it gives back the whole logbook,
+// with its undos and revisions, and can only lead to a position that the rules allow.
+import json { Json }
+import ./logbook { Logbook }
+import ./voyage { Move, Voyage }
+
+pub type Step = left | right | sink | helm(Size) | sluice(Size) | credit(Int) | undo | restart
+
+// A journal is saved whole after every move, so the common steps get short names.
+pub Step is Json {
+  left as "<"
+  right as ">"
+  sink as "v"
+  undo as "z"
+  restart as "r"
+}
+
+pub fn step_for(move: Move) -> Step {
+  match move {
+    :sail(:left) => :left
+    :sail(:right) => :right
+    :sink => :sink
+    :take_helm(ship) => :helm(ship)
+    :open_sluice(partner) => :sluice(partner)
+  }
+}
+
+// Returns false if the step is refused, or there's nothing for it to change.
+pub fn Step.apply(self, edit logbook: Logbook) -> Bool {
+  claim result or identical(logbook, old logbook)
+  claim logbook.start == old logbook.start
+
+  match self {
+    :left => return logbook.make(:sail(:left))
+    :right => return logbook.make(:sail(:right))
+    :sink => return logbook.make(:sink)
+    :helm(ship) => return logbook.make(:take_helm(ship))
+    :sluice(partner) => return logbook.make(:open_sluice(partner))
+    :credit(sluices) if can_credit(logbook.voyage, sluices) => logbook.credit_engineer(sluices)
+    :undo if logbook.can_undo() => logbook.undo()
+    :restart if logbook.can_restart() or logbook.moves().size > 0 => logbook.restart()
+    else => return false
+  }
+
+  true
+}
+
+// A credit of no sluices matters only at the finish, which it marks as the engineer's.
+fn can_credit(voyage: Voyage, sluices: Int) -> Bool {
+  if sluices == 0 { return voyage.is_finished() }
+  0 < sluices <= voyage.sluices - voyage.engineer_sluices
+}
+
+// Returns none unless every step can be taken.
+pub fn replay(start: Voyage, journal: [Step]) -> Logbook? {
+  var logbook = Logbook(start)
+  for step in journal {
+    if not step.apply(edit logbook) { return none }
+  }
+
+  logbook
+}
