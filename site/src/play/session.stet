@@ -3,7 +3,7 @@
 import ../drawing/fleet { moorings, place_of }
 import ../drawing/marks { Point }
 import ../rules/height { Height }
-import ../rules/journal { Step, step_for }
+import ../rules/journal { Step, replay, step_for }
 import ../rules/logbook { Logbook }
 import ../rules/voyage { Heading, Move, Voyage }
 import ./aim { Turn, likeliest_partner, next_partner }
@@ -48,6 +48,15 @@ pub type Session {
 }
 
 pub fn Session.new(start: Voyage) -> Session { Session { logbook: Logbook(start) } }
+
+// Takes up an earlier session, as if it had been set aside. Returns none if its journal can't be
+// replayed from this start.
+pub fn Session.resume(start: Voyage, take journal: List<Step>, facing_left: Set<Size>) -> Session? {
+  logbook = try replay(start, journal)
+  var session = Session { logbook, journal, facing_left }
+  session.set_aside()
+  session
+}
 
 pub fn Session.voyage(self) -> read Voyage { @logbook.voyage }
 

@@ -1,4 +1,5 @@
 // The parts of a sheet that never move, and what they stop, hold up and hide.
+import json { Json }
 import ./height { Column, Height, meter }
 
 must not panic
@@ -17,7 +18,7 @@ pub data Harbor { first: Column, last: Column, level: Height }
 pub data Terrain { blocks: List<Block>, harbor: Harbor }
 
 // A place to look from or at.
-pub data Spot { column: Column, height: Height }
+pub data Spot is Json { column: Column, height: Height }
 
 // Sight lines run this far above a keel, so that they clear the ground that a ship rests on.
 pub const eye_level = meter / 2
