@@ -1,7 +1,8 @@
 // The page's state: which sheet is on the board, and the session that's playing it.
 import ./office
+import ./places
 import ./play/demonstration { Demonstration }
-import ./play/session { Order, Session }
+import ./play/session { Order }
 import ./records
 import ./rules/issued { Issued }
 import ./rules/print { Print }
@@ -11,15 +12,12 @@ import ./sound
 pub type Dialog = register | instructions
 
 pub var sheet = records.last_sheet()
-pub var session = Session(@sheet.start())
+pub var session = places.recall(@sheet)
 var demonstration: Demonstration? = none
 pub var dialog: Dialog? = none
 
 // While this is true, the session has been set aside and isn't on show.
 pub var is_in_office = records.was_in_office()
-
-// The sheets that were on the board earlier in this visit. A trial isn't kept.
-var other_sessions = Map<Print, Session>()
 
 pub live is_demonstrating = @demonstration is not none
 pub live voyage = @session.logbook.voyage
@@ -38,10 +36,8 @@ pub fn turn_to(wanted: Print) {
 
 fn change_session(wanted: Print) {
   @demonstration = none
-  @session.set_aside()
-  if @sheet is not :trial(_, _) { @other_sessions[@sheet] = @session }
   @sheet = wanted
-  @session = @other_sessions.swap_remove(wanted) else Session(wanted.start())
+  @session = places.recall(wanted)
 }
 
 pub fn is_on_board(wanted: Print) -> Bool { wanted == @sheet and not @is_in_office }
@@ -65,7 +61,9 @@ pub fn leave_for_office() {
 }
 
 pub fn demonstrate() {
+  steps = @session.journal.size
   @demonstration = Demonstration.begin(edit @session, @sheet.method() else return)
+  keep_play_since(steps)
 }
 
 pub fn take_over() { @demonstration = none }
@@ -85,11 +83,18 @@ pub fn close_dialog() {
 pub fn give(order: Order) {
   if @dialog is not none or @is_in_office { return }
   take_over()
+  steps = @session.journal.size
   @session.give(order)
   handle_events()
+  keep_play_since(steps)
 
   // An undo can lead back to an earlier finish, and its stamp.
   if order == :undo and @voyage.is_finished() { note_check() }
+}
+
+// Only a new step is saved, so that looking at a sheet can't replace another tab's play.
+fn keep_play_since(steps: Size) {
+  if @session.journal.size > steps { places.keep(@sheet, @session) }
 }
 
 fn handle_events() {
@@ -125,12 +130,14 @@ task keep_time {
 
     // A hidden tab gets no frames, so a long gap counts as a short one.
     seconds = min(now - last_frame, 100.0) / 1000.0
+    steps = @session.journal.size
     @session.advance(seconds)
     if @dialog is none and edit @demonstration is some(demonstration) {
       demonstration.advance(edit @session, seconds)
     }
 
     handle_events()
+    keep_play_since(steps)
     last_frame = now
   }
 }
@@ -139,12 +146,9 @@ task keep_time {
 task forget_removed_sheets {
   restart on records.issued_sheets
 
-  listed = records.issued_sheets
-  if @sheet is :issued(_) and not listed.has(@sheet) {
+  if @sheet is :issued(_) and not records.issued_sheets.has(@sheet) {
     change_session(records.last_standard_sheet())
   }
-
-  @other_sessions.retain((left, _) => left is :standard(_) or listed.has(left))
 }
 
 // A key that's let go in another window is never reported.

@@ -1,6 +1,7 @@
 // What the browser remembers between visits.
 import json { Json }
 import storage
+import ./places
 import ./rules/issued { Issued }
 import ./rules/print { Print }
 import ./rules/sheets { sheets }
@@ -29,7 +30,11 @@ pub live your_sheets = @designs.filter_map(design => Issued.from(design))
 pub live issued_sheets = @your_sheets.map(sheet => Print.issued(sheet))
 
 pub fn add(sheet: Issued) { @shelf.change(it => it.add(sheet)) }
-pub fn remove(sheet: Issued) { @shelf.change(it => it.remove(sheet)) }
+
+pub fn remove(sheet: Issued) {
+  places.forget(:issued(sheet))
+  @shelf.change(it => it.remove(sheet))
+}
 
 pub fn last_sheet() -> Print {
   for sheet in @your_sheets {

@@ -1,0 +1,150 @@
+import test_tabs { BrowserTab, becomes_true, css, wait }
+import ./drafting { heading, sail_right, stamp_text }
+import ./helpers { heights, is_inked, open_sheet, play, press_quickly, readout, sluices }
+
+with test_tabs
+
+fn reload(tab: BrowserTab) {
+  tab.reload()
+  tab.set_frame_rate(10)
+}
+
+// Looks on the drawing for the mark over the ship that has the helm. Columns count from 1.
+fn is_helm_at(tab: BrowserTab, column: Int, meters: Int) -> Bool {
+  is_inked(tab, F64(column) - 0.5, F64(meters) + 1.55)
+}
+
+fn first_standings(tab: BrowserTab) -> List<Text> {
+  tab.click("All sheets")
+  texts = tab.texts(css(".sheets small"))
+  tab.click("Close")
+  texts[..2]
+}
+
+test "a reload keeps every ship and basin, the helm and the count" {
+  set_time_limit(120s)
+  tab = open_sheet(4)
+  play(tab, "space right right right 2 right right right space")
+  reload(tab)
+  expect heights(tab) == ["8 m", "4 m"] and sluices(tab) == "2"
+  expect tab.attribute("Aggregate", "aria-pressed") == "true" and is_helm_at(tab, 7, 4)
+  play(tab, "down")
+  expect readout(tab) == "Aggregate and Basin A are level."
+  play(tab, "right right right 1")
+  expect is_helm_at(tab, 10, 8) and not is_helm_at(tab, 7, 4)
+  play(tab, "up space right right right 2 right right right")
+  expect stamp_text(tab) == ["Approved", "3 sluices, as estimated. Nobody jumped."]
+}
+
+test "a glide counts as made, and a sheet is kept whether or not it's on the board" {
+  tab = open_sheet(1)
+  play(tab, "space")
+  tab.click("Next sheet")
+  play(tab, "right right right")
+  tab.press("space")
+  reload(tab)
+  expect heading(tab)[0] == "Sheet 2 of 12" and is_helm_at(tab, 6, 4) and sluices(tab) == "1"
+  play(tab, "down")
+  expect heights(tab) == ["4 m"] and readout(tab) == "Patience and Basin A are level."
+  tab.click("Previous sheet")
+  expect heights(tab) == ["5 m"] and is_helm_at(tab, 4, 5)
+  for _ in 0..2 { tab.click("Next sheet") }
+  expect heights(tab) == ["0 m", "0 m"] and tab.is_disabled("Restart")
+}
+
+test "a held fall comes back held" {
+  set_time_limit(120s)
+  tab = open_sheet(8)
+  play(tab, "right right right f f f f f")
+  wait(1s)
+  reload(tab)
+  wait(5s)
+  expect heights(tab) == ["6 m"] and is_helm_at(tab, 5, 6)
+  expect readout(tab).starts_with("Fall held;")
+  if each(true, false) {
+    play(tab, "space")
+    expect heights(tab) == ["8.5 m"]
+  } else {
+    play(tab, "right")
+    expect becomes_true(5s, () => readout(tab).starts_with("Patience fell 11 m"))
+  }
+}
+
+test "a free fall comes back held, and its waiting orders are dropped" {
+  tab = open_sheet(7)
+  play(tab, "right right right")
+  wait(400ms)
+  expect heights(tab) == ["10 m"]
+  press_quickly(tab, each("space", "f f f", "right"))
+  reload(tab)
+  wait(5s)
+  expect heights(tab) == ["10 m"] and sluices(tab) == "0" and readout(tab).starts_with("Fall held;")
+}
+
+test "a wreck comes back wrecked, and a finished sheet at its start with its revisions" {
+  set_time_limit(120s)
+  first = "Rev. A Patience fell 5 m. Now supplied in two parts."
+  both: List<Text> = ["Rev. B Patience fell 5 m. Hull shortened to suit.", first]
+  tab = open_sheet(1)
+  play(tab, "space left")
+  wait(3s)
+  for _ in 0..2 { reload(tab) }
+  expect readout(tab).starts_with("Patience fell 5 m")
+    and tab.texts(css(".revisions li")) == [first]
+  play(tab, "r space left")
+  wait(3s)
+  play(tab, "r space")
+  sail_right(tab, 8)
+  expect stamp_text(tab)[0] == "Approved" and tab.texts(css(".revisions li")) == both
+  reload(tab)
+  expect is_helm_at(tab, 4, 0) and stamp_text(tab) == [] and sluices(tab) == "0"
+  expect tab.texts(css(".revisions li")) == both
+  expect first_standings(tab)[0] == "✓ Best 1, estimate 1"
+}
+
+test "moves can be undone after a reload, and an undo or a restart outlasts the next" {
+  tab = open_sheet(1)
+  play(tab, "space left")
+  wait(3s)
+  for (key, height) in [("z", "5 m"), ("r", "0 m"), ("z", "5 m"), ("z", "0 m")] {
+    reload(tab)
+    tab.press(key)
+    expect heights(tab) == [height]
+  }
+
+  expect tab.is_disabled("Undo")
+}
+
+test "a reload ends a demonstration, but doesn't make the engineer's sluice the player's" {
+  tab = open_sheet(1)
+  tab.click("Ask the engineer to demonstrate")
+  wait(1600ms)
+  reload(tab)
+  wait(5s)
+  expect is_helm_at(tab, 4, 5)
+  sail_right(tab, 8)
+  expect stamp_text(tab) == ["Assisted", "1 sluice, 1 by the engineer."]
+  expect first_standings(tab)[0] == "Estimate: 1 sluice"
+}
+
+test "a sheet whose place is unreadable, or another's, starts afresh and keeps its best" {
+  set_time_limit(120s)
+  tab = open_sheet(1)
+
+  // This is all that the first version saved.
+  tab.store(:local, "records", `{"last_sheet": "", "fewest_sluices": {"Order of Works": 3}}`)
+  play(tab, "space")
+  tab.click("Next sheet")
+  play(tab, "right right right space")
+  other = tab.stored(:local, "place/standard/General Arrangement") else panic("it wasn't saved")
+  tab.store(:local, "place/standard/Order of Works", if each(true, false) { other } else { "\{?" })
+  reload(tab)
+  expect is_helm_at(tab, 3, 0) and tab.is_disabled("Undo")
+  expect tab.count(css("#notices > *, .toast")) == 0
+  expect first_standings(tab)[1] == "✓ Best 3, estimate 2"
+  play(tab, "space")
+  reload(tab)
+  expect heights(tab) == ["4 m"]
+  tab.click("Previous sheet")
+  expect heights(tab) == ["5 m"]
+}
