@@ -3,6 +3,7 @@ import widgets/dialog
 import widgets/toasts
 import ./game
 import ./keys
+import ./places
 import ./records
 import ./views/board { Board }
 import ./views/controls { Controls }
@@ -22,6 +23,7 @@ view Page() {
       <Controls/>
       <Margin/>
     }
+    <places.Retries/>
     <dialog.ConfirmDialog/>
     <toasts.ToastList/>
   </main>

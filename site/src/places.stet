@@ -1,6 +1,7 @@
 // The player's place on each sheet. Each has its own key in the browser's storage, so that neither
 // a save in another tab nor a damaged one can touch a second sheet.
 import json
+import storage
 import ./play/place { read_place, write_place }
 import ./play/session { Session }
 import ./rules/print { Print }
@@ -20,7 +21,7 @@ fn key_of(sheet: Print) -> Text? {
 pub fn keep(sheet: Print, session: Session) {
   key = key_of(sheet) else return
   text = write_place(session)
-  if Storage.set(:local, key, text) { _ = @unsaved.swap_remove(key) } else { @unsaved[key] = text }
+  if @unsaved.has(key) or not Storage.set(:local, key, text) { @unsaved[key] = text }
 }
 
 pub fn forget(sheet: Print) {
@@ -37,4 +38,30 @@ pub fn recall(sheet: Print) -> Session { kept_session(sheet) else Session(sheet.
 fn kept_session(sheet: Print) -> Session? {
   key = try key_of(sheet)
   read_place(sheet.start(), @unsaved.get(key) else try Storage.get(:local, key))
+}
+
+// Only a slot can give the usual notice of a failed save, and take it down again. A slot's key is
+// fixed, so each refused place has a view, which draws nothing and saves it until that works.
+pub view Retries() {
+  for key in @unsaved.keys() { <Retry name={key}/> }
+}
+
+view Retry(name: Text) {
+  // If another tab saves this sheet, its play is the later one.
+  live slot = storage.slot(
+    name,
+    "",
+    from_text: it => Text(it),
+    to_text: it => it,
+    on.outside_change: stop_trying(),
+  )
+
+  fn stop_trying() { _ = @unsaved.swap_remove(name) }
+
+  task save {
+    restart on @unsaved.get(name)
+
+    @slot.set(@unsaved.get(name) else return)
+    if not @slot.has_failed { stop_trying() }
+  }
 }

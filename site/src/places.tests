@@ -4,6 +4,10 @@ import ./helpers { heights, is_inked, open_sheet, play, press_quickly, readout, 
 
 with test_tabs
 
+const failure = "Your changes couldn't be saved on this device. Dismiss"
+
+fn notices(tab: BrowserTab) -> List<Text> { tab.texts(css("#notices > *, .toast")) }
+
 fn reload(tab: BrowserTab) {
   tab.reload()
   tab.set_frame_rate(10)
@@ -140,11 +144,37 @@ test "a sheet whose place is unreadable, or another's, starts afresh and keeps i
   tab.store(:local, "place/standard/Order of Works", if each(true, false) { other } else { "\{?" })
   reload(tab)
   expect is_helm_at(tab, 3, 0) and tab.is_disabled("Undo")
-  expect tab.count(css("#notices > *, .toast")) == 0
+  expect notices(tab) == []
   expect first_standings(tab)[1] == "✓ Best 3, estimate 2"
   play(tab, "space")
   reload(tab)
   expect heights(tab) == ["4 m"]
   tab.click("Previous sheet")
   expect heights(tab) == ["5 m"]
+}
+
+test "if a place can't be saved the usual notice says so, and it lasts for the visit" {
+  tab = open_sheet(1)
+  play(tab, "right")
+  tab.set_storage_full(true)
+  play(tab, "space right")
+  expect notices(tab) == [failure]
+  tab.click("Next sheet")
+  play(tab, "space")
+  tab.click("Previous sheet")
+  expect is_helm_at(tab, 6, 5) and notices(tab) == [failure]
+  tab.set_storage_full(false)
+  play(tab, "right")
+  reload(tab)
+  expect is_helm_at(tab, 7, 5)
+}
+
+test "the notice goes when a move is saved, and doesn't return at each move once it's dismissed" {
+  tab = open_sheet(1)
+  tab.set_storage_full(true)
+  play(tab, "right")
+  expect notices(tab) == [failure]
+  if each(true, false) { tab.set_storage_full(false) } else { tab.click("Dismiss") }
+  play(tab, "right right")
+  expect notices(tab) == []
 }
