@@ -147,6 +147,8 @@ task forget_removed_sheets {
   restart on records.issued_sheets
 
   if @sheet is :issued(_) and not records.issued_sheets.has(@sheet) {
+    // This tab may have saved a move before it heard of the removal.
+    places.forget(@sheet)
     change_session(records.last_standard_sheet())
   }
 }

@@ -47,21 +47,19 @@ pub view Retries() {
 }
 
 view Retry(name: Text) {
-  // If another tab saves this sheet, its play is the later one.
-  live slot = storage.slot(
-    name,
-    "",
-    from_text: it => Text(it),
-    to_text: it => it,
-    on.outside_change: stop_trying(),
-  )
+  var last_saved = Storage.get(:local, name)
+  live slot = storage.slot(name, "", from_text: it => Text(it), to_text: it => it)
+  live other_tabs = storage.watch(name, on.outside_change: give_way())
 
-  fn stop_trying() { _ = @unsaved.swap_remove(name) }
+  // If another tab has saved this sheet, its play is the later one.
+  fn give_way() {
+    if Storage.get(:local, name) != @last_saved { @unsaved.swap_remove(name) }
+  }
 
   task save {
     restart on @unsaved.get(name)
 
     @slot.set(@unsaved.get(name) else return)
-    if not @slot.has_failed { stop_trying() }
+    if not @slot.has_failed { @unsaved.swap_remove(name) }
   }
 }

@@ -1,6 +1,12 @@
-import test_tabs { BrowserTab, becomes_true, css, wait }
-import ./drafting { heading, sail_right, stamp_text }
-import ./helpers { heights, is_inked, open_sheet, play, press_quickly, readout, sluices }
+import test_tabs { BrowserTab, becomes_true, css, open_tab, wait }
+import ./drafting {
+  choose_sheet, copy_sheet, enter_office, heading, open_office, remove_sheet, sail_right,
+  save_sheets, stamp_text,
+}
+import ./helpers {
+  heights, is_inked, open_sheet, play, press_quickly, readout, revision_count, sluices,
+}
+import ./rules/issued { Design, first_design }
 
 with test_tabs
 
@@ -177,4 +183,133 @@ test "the notice goes when a move is saved, and doesn't return at each move once
   if each(true, false) { tab.set_storage_full(false) } else { tab.click("Dismiss") }
   play(tab, "right right")
   expect notices(tab) == []
+}
+
+fn kept_count(tab: BrowserTab) -> Int {
+  tab.stored_keys(:local).count(key => key.starts_with("place/"))
+}
+
+test "a link turns to your sheet as it stood, until that's removed" {
+  set_time_limit(120s)
+  tab = open_office()
+  copy_sheet(tab, "1. General Arrangement")
+  tab.type("Title", "General Arrangement")
+  tab.click("Trial")
+  play(tab, "space")
+  sail_right(tab, 8)
+  for button in ["Issue", "Copy link"] { tab.click(button) }
+  link = "/#{tab.value("Link").cut('#').1 else panic("that's no link")}"
+  play(tab, "space left")
+  wait(3s)
+  play(tab, "r space right right")
+  choose_sheet(tab, "2. Order of Works")
+  tab.click("Previous sheet")
+  reload(tab)
+  expect heading(tab)[0] == "Sheet 1 of 12" and is_helm_at(tab, 4, 0) and revision_count(tab) == 0
+  tab.visit(link)
+  expect heading(tab)[0] == "Your sheet 1 of 1"
+  expect is_helm_at(tab, 6, 5) and revision_count(tab) == 1
+  remove_sheet(tab, 1)
+  expect kept_count(tab) == 0
+  tab.visit(link)
+  for _ in 0..2 {
+    expect heading(tab)[0] == "Your sheet 1 of 1"
+    expect is_helm_at(tab, 4, 0) and revision_count(tab) == 0
+    reload(tab)
+  }
+}
+
+test "sheets that differ only in a note have their own places, which follow them up the list" {
+  tab = open_sheet(1)
+  design = Design { ..first_design(), title: "Twin" }
+  save_sheets(tab, [design, Design { ..design, notes: ["The other."] }])
+  choose_sheet(tab, "1. Twin")
+  play(tab, "space")
+  tab.click("Next sheet")
+  play(tab, "right")
+  remove_sheet(tab, 1)
+  reload(tab)
+  expect heading(tab)[0] == "Your sheet 1 of 1" and is_helm_at(tab, 5, 0)
+}
+
+test "a trial isn't kept, but the sheet that was left for the office is" {
+  tab = open_sheet(2)
+  play(tab, "space")
+  enter_office(tab)
+  copy_sheet(tab, "2. Order of Works")
+  for _ in 0..2 {
+    tab.click("Trial")
+    expect is_helm_at(tab, 3, 0)
+    play(tab, "right")
+    reload(tab)
+    expect heading(tab)[1] == "Drawing office" and kept_count(tab) == 1
+  }
+
+  choose_sheet(tab, "2. Order of Works")
+  expect is_helm_at(tab, 3, 4)
+}
+
+test "two tabs leave each other's boards alone, and each one's play is remembered" {
+  (one, other) = (open_sheet(1), open_sheet(1))
+  play(one, "space")
+  expect heights(other) == ["0 m"]
+  choose_sheet(other, "3. The Ships Behind")
+  play(other, "space")
+  expect heights(one) == ["5 m"]
+  for tab in [one, other] { tab.close() }
+  third = open_tab("/")
+  expect heights(third) == ["6 m", "0 m"]
+  choose_sheet(third, "1. General Arrangement")
+  expect heights(third) == ["5 m"]
+}
+
+test "aiming, leaving and orders that do nothing aren't playing" {
+  (one, other) = (open_sheet(1), open_sheet(1))
+  play(one, "space")
+  play(other, "up f z r c 2")
+  enter_office(other)
+  choose_sheet(other, "1. General Arrangement")
+  expect heights(other) == ["5 m"]
+}
+
+test "a sheet is remembered from the tab that last played it, even if the other then proceeds" {
+  set_time_limit(120s)
+  (one, other) = (open_sheet(1), open_sheet(1))
+  play(one, "space")
+  sail_right(one, 8)
+  play(other, "left")
+  for button in ["Proceed", "Previous sheet"] { one.click(button) }
+  expect is_helm_at(one, 3, 0)
+}
+
+test "two tabs that play at the same time both keep their places" {
+  (one, other) = (open_sheet(1), open_sheet(3))
+  for tab in [one, other] { tab.key_down("right") }
+  wait(2s)
+  reload(other)
+  expect is_helm_at(other, 9, 0)
+  choose_sheet(other, "1. General Arrangement")
+  expect is_helm_at(other, 8, 0)
+}
+
+test "a place that couldn't be saved gives way to another tab's later play" {
+  (one, other) = (open_sheet(1), open_sheet(1))
+  one.set_storage_full(true)
+  play(one, "right")
+  one.set_storage_full(false)
+  play(other, "space")
+  expect heights(one) == ["0 m"]
+  for button in ["Next sheet", "Previous sheet"] { one.click(button) }
+  expect is_helm_at(one, 4, 5)
+}
+
+test "a tab that plays on before it hears of a removal leaves no place behind" {
+  tab = open_sheet(1)
+  save_sheets(tab, [Design { ..first_design(), title: "Mine" }])
+  choose_sheet(tab, "1. Mine")
+  tab.store(:local, "shelf", none, is_heard: false)
+  play(tab, "space")
+  expect kept_count(tab) == 1
+  save_sheets(tab, [])
+  expect heading(tab)[0] == "Sheet 1 of 12" and kept_count(tab) == 0
 }
