@@ -19,12 +19,18 @@ fn key_of(sheet: Print) -> Text? {
 }
 
 pub fn keep(sheet: Print, session: Session) {
+  // Only this sheet's key is written, in the browser or among the places that it has refused.
+  claim before Storage.set(_, written, _) { key_of(sheet) == written }
+  claim every other: Text { key_of(sheet) == other or @unsaved.get(other) == (old @unsaved).get(other) }
+
   key = key_of(sheet) else return
   text = write_place(session)
   if @unsaved.has(key) or not Storage.set(:local, key, text) { @unsaved[key] = text }
 }
 
 pub fn forget(sheet: Print) {
+  claim before Storage.set(_, written, _) { key_of(sheet) == written }
+
   key = key_of(sheet) else return
   @unsaved.swap_remove(key)
 

@@ -19,6 +19,10 @@ pub type Style =
 pub data Motion { style: Style, from: List<Point>, seconds: F64, elapsed: F64 = 0.0 }
 
 pub fn motion_for(move: Move, before: Voyage, after: Voyage) -> Motion {
+  claim if result.style == :sailing {
+    move is :take_helm(_) or (move is :sail(_) and after.ship().height == before.ship().height)
+  }
+
   meters = F64((after.ship().height - before.ship().height).abs()) / F64(meter)
   (style, seconds) = match move {
     :open_sluice(partner) => (Style.gliding(after.helm, partner), 0.55 + 0.09 * meters)

@@ -28,3 +28,31 @@ fn spots_on_return(session: Session) -> List<Spot> {
   voyage = if session.voyage().is_finished() { session.logbook.start } else { session.voyage() }
   voyage.bodies.map(body => body.spot())
 }
+
+// The whole logbook comes back: every ship and basin, the helm, the count, the engineer's share,
+// the revisions and the undos.
+pub proof fn an_unfinished_sheet_comes_back_as_it_stood(session: Session) {
+  require not session.voyage().is_finished()
+
+  claim if reopened(session) returns found {
+    found is some(back)
+      and back.voyage().bodies == session.voyage().bodies
+      and identical(back.logbook, session.logbook)
+      and back.is_standing_by()
+  }
+}
+
+pub proof fn a_finished_sheet_comes_back_at_its_start(session: Session) {
+  require session.voyage().is_finished()
+
+  claim if reopened(session) returns found {
+    found is some(back)
+      and back.voyage() == session.logbook.start
+      and back.logbook.revisions == session.logbook.revisions
+      and back.is_standing_by()
+  }
+}
+
+fn reopened(session: Session) -> Session? {
+  read_place(session.logbook.start, write_place(session))
+}

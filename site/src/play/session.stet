@@ -3,7 +3,7 @@
 import ../drawing/fleet { moorings, place_of }
 import ../drawing/marks { Point }
 import ../rules/height { Height }
-import ../rules/journal { Step, replay, step_for }
+import ../rules/journal { Step, replay, replayed, step_for }
 import ../rules/logbook { Logbook }
 import ../rules/voyage { Heading, Move, Voyage }
 import ./aim { Turn, likeliest_partner, next_partner }
@@ -46,6 +46,8 @@ pub type Session {
   seconds_held: F64 = 0.0,
   events: List<Event> = [],
 }
+  // The journal leaves nothing out.
+  claim identical(replayed(@logbook.start, @journal), some(@logbook))
 
 pub fn Session.new(start: Voyage) -> Session { Session { logbook: Logbook(start) } }
 
@@ -62,6 +64,8 @@ pub fn Session.voyage(self) -> read Voyage { @logbook.voyage }
 
 // Every change to the logbook is made here. Returns false if there was none.
 fn Session.take_step(edit self, step: Step) -> ignorable Bool {
+  claim identical(self, Session { ..old self, logbook: @logbook, journal: @journal })
+
   if not step.apply(edit @logbook) { return false }
   @journal.push(step)
   true
@@ -295,10 +299,13 @@ fn Session.make(edit self, move: Move) {
     @is_fall_held and @has_lapsed
   }
 
+  claim @voyage().engineer_sluices == old @voyage().engineer_sluices
+
   // An F that waited for a fall in vain counts for nothing.
   if move == :sink and not @is_falling() { return }
   before = copy @voyage()
   is_made = @take_step(step_for(move))
+  prove if is_made { before.after(move) == @voyage() } else { before == @voyage() }
   @has_bumped = not is_made and move is :sail(_)
   if not is_made {
     if move is :sail(heading) { @release(heading) }
@@ -322,6 +329,9 @@ fn Session.make(edit self, move: Move) {
 // Sails and sluices that were ordered at one height weren't meant for another. Presses of F last as
 // long as the fall does, and if a sail has just begun it, the first of them holds it.
 fn Session.sift_orders_after(edit self, move: Move) {
+  claim not @is_sluice_waiting() and identical(@logbook, old @logbook)
+  claim if (old self).is_sluice_waiting() and @is_falling() { @is_fall_held and @has_lapsed }
+
   if @waiting_partner() is some(partner) { @lapse(partner) }
   is_falling = @is_falling()
   @waiting.retain(next => is_falling and next == :sink)

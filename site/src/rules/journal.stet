@@ -53,10 +53,37 @@ fn can_credit(voyage: Voyage, sluices: Int) -> Bool {
 
 // Returns none unless every step can be taken.
 pub fn replay(start: Voyage, journal: [Step]) -> Logbook? {
+  claim identical(result, replayed(start, journal))
+
   var logbook = Logbook(start)
-  for step in journal {
-    if not step.apply(edit logbook) { return none }
+  for index, step in journal {
+    invariant identical(replayed(start, journal[..index]), some(logbook))
+
+    if not step.apply(edit logbook) {
+      proof a_refusal_is_final(start, journal, index + 1)
+      return none
+    }
   }
 
   logbook
+}
+
+pub spec fn replayed(start: Voyage, journal: [Step]) -> Logbook? {
+  opaque
+  claim if result is some(logbook) { logbook.start == start }
+
+  step = journal.last() else return Logbook(start)
+  applied(step, try replayed(start, journal[..journal.size - 1]))
+}
+
+fn applied(step: Step, take logbook: Logbook) -> Logbook? {
+  if step.apply(edit logbook) { logbook } else { none }
+}
+
+proof fn a_refusal_is_final(start: Voyage, journal: [Step], count: Size) {
+  require count <= journal.size and replayed(start, journal[..count]) is none
+
+  claim replayed(start, journal) is none
+
+  if count < journal.size { a_refusal_is_final(start, journal[..journal.size - 1], count) }
 }
