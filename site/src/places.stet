@@ -4,6 +4,7 @@ import json
 import storage
 import ./play/place { read_place, write_place }
 import ./play/session { Session }
+import ./rules/issued { Design }
 import ./rules/print { Print }
 
 // The places that the browser has refused to save, by key. They last for the visit.
@@ -18,10 +19,28 @@ fn key_of(sheet: Print) -> Text? {
   }
 }
 
+pub proof fn no_two_sheets_share_a_key(one: Print, other: Print, key: Text) {
+  require key_of(one) == key and key_of(other) == key
+
+  claim match (one, other) {
+    (:standard(first), :standard(second)) => first == second
+    (:issued(first), :issued(second)) => json.try_decode<Design>(json.encode(first.design))
+        == first.design
+      and first.design == second.design
+    else => false
+  }
+
+  if one is :issued(first) and other is :issued(second) {
+    prove json.encode(first.design) == json.encode(second.design)
+  }
+}
+
 pub fn keep(sheet: Print, session: Session) {
   // Only this sheet's key is written, in the browser or among the places that it has refused.
   claim before Storage.set(_, written, _) { key_of(sheet) == written }
-  claim every other: Text { key_of(sheet) == other or @unsaved.get(other) == (old @unsaved).get(other) }
+  claim every other: Text {
+    key_of(sheet) == other or @unsaved.get(other) == (old @unsaved).get(other)
+  }
 
   key = key_of(sheet) else return
   text = write_place(session)

@@ -70,6 +70,7 @@ pub fn replay(start: Voyage, journal: [Step]) -> Logbook? {
 
 pub spec fn replayed(start: Voyage, journal: [Step]) -> Logbook? {
   opaque
+
   claim if result is some(logbook) { logbook.start == start }
 
   step = journal.last() else return Logbook(start)
@@ -85,5 +86,7 @@ proof fn a_refusal_is_final(start: Voyage, journal: [Step], count: Size) {
 
   claim replayed(start, journal) is none
 
-  if count < journal.size { a_refusal_is_final(start, journal[..journal.size - 1], count) }
+  if count < journal.size {
+    a_refusal_is_final(start, journal[..journal.size - 1], count)
+  }
 }
