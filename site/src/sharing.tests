@@ -115,6 +115,31 @@ test "the largest sheet opens from its link, and outlasts a reload" {
   expect sheet_in(copied_code(tab))?.design == largest_design()
 }
 
+test "the largest sheet keeps its place after 20,000 moves" {
+  set_time_limit(120s)
+  tab = open_tab(address_of(largest_design()))
+  tab.press("space")
+  key = "place/issued/{json.encode(largest_design())}"
+  place = tab.stored(:local, key) else panic("it wasn't saved")
+  tab.store(:local, key, place.replace(`"journal":[`, `"journal":[` + `">","<",`.repeat(10_000)))
+  tab.reload()
+  for order in ["2", "space"] { tab.press(order) }
+  tab.reload()
+  expect heights(tab) == ["8.5 m", "4.25 m", "0 m", "0 m"]
+  expect (tab.stored(:local, key) else "").size > 80_000
+}
+
+test "a sheet that's removed while nothing can be saved is still forgotten" {
+  tab = open_tab(address_of(first_design()))
+  tab.set_frame_rate(10)
+  play(tab, "space")
+  tab.set_storage_full(true)
+  play(tab, "right")
+  remove_sheet(tab, 1)
+  tab.visit(address_of(first_design()))
+  expect heading(tab)[0] == "Your sheet 1 of 1" and heights(tab) == ["0 m"]
+}
+
 fn expect_ship_in_basin(author: BrowserTab) {
   layout = sheet_in(copied_code(author))?.design.layout else panic("the link was refused")
   expect layout.ships == [cell(2, 5)] and layout.basins == [span(1, 4, 5)]
