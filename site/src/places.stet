@@ -24,9 +24,11 @@ pub proof fn no_two_sheets_share_a_key(one: Print, other: Print, key: Text) {
 
   claim match (one, other) {
     (:standard(first), :standard(second)) => first == second
-    (:issued(first), :issued(second)) => json.try_decode<Design>(json.encode(first.design))
-        == first.design
-      and first.design == second.design
+    (:issued(first), :issued(second)) => {
+      // No two designs are written alike, since each reads back as itself.
+      read_back = json.try_decode<Design>(json.encode(first.design))
+      read_back == first.design and first.design == second.design
+    }
     else => false
   }
 
