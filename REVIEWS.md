@@ -86,3 +86,81 @@ These follow a stated rule or a known gap, but each could hurt a player. I saw t
   sheets either. In both cases the notice stays up.
 - **A link can hold a title that the office can't make.** A handwritten one with 28 line breaks in
   its title is accepted, and squeezes the drawing to about 80 pixels high. Should it be refused?
+
+## 2027-01-08, a second look, of db7f4f5
+
+The code is the same as above, so I looked where that review didn't. I drove the built site in
+headless Chromium. Touch, keyboard layouts and the input method were emulated, and I tried no real
+phone or other browser. These showed nothing wrong:
+
+- **One finger.** All twelve were Approved by tapping the buttons, on a screen of 390 by 844. Their
+  tones were started, and none after Mute and a reload. I couldn't listen to them.
+- **Twelve screen sizes,** from 320 by 568 to 2560 by 1440. Every button could be reached, in the
+  office and with an Assisted or Checked stamp on show.
+- **The office.** It agreed with a separate model over 600 random drags and undos, by touch and by
+  keys, of which 183 were refused. The draft and your list outlasted Back, and the draft kept another
+  tab's edit. A quick double click on Remove doesn't confirm it.
+- **Text.** 30 titles and notes of full length, in odd Unicode, came back exactly through their links.
+- **2,500 random actions** in two tabs, across play, the office, dialogs, links and reloads, gave no
+  panic.
+
+### Bugs, worst first
+
+Each starts with nothing saved. Columns count from 1.
+
+**6. Only looking at a tab that was left in a fall destroys another tab's later play.**
+
+- Input: on sheet 7, press three Rights, and open the game in a second tab during the fall, so that
+  the first is hidden. The second shows the fall held at 11 m. Press Space and four Rights there.
+  Look at the first tab for six seconds, press nothing, and close it. Reload the second.
+- Right answer: Patience is at 6.5 m, with a count of 1 and no revision. The second tab gave the last
+  order, and the ticket says "Only looking at a sheet isn't playing it."
+- What it did: she came back wrecked, with Rev. A and a count of 0. Z led to the ledge, so the second
+  tab's play was gone for good, with no notice. This happened in three runs of three.
+
+**7. While one thumb is on Sail, the other can't open the sluice or hold the fall.**
+
+- Input: on sheet 7, by touch, hold Sail right until Patience leaves the ledge. With that thumb still
+  down, tap Open sluice, which is enabled, while the line offers "Meet at 6.5 m".
+- Right answer: she meets the basin at 6.5 m. This is SPEC.md's midair sluice, and README.md says
+  that each key has a button too. It works with Right held and Space pressed, or if the first thumb
+  is lifted beforehand.
+- What it did: the tap was ignored, with no message, and she was wrecked by a drop of 12 m. So was a
+  tap on Hold fall. Both failed at 390 by 844 and at 844 by 390. On the first, so did a tap on the
+  valve wheel, and one on Open sluice where the thumbs overlapped for only an instant.
+
+**8. A ship that finishes can be drawn inside rock.**
+
+- Input: in the office, drag rock from (7, 0) to (10, 3), put a ship at (1, 0), and drag the harbor
+  from (3, 0) to (14, 0). In a trial, press two Rights.
+- Right answer: Patience is shown berthed in open water, left of the rock. She finished in column 3,
+  and README.md says "Nothing is ever inside rock or a bridge."
+- What it did: she was left drawn in the middle of the rock, between columns 8 and 9. Only the picture
+  is wrong: the trial was Checked, with two moves.
+
+**9. Up doesn't hold a fall on a sheet with one ship and no basin.**
+
+- Input: a sheet of your own, with rock from (1, 0) to (2, 11), a ship at (2, 12) and the harbor at
+  (1, 12). Press Right, and then Up during the fall's first meter.
+- Right answer: the fall is held at 11 m, as it is by F. README.md says of ↑ and ↓, "In midair, this
+  also holds the fall".
+- What it did: she fell 12 m and was wrecked. Little is lost, since no sluice could have saved her.
+
+### For the owner to decide
+
+I saw each of these. An owner could have wanted them, but they could hurt a player.
+
+- **A glance at a demonstration replaces your game.** On sheet 4, start the demonstration in a second
+  tab, go back to the first, and play on. Look at the second for a moment, and close it. A reload of
+  the first gives the engineer's position, and your later moves can't be undone back to. README.md
+  counts the engineer's moves as play. Should a demonstration carry on by itself after being hidden?
+- **With a Russian keyboard layout, F, Z and R do nothing,** though the arrows still sail off the
+  ledge. The buttons and Ctrl+Z are the way out. Should those keys go by their place on the keyboard?
+- **A pinch on the office's grid draws.** On a phone, a cell is about 21 by 11 pixels. Spreading two
+  fingers didn't zoom, but drew and saved eight cells of rock. Undo is offered until a reload.
+- **Keys in the Link field steer the ship.** After Copy link, click the link, as you would to copy it
+  by hand. Left and Right sail, R restarts, and those moves are saved.
+- **There's no redo, and Z repeats.** Holding it unwound a whole game of seven moves. Nothing brings
+  them back.
+- **A title that's refused can leave stray letters.** After 27 characters, compose 中国人民 from
+  "zhongguorenmin". It's refused as too long, but the title is saved ending in "zho".
