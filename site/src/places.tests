@@ -303,6 +303,20 @@ test "a place that couldn't be saved gives way to another tab's later play" {
   expect is_helm_at(one, 4, 5)
 }
 
+test "a place that couldn't be saved gives way to later play that this tab never heard of" {
+  tab = open_sheet(1)
+  key = "place/standard/General Arrangement"
+  play(tab, "space")
+  later = tab.stored(:local, key)
+  play(tab, "z")
+  tab.set_storage_full(true)
+  play(tab, "right")
+  tab.set_storage_full(false)
+  tab.store(:local, key, later, is_heard: false)
+  for button in ["Next sheet", "Previous sheet"] { tab.click(button) }
+  expect is_helm_at(tab, 4, 5)
+}
+
 test "a tab that plays on before it hears of a removal leaves no place behind" {
   tab = open_sheet(1)
   save_sheets(tab, [Design { ..first_design(), title: "Mine" }])

@@ -17,7 +17,7 @@ export const elsewhere = `http://localhost:${PORT}/elsewhere`
 // Waits until `read` gives what's expected. A page that's still loading may throw.
 export async function expect(what, read, expected) {
   let found
-  for (const end = Date.now() + 30_000; Date.now() < end; await sleep(50)) {
+  for (const end = Date.now() + 20_000; Date.now() < end; await sleep(50)) {
     found = await read().catch(error => error.message)
     if (isDeepStrictEqual(found, expected)) return
   }
@@ -25,8 +25,9 @@ export async function expect(what, read, expected) {
   throw new Error(`${what}: expected ${JSON.stringify(expected)}, found ${JSON.stringify(found)}`)
 }
 
-// `steps` is given a function that opens a blank tab, in a browser that has nothing saved.
-export async function inChromium(steps) {
+// `checks` has a function under each name. It starts with nothing saved, and is given a function
+// that opens a blank tab.
+export async function inChromium(checks) {
   const program = CHROME_PATH ?? "chromium"
   if (spawnSync(program, ["--version"]).error) return writeFileSync(SKIP_FILE, "needs Chromium")
   const server = createServer(serve).listen(PORT, "127.0.0.1")
@@ -39,7 +40,14 @@ export async function inChromium(steps) {
   const exit = new Promise(resolve => chromium.on("exit", resolve))
   const send = connect(chromium)
   try {
-    await steps(() => openTab(send))
+    for (const [name, steps] of Object.entries(checks)) {
+      const context = await send("Target.createBrowserContext")
+      await steps(() => openTab(send, context)).catch(error => {
+        console.error(`${name}\n  ${error.message}`)
+        process.exitCode = 1
+      })
+      await send("Target.disposeBrowserContext", context)
+    }
   } finally {
     send("Browser.close").catch(() => {})
     await exit
@@ -69,8 +77,8 @@ function connect(chromium) {
   })
 }
 
-async function openTab(sendToBrowser) {
-  const { targetId } = await sendToBrowser("Target.createTarget", { url: "about:blank" })
+async function openTab(sendToBrowser, context) {
+  const { targetId } = await sendToBrowser("Target.createTarget", { url: "about:blank", ...context })
   const { sessionId } = await sendToBrowser("Target.attachToTarget", { targetId, flatten: true })
   const send = (method, params) => sendToBrowser(method, params, sessionId)
 
