@@ -1,4 +1,5 @@
 // The page's state: which sheet is on the board, and the session that's playing it.
+import browser
 import ./office
 import ./places
 import ./play/demonstration { Demonstration }
@@ -151,6 +152,15 @@ task forget_removed_sheets {
     places.forget(@sheet)
     change_session(records.last_standard_sheet())
   }
+}
+
+// Back and Forward may wake the page just as it was left, however the sheet has been played since.
+task catch_up {
+  window.on_pageshow(event => {
+    if event.persisted and @sheet is not :trial(_, _) { change_session(@sheet) }
+  })
+
+  await sleep(forever)
 }
 
 // A key that's let go in another window is never reported.

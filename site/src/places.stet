@@ -7,8 +7,11 @@ import ./play/session { Session }
 import ./rules/issued { Design }
 import ./rules/print { Print }
 
-// The places that the browser has refused to save, by key. They last for the visit.
-var unsaved = Map<Text, Text>()
+// A place that the browser has refused to save, and what it held under that key at the time.
+data Refused { text: Text, last_saved: Text? }
+
+// These are by key, and last for the visit.
+var unsaved = Map<Text, Refused>()
 
 // A trial has none, since it isn't kept.
 fn key_of(sheet: Print) -> Text? {
@@ -46,7 +49,9 @@ pub fn keep(sheet: Print, session: Session) {
 
   key = key_of(sheet) else return
   text = write_place(session)
-  if @unsaved.has(key) or not Storage.set(:local, key, text) { @unsaved[key] = text }
+  if @unsaved.has(key) or not Storage.set(:local, key, text) {
+    @unsaved[key] = Refused { text, last_saved: Storage.get(:local, key) }
+  }
 }
 
 pub fn forget(sheet: Print) {
@@ -64,7 +69,14 @@ pub fn recall(sheet: Print) -> Session { kept_session(sheet) else Session(sheet.
 
 fn kept_session(sheet: Print) -> Session? {
   key = try key_of(sheet)
-  read_place(sheet.start(), @unsaved.get(key) else try Storage.get(:local, key))
+  read_place(sheet.start(), refused_text(key) else try Storage.get(:local, key))
+}
+
+// If another page has saved this sheet since, its play is the later one. This page may not have
+// heard of that, since it hears nothing while it's in the back/forward cache.
+fn refused_text(key: Str) -> Text? {
+  refused = try @unsaved.get(key)
+  if refused.last_saved == Storage.get(:local, key) { refused.text } else { none }
 }
 
 // Only a slot can give the usual notice of a failed save, and take it down again. A slot's key is
@@ -74,19 +86,17 @@ pub view Retries() {
 }
 
 view Retry(name: Text) {
-  var last_saved = Storage.get(:local, name)
   live slot = storage.slot(name, "", from_text: it => Text(it), to_text: it => it)
   live other_tabs = storage.watch(name, on.outside_change: give_way())
 
-  // If another tab has saved this sheet, its play is the later one.
   fn give_way() {
-    if Storage.get(:local, name) != @last_saved { @unsaved.swap_remove(name) }
+    if refused_text(name) is none { @unsaved.swap_remove(name) }
   }
 
   task save {
     restart on @unsaved.get(name)
 
-    @slot.set(@unsaved.get(name) else return)
+    @slot.set(refused_text(name) else return)
     if not @slot.has_failed { @unsaved.swap_remove(name) }
   }
 }
