@@ -116,10 +116,11 @@ pub fn remove_sheet(tab: BrowserTab, number: Int, answer: Str = "Remove") {
   tab.click("Close")
 }
 
-pub fn open_phone() -> BrowserTab {
+pub fn open_phone(sheet: Str = "", width: Int = 390, height: Int = 800) -> BrowserTab {
   tab = open_blank_tab()
   tab.add_touch_screen()
-  tab.resize(390, 800)
+  tab.resize(width, height)
+  if sheet != "" { tab.store(:local, "records", "\{\"last_sheet\": \"{sheet}\"}") }
   tab.visit("/")
   tab.set_frame_rate(10)
   tab

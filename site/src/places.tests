@@ -4,7 +4,7 @@ import ./drafting {
   save_sheets, stamp_text,
 }
 import ./helpers {
-  heights, is_inked, open_sheet, play, press_quickly, readout, revision_count, sluices,
+  heights, is_helm_at, open_sheet, play, press_quickly, readout, revision_count, sluices,
 }
 import ./rules/issued { Design, first_design }
 
@@ -17,11 +17,6 @@ fn notices(tab: BrowserTab) -> List<Text> { tab.texts(css("#notices > *, .toast"
 fn reload(tab: BrowserTab) {
   tab.reload()
   tab.set_frame_rate(10)
-}
-
-// Looks on the drawing for the mark over the ship that has the helm. Columns count from 1.
-fn is_helm_at(tab: BrowserTab, column: Int, meters: Int) -> Bool {
-  is_inked(tab, F64(column) - 0.5, F64(meters) + 1.55)
 }
 
 fn first_standings(tab: BrowserTab) -> List<Text> {
