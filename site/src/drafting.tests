@@ -116,8 +116,13 @@ pub fn remove_sheet(tab: BrowserTab, number: Int, answer: Str = "Remove") {
   tab.click("Close")
 }
 
-pub fn open_phone(sheet: Str = "", width: Int = 390, height: Int = 800) -> BrowserTab {
-  tab = open_blank_tab()
+pub fn open_phone(
+  sheet: Str = "",
+  width: Int = 390,
+  height: Int = 800,
+  browser: Str = "tab",
+) -> BrowserTab {
+  tab = open_blank_tab(browser: browser)
   tab.add_touch_screen()
   tab.resize(width, height)
   if sheet != "" { tab.store(:local, "records", "\{\"last_sheet\": \"{sheet}\"}") }

@@ -1,6 +1,8 @@
 import test_tabs { BrowserTab, becomes_true, css, wait }
-import ./drafting { open_phone }
+import ./drafting { choose_sheet, open_phone, save_sheets }
 import ./helpers { heights, is_helm_at, pixel_at, readout, revision_count, sluices }
+import ./rules/issued { Design }
+import ./rules/layout { Layout, blank, cell, span }
 
 with test_tabs
 
@@ -49,4 +51,85 @@ test "a second thumb holds a fall, drops it a meter and turns a wheel" {
   tap(tab, on_drawing(tab, 7.5, 2.6))
   wait(2s)
   expect heights(tab) == ["6 m"] and sluices(tab) == "1"
+}
+
+// Both ships are at the sheet's left edge, so Sail left can be held for as long as a test likes.
+fn open_at_the_edge(browser: Str) -> BrowserTab {
+  (ships, basins) = ([cell(1, 0), cell(1, 6)], [span(4, 6, 8), span(9, 11, 14)])
+  layout = Layout { ..blank, ships, basins, harbor: span(1, 1, 3) }
+  tab = open_phone(height: 1000, browser: browser)
+  save_sheets(tab, [Design { title: "Edge", notes: [], layout, method: "@2" }])
+  choose_sheet(tab, "1. Edge")
+  tab
+}
+
+type Event = sail_down | sail_up | tap_down | tap_up
+
+const overlaps: List<List<Event>> = [
+  [:sail_down, :tap_down, :tap_up, :sail_up],
+  [:sail_down, :tap_down, :sail_up, :tap_up],
+  [:tap_down, :sail_down, :tap_up, :sail_up],
+  [:tap_down, :sail_down, :sail_up, :tap_up],
+]
+
+fn outcome(tab: BrowserTab) -> (Text, List<Text?>) {
+  (tab.screen(), tab.stored_keys(:local).map(key => tab.stored(:local, key)))
+}
+
+test "however a tap overlaps a thumb on Sail, it does just what it does under an arrow key" {
+  set_time_limit(240s)
+  overlap = each(overlaps)
+  (thumbed, keyed) = (open_at_the_edge("thumbed"), open_at_the_edge("keyed"))
+  (basin, hull) = (on_drawing(keyed, 8.5, 14.0), on_drawing(keyed, 0.5, 6.3))
+  wheel = on_drawing(keyed, 0.5, 7.7)
+  spots = buttons("Aim higher, Aim lower, Restart")
+    + [basin, basin]
+    + buttons("Undo")
+    + [hull]
+    + buttons("Patience, Open sluice, Restart, Sail right, Undo")
+    + [wheel, wheel]
+    + buttons("Undo, Mute, Ask the engineer to demonstrate, How to play")
+  for spot in spots {
+    for event in overlap {
+      match event {
+        :sail_down => {
+          put_down(thumbed, Spot { target: "Sail left" }, 1)
+          keyed.key_down("left")
+        }
+        :sail_up => {
+          thumbed.finger_up(finger: 1)
+          keyed.key_up("left")
+        }
+        :tap_down => for tab in [thumbed, keyed] { put_down(tab, spot, 2) }
+        :tap_up => for tab in [thumbed, keyed] { tab.finger_up(finger: 2) }
+      }
+    }
+
+    wait(1500ms)
+    expect outcome(thumbed) == outcome(keyed)
+  }
+
+  expect thumbed.is_visible("General notes")
+}
+
+fn buttons(names: Str) -> List<Spot> { names.split_text(", ").map(name => Spot { target: name }) }
+
+test "a swipe or an interrupted touch gives no order, with or without a thumb on Sail" {
+  set_time_limit(120s)
+  tab = open_at_the_edge("tab")
+  tab.resize(390, 700)
+  has_thumb = each(true, false)
+  tab.tap("Sail left")
+  before = outcome(tab)
+  for spot in buttons("Open sluice, Aim higher, Aggregate") + [on_drawing(tab, 8.5, 14.0)] {
+    if has_thumb { put_down(tab, Spot { target: "Sail left" }, 1) }
+
+    // This ends where it began.
+    put_down(tab, spot, 2)
+    for dy in [-40.0, 0.0] { tab.finger_move(spot.target, spot.x, spot.y + dy, finger: 2) }
+    tab.finger_up(finger: 2)
+    put_down(tab, spot, 2)
+    tab.cancel_touch()
+    expect outcome(tab) == before
+  }
 }
