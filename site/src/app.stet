@@ -5,6 +5,7 @@ import ./game
 import ./keys
 import ./places
 import ./records
+import ./thumbs
 import ./views/board { Board }
 import ./views/controls { Controls }
 import ./views/heading { Heading }

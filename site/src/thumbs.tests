@@ -53,6 +53,23 @@ test "a second thumb holds a fall, drops it a meter and turns a wheel" {
   expect heights(tab) == ["6 m"] and sluices(tab) == "1"
 }
 
+// A test can't name a disabled button as its target.
+fn over_disabled(tab: BrowserTab, name: Str) -> Spot {
+  expect tab.is_disabled(name)
+  (button, controls) = (tab.bounding_box(name), tab.bounding_box(css(".controls")))
+  (x, y) = (button.x + button.width / 2.0, button.y + button.height / 2.0)
+  Spot { target: css(".controls"), x: x - controls.x, y: y - controls.y }
+}
+
+test "a thumb that waits on a disabled button presses it, if it lifts once that's enabled" {
+  tab = open_phone(sheet: "Controlled Descent")
+  put_down(tab, Spot { target: "Sail right" }, 1)
+  put_down(tab, over_disabled(tab, "Open sluice"), 2)
+  expect becomes_true(2s, () => readout(tab).contains("Meet at 6.5 m"))
+  tab.finger_up(finger: 2)
+  expect becomes_true(1s, () => heights(tab) == ["6.5 m"])
+}
+
 // Both ships are at the sheet's left edge, so Sail left can be held for as long as a test likes.
 fn open_at_the_edge(browser: Str) -> BrowserTab {
   (ships, basins) = ([cell(1, 0), cell(1, 6)], [span(4, 6, 8), span(9, 11, 14)])
@@ -82,7 +99,7 @@ test "however a tap overlaps a thumb on Sail, it does just what it does under an
   (thumbed, keyed) = (open_at_the_edge("thumbed"), open_at_the_edge("keyed"))
   (basin, hull) = (on_drawing(keyed, 8.5, 14.0), on_drawing(keyed, 0.5, 6.3))
   wheel = on_drawing(keyed, 0.5, 7.7)
-  spots = buttons("Aim higher, Aim lower, Restart")
+  spots = buttons("Aim higher, Aim lower")
     + [basin, basin]
     + buttons("Undo")
     + [hull]
@@ -132,4 +149,13 @@ test "a swipe or an interrupted touch gives no order, with or without a thumb on
     tab.cancel_touch()
     expect outcome(tab) == before
   }
+}
+
+test "a disabled button gives no order to a second thumb" {
+  tab = open_at_the_edge("tab")
+  put_down(tab, Spot { target: "Sail left" }, 1)
+  tap(tab, over_disabled(tab, "Restart"))
+
+  // A restart would have taken this line down.
+  expect readout(tab).starts_with("The vessel does not fit that way.")
 }
