@@ -1,5 +1,7 @@
 #!/usr/bin/env node
 // Back and Forward, to a page that the browser has kept alive in its cache.
+import { deepEqual } from "node:assert/strict"
+import { setTimeout as sleep } from "node:timers/promises"
 import { elsewhere, expect, game, inChromium } from "./support/chromium.mjs"
 
 // Patience's height, the count, and the column that has the helm's mark at that height.
@@ -153,17 +155,26 @@ check("a move that couldn't be saved is still there, if it was the last", async 
   await expectAt(tab, 4, 5, 1)
 })
 
-check("a trial is left as it stood", async tab => {
+check("a trial is left as it stood, and no longer under sail", async tab => {
   for (const button of ["All sheets", "Drawing office", "Copy sheet", "Trial"]) {
     await tab.click("button", button)
   }
 
   await expectAt(tab, 4, 0, 0)
   await play(tab, " ")
+  await expectAt(tab, 4, 5, 1)
+
+  // The page is left with most of these still waiting.
+  await play(tab, "><".repeat(50))
   await tab.visit(elsewhere)
   await tab.go(-1)
   await expectCached(tab)
-  await expectAt(tab, 4, 5, 1)
+  await sleep(500)
+  const { column } = await position(tab)
+  for (const _ of Array(10)) {
+    await sleep(100)
+    deepEqual(await position(tab), { column, height: 5, count: 1 })
+  }
 })
 
 await inChromium(checks)

@@ -215,3 +215,24 @@ test "no move begins behind a dialog, whatever was under way and whichever key i
   for _ in 0..moves { tab.click("Undo") }
   expect tab.is_disabled("Undo")
 }
+
+test "once a tab is hidden, no move begins and nothing is saved until the next order" {
+  set_time_limit(120s)
+  tab = open_sheet(7)
+  (activity, has_dialog) = (each(Activity.all), each(false, true))
+  moves = begin(tab, activity)
+  if has_dialog { tab.click("How to play") }
+  before = (heights(tab), sluices(tab))
+  key = "place/standard/Controlled Descent"
+  tab.hide()
+  tab.store(:local, key, "another tab's play")
+  tab.show()
+  if has_dialog { tab.click("Close") }
+  wait(2s)
+  expect (heights(tab), sluices(tab)) == before and tab.stored(:local, key) == "another tab's play"
+  expect tab.is_visible("Ask the engineer to demonstrate") and not readout(tab).contains("lapsed")
+
+  // Each move that had begun was made, and no other.
+  for _ in 0..moves { tab.click("Undo") }
+  expect tab.is_disabled("Undo")
+}
