@@ -154,13 +154,22 @@ task forget_removed_sheets {
   }
 }
 
-// Back and Forward may wake the page just as it was left, however the sheet has been played since.
-task catch_up {
-  window.on_pageshow(event => {
-    if event.persisted and @sheet is not :trial(_, _) { change_session(@sheet) }
-  })
-
+task watch_page {
+  document.on_visibilitychange(_ => if not Window.is_visible() { stop_play() })
+  window.on_pagehide(_ => stop_play())
+  window.on_pageshow(event => if event.persisted { catch_up() })
   await sleep(forever)
+}
+
+// Otherwise play would go on, and be saved over another tab's, when the page was next looked at.
+fn stop_play() {
+  @demonstration = none
+  @session.stand_by()
+}
+
+// Back and Forward may wake the page just as it was left, however the sheet has been played since.
+fn catch_up() {
+  if @sheet is not :trial(_, _) { change_session(@sheet) }
 }
 
 // A key that's let go in another window is never reported.
