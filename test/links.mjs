@@ -1,6 +1,6 @@
 #!/usr/bin/env node
 // Links that are opened at the same moment, each in a tab of its own.
-import { expect, game, inChromium } from "./support/chromium.mjs"
+import { elsewhere, expect, game, inChromium } from "./support/chromium.mjs"
 
 function linkTo(title) {
   const layout = {
@@ -63,5 +63,20 @@ await inChromium({
       await tab.reload()
       await expect("the list", () => listed(tab), order.filter(title => title !== "B"))
     }
+  },
+
+  async "a page that Back wakes has the list as it is now, and adds to that"(openTab) {
+    const [tab, other] = await openTogether(openTab, ["A", "B"])
+    await expectListed([tab, other], ["A", "B"])
+    await tab.visit(elsewhere)
+    await other.visit(linkTo("C"))
+    await expectListed([other], ["A", "B", "C"])
+    await remove(other, "A")
+    await expectListed([other], ["B", "C"])
+    await tab.show()
+    await tab.go(-1)
+    await expectEachShown([tab], ["General Arrangement"])
+    await tab.visit(linkTo("D"))
+    await expectListed([tab, other], ["B", "C", "D"])
   },
 })
