@@ -3,8 +3,8 @@ import widgets/dialog
 import widgets/toasts
 import ./game
 import ./keys
-import ./places
 import ./records
+import ./saves
 import ./thumbs
 import ./views/board { Board }
 import ./views/controls { Controls }
@@ -24,7 +24,7 @@ view Page() {
       <Controls/>
       <Margin/>
     }
-    <places.Retries/>
+    <saves.Retries/>
     <dialog.ConfirmDialog/>
     <toasts.ToastList/>
   </main>
