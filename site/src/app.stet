@@ -5,6 +5,7 @@ import ./game
 import ./keys
 import ./records
 import ./saves
+import ./shelving
 import ./thumbs
 import ./views/board { Board }
 import ./views/controls { Controls }
@@ -13,6 +14,7 @@ import ./views/margin { Margin }
 import ./views/office { Office }
 
 claim before records.remove(_) { dialog.confirm returned true }
+claim before shelving.remove(_) { dialog.confirm returned true }
 
 view Page() {
   <main class="dark drawing" on.keydown={keys.press(event)} on.keyup={keys.release(event)}>

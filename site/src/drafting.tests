@@ -125,7 +125,10 @@ pub fn open_phone(
   tab = open_blank_tab(browser: browser)
   tab.add_touch_screen()
   tab.resize(width, height)
-  if sheet != "" { tab.store(:local, "records", "\{\"last_sheet\": \"{sheet}\"}") }
+  if sheet != "" {
+    tab.store(:local, "records", "\{\"last_sheet\": \"{sheet}\"}")
+  }
+
   tab.visit("/")
   tab.set_frame_rate(10)
   tab

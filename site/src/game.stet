@@ -8,6 +8,7 @@ import ./records
 import ./rules/issued { Issued }
 import ./rules/print { Print }
 import ./rules/voyage { Heading }
+import ./shelving
 import ./sound
 
 pub type Dialog = register | instructions
@@ -50,7 +51,7 @@ pub fn choose(wanted: Print) {
 }
 
 pub fn add_and_choose(own: Issued) {
-  records.add(own)
+  shelving.add(own)
   choose(:issued(own))
 }
 

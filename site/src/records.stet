@@ -5,8 +5,8 @@ import ./places
 import ./rules/issued { Issued }
 import ./rules/print { Print }
 import ./rules/sheets { sheets }
-import ./rules/shelf { Shelf, read_shelf }
 import ./rules/voyage { Voyage }
+import ./shelving
 
 // The twelve are known by their titles, so that they can be reordered.
 data Records {
@@ -21,19 +21,16 @@ data Records {
 Records is Json
 
 live saved = storage.slot("records", Records {})
-live shelf = storage.slot("shelf", Shelf(), from_text: read_shelf)
 
 // This is apart from the bests, so that a new best doesn't have every sheet checked again.
-live designs = @shelf.value.entries.map(entry => entry.design)
+live designs = shelving.shelf.entries.map(entry => entry.design)
 
 pub live your_sheets = @designs.filter_map(design => Issued.from(design))
 pub live issued_sheets = @your_sheets.map(sheet => Print.issued(sheet))
 
-pub fn add(sheet: Issued) { @shelf.change(it => it.add(sheet)) }
-
 pub fn remove(sheet: Issued) {
   places.forget(:issued(sheet))
-  @shelf.change(it => it.remove(sheet))
+  shelving.remove(sheet)
 }
 
 pub fn last_sheet() -> Print {
@@ -66,7 +63,7 @@ pub fn note_office_visit() { @saved.change(it => it.is_in_office = true) }
 pub fn best_for(sheet: Print) -> Int? {
   match sheet {
     :standard(_) => @saved.value.fewest_sluices.get(sheet.title())
-    :issued(own) => @shelf.value.best_for(own)
+    :issued(own) => shelving.shelf.best_for(own)
     :trial(_, _) => none
   }
 }
@@ -80,7 +77,7 @@ pub fn note_delivery(sheet: Print, finish: Voyage) {
       edit best = it.fewest_sluices.get_or_insert(sheet.title(), finish.sluices)
       best = min(best, finish.sluices)
     })
-    :issued(own) => @shelf.change(it => it.note_result(own, finish.sluices))
+    :issued(own) => shelving.note_result(own, finish.sluices)
     :trial(_, _) => {}
   }
 }

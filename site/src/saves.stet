@@ -3,11 +3,21 @@
 import storage
 
 // `last_saved` is what the browser held under that key when it refused the text.
-data Refused { text: Text, last_saved: Text? }
+data Refused { text: Text, last_saved: Text?, retries: Int = 0 }
 
 var unsaved = Map<Text, Refused>()
 
 pub fn get(key: Str) -> Text? { refused_text(key) else try Storage.get(:local, key) }
+
+// The text under each key that starts with the prefix.
+pub fn all(prefix: Str) -> Map<Text, Text> {
+  var texts = Map<Text, Text>()
+  for key in Storage.keys(:local) + @unsaved.keys() {
+    if key.starts_with(prefix) { texts[key] = get(key) else continue }
+  }
+
+  texts
+}
 
 // If another page has saved under this key since, its text is the later one. This page may not have
 // heard of that, since it hears nothing while it's in the back/forward cache.
@@ -19,7 +29,9 @@ fn refused_text(key: Str) -> Text? {
 pub fn set(key: Str, text: Str) {
   // Only this key is written, in the browser or among the texts that it has refused.
   claim before Storage.set(_, written, _) { written == key }
-  claim every other: Text { other == key or @unsaved.get(other) == (old @unsaved).get(other) }
+  claim every other: Text {
+    other == key or @unsaved.get(other) == (old @unsaved).get(other)
+  }
 
   if @unsaved.has(key) or not Storage.set(:local, key, text) {
     @unsaved[key] = Refused { text, last_saved: Storage.get(:local, key) }
@@ -33,6 +45,13 @@ pub fn remove(key: Str) {
 
   // This takes no room, so it's refused only where nothing can be read either.
   _ = Storage.set(:local, key, none)
+}
+
+// A refused text is otherwise tried again only when its own key is next set.
+pub fn retry(prefix: Str) {
+  for key, edit refused in @unsaved {
+    if key.starts_with(prefix) { refused.retries += 1 }
+  }
 }
 
 // Only a slot can give the usual notice of a failed save, and take it down again. A slot's key is

@@ -189,6 +189,19 @@ test "changes to the list at the same moment all take effect, alike in both tabs
   for tab in [one, other] { expect summary(tab) == expected }
 }
 
+test "a sheet that an earlier version saved stays removed, even while nothing can be saved" {
+  tab = open_with_two_sheets("tab")
+  tab.set_storage_full(true)
+  remove_sheet(tab, 1)
+  tab.visit(address_of(short_design("A")))
+  expect summary(tab) == "New, A"
+  tab.set_storage_full(false)
+  tab.visit(address_of(short_design("B")))
+  expect not tab.screen().contains("be saved")
+  tab.reload()
+  expect summary(tab) == "New, A, B"
+}
+
 // The titles of the player's own sheets, with a tick on those that have a best.
 fn summary(tab: BrowserTab) -> Text {
   texts = listed(tab)

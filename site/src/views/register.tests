@@ -45,7 +45,7 @@ test "an issued sheet has only the moves that stood, and its own stamps and best
   expect heading(tab) == ["Your sheet 1 of 1", "General Arrangement"]
   expect estimate(tab) == "1" and revision_count(tab) == 0
   expect listed(tab) == ["1. General Arrangement", "Estimate: 1 sluice"]
-  expect (tab.stored(:local, "shelf") else "").contains(json.encode(first_design()))
+  expect tab.stored(:local, "shelf/rank/{json.encode(first_design())}") == "1"
 
   tab.click("Ask the engineer to demonstrate")
   expect becomes_true(10s, () => tab.is_visible("Demonstrated"))
@@ -130,6 +130,24 @@ test "if nothing can be saved the page says so, and sheets last for the visit" {
   }
 
   expect listed(tab) == ["1. One", "✓ Best 0, estimate 0", "2. Two", "✓ Best 0, estimate 0"]
+}
+
+test "sheets that couldn't be saved are saved with the next one, once there's room" {
+  set_time_limit(120s)
+  tab = open_draft(short_design("").layout)
+  tab.click("Trial")
+  play(tab, "right enter")
+  for (title, is_full) in [("Z", true), ("Y", true), ("X", false)] {
+    tab.set_storage_full(is_full)
+    tab.type("Title", title)
+    tab.click("Issue")
+    if title == "Z" { play(tab, "right") }
+    enter_office(tab)
+  }
+
+  tab.reload()
+  expect listed(tab).filter(it => not it.starts_with("Estimate"))
+    == ["1. Z", "✓ Best 0, estimate 0", "2. Y", "3. X"]
 }
 
 test "a sheet is removed only after confirmation, and takes just its own best with it" {
