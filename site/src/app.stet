@@ -1,6 +1,7 @@
 // A platform game for cargo ships that cannot jump.
 import widgets/dialog
 import widgets/toasts
+import ./double_click
 import ./game
 import ./keys
 import ./records
@@ -17,7 +18,7 @@ claim before records.remove(_) { dialog.confirm returned true }
 claim before shelving.remove(_) { dialog.confirm returned true }
 
 view Page() {
-  <main class="dark drawing" on.keydown={keys.press(event)} on.keyup={keys.release(event)}>
+  <main class="dark drawing" on.keydown={keys.press(event)} on.keyup={keys.release(event)} on.pointerdown={double_click.note_press(event)} on.pointerup={double_click.note_lift(event)}>
     <Heading/>
     if game.is_in_office {
       <Office/>

@@ -18,13 +18,14 @@ fn open_with(device: Device) -> BrowserTab {
 
 // Presses at a point of the window, whatever is there.
 fn press_at(tab: BrowserTab, device: Device, x: F64, y: F64) {
-  page = tab.bounding_box(css("html"))
+  top = if tab.count(css("dialog")) > 0 { css("dialog") } else { css("html") }
+  box = tab.bounding_box(top)
   if device == :mouse {
-    tab.point_at(css("html"), x - page.x, y - page.y)
+    tab.point_at(top, x - box.x, y - box.y)
     tab.pointer_down()
     tab.pointer_up()
   } else {
-    tab.finger_down(css("html"), x - page.x, y - page.y)
+    tab.finger_down(top, x - box.x, y - box.y)
     tab.finger_up()
   }
 }

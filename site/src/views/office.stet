@@ -1,4 +1,5 @@
 // The drawing office, which takes the place of the board, its controls and its margin.
+import ../double_click
 import ../drawing/blueprint { Blueprint }
 import ../drawing/sketch { cell_near, is_on_grid, pen_marks, preview, sketch }
 import ../office
@@ -43,7 +44,7 @@ view Grid() {
   fn release(event: PointerEvent, is_canceled: Bool) {
     if @pointer != event.id { return }
     @pointer = none
-    if is_canceled { office.lift_pen() } else { office.end_drag() }
+    if is_canceled or double_click.is_left_over() { office.lift_pen() } else { office.end_drag() }
   }
 
   <div class="board">
