@@ -1,7 +1,10 @@
+import random
 import ../drawing/fixtures { fixtures }
 import ../drawing/reading { extent_of, words }
 import ../rules/layout { Layout, blank, cell, span }
 import ../rules/plan { read_plan }
+import ../rules/voyage { Voyage }
+import ./session { run }
 
 test "a wreck takes the ship's place, and its revision stays when the ship comes back" {
   var session = Session(read_plan("1..\n#..\n#..\n#..\n#._"))
@@ -55,4 +58,42 @@ test "two basins that share their cells both show their names, whichever is aime
   var session = Session(high_layout(17).start())
   session.choose(each(1, 2, 3))
   expect readable_names(scene(session)) == ["BASIN A", "BASIN B", "BASIN C"]
+}
+
+test "at every height, all that's drawn is on the paper, and none of it is left out" {
+  (height, helm) = (each(0..18), each(0..4))
+  start = convoy_at(height)
+  var session = Session(start)
+  session.take_helm(helm)
+  marks = fixtures(start) + scene(session)
+  for mark in marks { expect extent_of(mark).is_on_paper() }
+
+  // These are the flag and the helm's mark.
+  solid = marks.filter(mark => mark is :shape(it) and it.fill == :ink).map(extent_of)
+  expect solid.map(it => it.right - it.left) == [24.0, 14.0]
+  expect solid.all(it => it.bottom - it.top >= 10.0)
+}
+
+fn convoy_at(height: Int) -> Voyage {
+  ships = [1, 2, 15, 16].map(column => cell(column, height))
+  Layout { ..blank, ships, basins: [span(5, 7, height)], harbor: span(14, 16, height) }.start()
+}
+
+test "however basins are crowded together, and wherever they glide, each name can be read" (
+  seed: u32,
+) {
+  var rng = random.new(seed)
+  (column, foot) = (4 + rng.below(11), [0, 8, 15][rng.below(3)])
+  basins = List.filled_by(1 + rng.below(6), _ => {
+    first = column + rng.below(2)
+    span(first, first + rng.below(2), foot + rng.below(3))
+  })
+
+  layout = Layout { ..blank, ships: [cell(1, foot)], basins, harbor: span(2, 2, 5) }
+  var session = Session(layout.start())
+  for _ in 0..30 {
+    expect readable_names(scene(session)).size == basins.size
+    session.pick(1 + rng.below(basins.size))
+    run(edit session, 0.2)
+  }
 }
