@@ -3,7 +3,7 @@ import ../rules/body { Body }
 import ../rules/height { in_meters, meter, sheet_columns, sheet_rows }
 import ../rules/terrain { Harbor, Terrain }
 import ../rules/voyage { Voyage }
-import ./marks { Mark, Point, circle, label, shape, x_of, y_of }
+import ./marks { Mark, Point, circle, label, paper_margin, shape, x_of, y_of }
 
 pub fn fixtures(start: Voyage) -> List<Mark> {
   cloud(start.terrain, start.bodies) + harbor_works(start.terrain.harbor)
@@ -11,21 +11,28 @@ pub fn fixtures(start: Voyage) -> List<Mark> {
 
 pub fn harbor_works(harbor: Harbor) -> List<Mark> {
   (left, right, quay) = (x_of(harbor.first), x_of(harbor.last + 1), y_of(harbor.level))
-  gantry(left, right, quay) + engineer(Point { x: right - 18.0, y: quay - 72.0 }) + [
+
+  // The engineer stands on the crane, if the paper has room for that.
+  feet = if quay - 72.0 - 26.0 < paper_margin { quay } else { quay - 72.0 }
+  gantry(left, right, quay) + engineer(Point { x: right - 18.0, y: feet }) + [
     shape("M{left} {quay + 5.0}v17H{right}v-17", :medium),
     label("HARBOR {in_meters(harbor.level)}", (left + right) / 2.0, quay + 22.0, size: 13.0),
   ]
 }
 
-// A crane spans the berths, with a pennant at one end.
+// A crane spans the berths, with a pennant at one end. Near the top of the paper, the pennant's
+// pole is cut down, and then the legs.
 fn gantry(left: F64, right: F64, quay: F64) -> List<Mark> {
-  leg = "v-62h6v62" + "l-6 -6l6 -6".repeat(5)
+  masthead = max(quay - 102.0, paper_margin)
+  beam_top = max(quay - 72.0, masthead + 17.0)
+  legs = quay - beam_top - 10.0
+  leg = "v{-legs}h6v{legs}" + "l-6 -6l6 -6".repeat((legs / 12.0).to_int_clamped(0, 5))
   lattice = "l9 -10l9 10".repeat(((right - left) / 18.0).to_int_clamped(0, 100))
-  beam = "M{left} {quay - 62.0}H{right}v-10H{left}v10{lattice}"
+  beam = "M{left} {quay - legs}H{right}v-10H{left}v10{lattice}"
   [
     shape("M{left + 2.0} {quay}{leg}M{right - 8.0} {quay}{leg}", :faint),
     shape(beam, :thin),
-    shape("M{left + 5.0} {quay - 72.0}v-30l24 7l-24 7", :medium, fill: :ink),
+    shape("M{left + 5.0} {beam_top}V{masthead}l24 7l-24 7", :medium, fill: :ink),
   ]
 }
 

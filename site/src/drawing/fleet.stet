@@ -3,7 +3,7 @@ import ../rules/body { Body }
 import ../rules/height { in_meters }
 import ../rules/names { Vessel, basin_letter }
 import ../rules/voyage { Voyage }
-import ./marks { Mark, Point, column_width, datum, label, meter_height, shape, x_of, y_of }
+import ./marks { Mark, Point, column_width, datum, label, meter_height, paper_margin, shape, x_of, y_of }
 import ./scenery { pool }
 import ./shipyard { trough, vessel_marks }
 
@@ -85,7 +85,8 @@ fn ship(voyage: Voyage, index: Size, at: Point, is_mirrored: Bool) -> List<Mark>
   )
   marks.push(label("{index + 1}", at.x, at.y - 10.0, size: 10.0, has_backing: false))
   if has_helm {
-    marks.push(shape("M-7 -59h14l-7 10Z", none, fill: :ink, at: at))
+    top = Point { ..at, y: max(at.y - 59.0, paper_margin) }
+    marks.push(shape("M-7 0h14l-7 10Z", none, fill: :ink, at: top))
   }
 
   // A ship with nothing under it rides on a little water of its own.

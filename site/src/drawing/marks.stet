@@ -5,6 +5,10 @@ import ./lettering { width_of }
 
 pub const paper_width = 1250.0
 pub const paper_height = 712.0
+
+// What would run off the paper is kept this far inside its edge.
+pub const paper_margin = 2.0
+
 pub const column_width = 72.0
 pub const meter_height = 36.0
 
@@ -72,9 +76,9 @@ pub fn label(
   pen: Pen = :medium,
   has_backing: Bool = true,
 ) -> Mark {
-  (width, margin) = (width_of(text, size), 2.0)
-  leftmost = margin + width * align.share
-  rightmost = paper_width - margin - width * (1.0 - align.share)
+  width = width_of(text, size)
+  leftmost = paper_margin + width * align.share
+  rightmost = paper_width - paper_margin - width * (1.0 - align.share)
   at = Point { x: x.clamp(leftmost, rightmost), y }
   :label(Label { text, at, size, align, pen, has_backing })
 }

@@ -3,7 +3,7 @@ import ../drafting {
   choose_sheet, draw, enter_office, is_checked, open_draft, open_office, sail_right, saved_layout,
   stamp_text,
 }
-import ../helpers { heights, open_sheet, play, press_quickly, readout, revision_count }
+import ../helpers { heights, is_inked, open_sheet, play, press_quickly, readout, revision_count }
 import ../rules/stroke { drawn, first_layout, stroke }
 
 with test_tabs
@@ -110,4 +110,25 @@ test "a finish of over 1,000 moves checks nothing, and says why" {
   expect stamp_text(tab) == ["Not checked", "That took 1,001 moves. A method has 1,000 at most."]
   tab.click("To the office")
   expect not is_checked(tab)
+}
+
+test "a harbor at the top of the sheet shows its flag, and a ship there the mark of its helm" {
+  set_time_limit(120s)
+  height = each(16, 17)
+  tab = open_office()
+  for (tool, from, to) in [
+    ("Basin", (2, height), (9, height)),
+    ("Ship", (2, height), (2, height)),
+    ("Harbor", (7, height), (9, height)),
+    ("Basin", (4, 6), (6, 6)),
+    ("Basin", (4, 6), (6, 6)),
+  ] {
+    draw(tab, tool, from, to)
+  }
+
+  tab.click("Trial")
+  wait(200ms)
+  expect is_inked(tab, 6.2, 18.08) and is_inked(tab, 1.5, if height == 17 { 18.22 } else { 17.55 })
+  sail_right(tab, 5)
+  expect stamp_text(tab)[0] == "Checked"
 }
