@@ -18,7 +18,13 @@ claim before records.remove(_) { dialog.confirm returned true }
 claim before shelving.remove(_) { dialog.confirm returned true }
 
 view Page() {
-  <main class="dark drawing" on.keydown={keys.press(event)} on.keyup={keys.release(event)} on.pointerdown={double_click.note_press(event)} on.pointerup={double_click.note_lift(event)}>
+  <main
+    class="dark drawing"
+    on.keydown={keys.press(event)}
+    on.keyup={keys.release(event)}
+    on.pointerdown={double_click.note_press(event)}
+    on.pointerup={double_click.note_lift(event)}
+  >
     <Heading/>
     if game.is_in_office {
       <Office/>

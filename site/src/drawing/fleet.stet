@@ -1,11 +1,16 @@
 // Draws the ships and basins, wherever they have got to.
 import ../rules/body { Body }
 import ../rules/height { in_meters }
-import ../rules/names { Vessel, basin_letter }
+import ../rules/names { Vessel, basin_letters }
 import ../rules/voyage { Voyage }
-import ./marks { Mark, Point, column_width, datum, label, meter_height, paper_margin, shape, x_of, y_of }
+import ./marks {
+  Mark, Point, column_width, datum, label, meter_height, paper_margin, shape, x_of, y_of,
+}
 import ./scenery { pool }
 import ./shipyard { trough, vessel_marks }
+import ./spacing { Patch, patch_for }
+
+const name_size = 11.0
 
 // The middle of a keel, or of a basin's floor.
 pub fn place_of(body: Body) -> Point {
@@ -34,11 +39,7 @@ pub fn fleet(
   is_helm_lost: Bool = false,
 ) -> List<Mark> {
   ships = places[..voyage.ship_count()]
-  var marks = List<Mark>()
-  for index in ships.size..places.size {
-    marks += basin(voyage.bodies[index], basin_letter(voyage, index), places[index])
-  }
-
+  var marks = basins(voyage.bodies[ships.size..], places[ships.size..], ships)
   for index in back_to_front(voyage) {
     if index == voyage.helm and is_helm_lost { continue }
     marks += ship(voyage, index, spread_out(ships, index), facing_left.has(index))
@@ -53,7 +54,43 @@ pub fn back_to_front(voyage: Voyage) -> List<Size> {
   List.filled_by(count, turn => (voyage.helm + 1 + turn) % count)
 }
 
-pub fn basin(body: Body, letter: Str, at: Point) -> List<Mark> {
+pub const wheel_radius = 11.0
+
+// The middle of the valve wheel of a body that's drawn at this point.
+pub fn wheel_of(body: Body, at: Point) -> Point {
+  lift = if body.kind == :ship { 62.0 } else { 22.0 }
+  Point { ..at, y: max(at.y - lift, wheel_radius + 1.0) }
+}
+
+// The names are drawn last, so that no basin covers one. A name goes under its basin, unless that
+// spot has another name or a basin's wheel. Then it moves clear of those, and of the ships.
+pub fn basins(bodies: [Body], places: [Point], ships: [Point]) -> List<Mark> {
+  var marks = List<Mark>(), taken = List<Patch>()
+  for index, body in bodies {
+    marks += basin(body, places[index])
+    width = 2.0 * wheel_radius
+    taken.push(Patch { at: wheel_of(body, places[index]), width, height: width })
+  }
+
+  hulls =
+    ships.map(keel => Patch { at: Point { ..keel, y: keel.y - 30.0 }, width: 72.0, height: 60.0 })
+  for index, body in bodies {
+    at = places[index]
+    text = "BASIN {basin_letters[index..index + 1]}  {gauge(body, at)}"
+    var spot = patch_for(text, Point { ..at, y: at.y + 21.0 }, name_size)
+    if spot.overlaps_any(taken) {
+      spot = spot.nearest_where(it => not it.overlaps_any(taken) and not it.overlaps_any(hulls))
+        else spot
+    }
+
+    taken.push(spot)
+    marks.push(label(text, spot.at.x, spot.at.y, size: name_size))
+  }
+
+  marks
+}
+
+fn basin(body: Body, at: Point) -> List<Mark> {
   reach = half_width(body)
   pool(at.x - reach, at.x + reach, at.y) + [
     shape(trough(reach - 1.0), :medium, fill: :paper, at: at),
@@ -62,7 +99,6 @@ pub fn basin(body: Body, letter: Str, at: Point) -> List<Mark> {
       :faint,
       at: at,
     ),
-    label("BASIN {letter}  {gauge(body, at)}", at.x, at.y + 21.0, size: 11.0),
   ]
 }
 

@@ -29,7 +29,8 @@ pub fn extent_of(mark: Mark) -> Extent {
     }
     :shape(it) => {
       points = points_of(it.outline)
-      (xs, ys) = (points.map(at => it.at.x + at.x).sorted(), points.map(at => it.at.y + at.y).sorted())
+      (xs, ys) =
+        (points.map(at => it.at.x + at.x).sorted(), points.map(at => it.at.y + at.y).sorted())
       Extent { left: xs[0], top: ys[0], right: xs[xs.size - 1], bottom: ys[ys.size - 1] }
     }
   }

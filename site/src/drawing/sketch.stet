@@ -1,11 +1,10 @@
 // Draws a layout that may have no ship or harbor yet, and the pen that's working on it.
 import ../rules/height { meter, sheet_columns, sheet_rows }
 import ../rules/layout { Cell, Layout }
-import ../rules/names { basin_letters }
 import ../rules/stroke { Stroke }
 import ../rules/voyage { Voyage }
 import ./fixtures { cloud, harbor_works }
-import ./fleet { basin, fleet, place_of }
+import ./fleet { basins, fleet, place_of }
 import ./marks {
   Mark, Point, box, column_width, datum, label, left_edge, meter_height, right_edge, shape,
   top_edge, x_of, y_of,
@@ -21,11 +20,7 @@ pub fn sketch(layout: Layout) -> List<Mark> {
   }
 
   // There's no ship yet, so every body is a basin.
-  for index, body in bodies {
-    marks += basin(body, basin_letters[index..index + 1], place_of(body))
-  }
-
-  marks
+  marks + basins(bodies, bodies.map(place_of), [])
 }
 
 // The cell that's nearest to a point on the paper, so a drag can run off the edge of the grid.

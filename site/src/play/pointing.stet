@@ -1,13 +1,11 @@
 // What can be pointed at on the drawing. A ship's hull takes its helm, so anything that would trade
 // also has a valve wheel, which opens a sluice to it.
-import ../drawing/fleet { back_to_front, half_width, spread_out }
+import ../drawing/fleet { back_to_front, half_width, spread_out, wheel_of, wheel_radius }
 import ../drawing/marks { Mark, Point, circle, column_width, shape }
 import ./aim { willing_partners }
 import ./session { Session }
 
 pub type Handle = hull(ship: Size) | sluice(partner: Size)
-
-const wheel_radius = 11.0
 
 // Wheels are painted over ships, and ships over basins, so they're tried in that order.
 pub fn handle_at(session: Session, point: Point) -> Handle? {
@@ -63,9 +61,7 @@ pub fn valve_marks(session: Session) -> List<Mark> {
 fn valves(session: Session) -> List<(Size, Point)> {
   if session.partner() is none { return [] }
   willing_partners(session.voyage()).map(partner => {
-    at = shown_place(session, partner)
-    lift = if session.voyage().bodies[partner].kind == :ship { 62.0 } else { 22.0 }
-    (partner, Point { ..at, y: max(at.y - lift, wheel_radius + 1.0) })
+    (partner, wheel_of(session.voyage().bodies[partner], shown_place(session, partner)))
   })
 }
 

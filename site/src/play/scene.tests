@@ -97,3 +97,10 @@ test "however basins are crowded together, and wherever they glide, each name ca
     run(edit session, 0.2)
   }
 }
+
+test "a name that has to move keeps clear of a ship, and of the paper's edge" {
+  (column, height) = each((5, 3), (1, 0), (16, 0), (16, 17))
+  basins = List.filled(6, span(column, column, height))
+  layout = Layout { ..blank, ships: [cell(5, 0)], basins, harbor: span(9, 9, 0) }
+  expect readable_names(scene(Session(layout.start()))).size == 6
+}

@@ -11,7 +11,7 @@ pub table Vessel | title: Str    | cargo: Str {
 
 pub const basin_letters = "ABCDEF"
 
-pub fn basin_letter(voyage: Voyage, index: Size) -> Text {
+fn basin_letter(voyage: Voyage, index: Size) -> Text {
   position = index - voyage.ship_count()
   basin_letters[position..position + 1]
 }
