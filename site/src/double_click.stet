@@ -56,7 +56,8 @@ task listen {
     if is_left_over() { event.prevent_default() }
   })
 
-  // A click with no count comes from the keyboard or a screen reader.
+  // Stet drops such a click on a control too, but only for half a second. One with no count comes
+  // from the keyboard or a screen reader.
   document.on_click(
     event => if event.detail > 0 and is_left_over() { event.stop_propagation() },
     capture: true,

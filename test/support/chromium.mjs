@@ -1,6 +1,7 @@
 // Drives the built site in Chromium, for what a page test doesn't have: the back/forward cache, and
 // tabs that really run at the same time.
 import { spawn, spawnSync } from "node:child_process"
+import { once } from "node:events"
 import { existsSync, mkdtempSync, readFileSync, rmSync, writeFileSync } from "node:fs"
 import { createServer } from "node:http"
 import { tmpdir } from "node:os"
@@ -8,11 +9,15 @@ import { extname, join } from "node:path"
 import { setTimeout as sleep } from "node:timers/promises"
 import { isDeepStrictEqual } from "node:util"
 
-const { CHROME_PATH, PORT, SITE, SKIP_FILE } = process.env
+const { CHROME, CHROME_PATH, SITE, SKIP_FILE } = process.env
 const types = { ".js": "text/javascript", ".css": "text/css", ".svg": "image/svg+xml" }
 
-export const game = `http://127.0.0.1:${PORT}/`
-export const elsewhere = `http://localhost:${PORT}/elsewhere`
+const server = createServer(serve).listen(0, "127.0.0.1")
+await once(server, "listening")
+server.unref()
+
+export const game = `http://127.0.0.1:${server.address().port}/`
+export const elsewhere = `http://localhost:${server.address().port}/elsewhere`
 
 // Waits until `read` gives what's expected. A page that's still loading may throw.
 export async function expect(what, read, expected) {
@@ -28,16 +33,15 @@ export async function expect(what, read, expected) {
 // `checks` has a function under each name. It starts with nothing saved, and is given a function
 // that opens a blank tab.
 export async function inChromium(checks) {
-  const program = CHROME_PATH ?? "chromium"
+  const program = CHROME_PATH ?? CHROME ?? "chromium"
   if (spawnSync(program, ["--version"]).error) return writeFileSync(SKIP_FILE, "needs Chromium")
-  const server = createServer(serve).listen(PORT, "127.0.0.1")
   const profile = mkdtempSync(join(tmpdir(), "halfway-"))
   const flags = ["--headless", "--no-sandbox", "--remote-debugging-pipe", "--window-size=1280,800"]
   const chromium = spawn(program, [...flags, `--user-data-dir=${profile}`], {
     stdio: ["ignore", "ignore", "ignore", "pipe", "pipe"],
     timeout: 300_000,
   })
-  const exit = new Promise(resolve => chromium.on("exit", resolve))
+  const exit = once(chromium, "exit")
   const send = connect(chromium)
   try {
     for (const [name, steps] of Object.entries(checks)) {
@@ -51,7 +55,6 @@ export async function inChromium(checks) {
   } finally {
     send("Browser.close").catch(() => {})
     await exit
-    server.close()
     rmSync(profile, { recursive: true, force: true, maxRetries: 10 })
   }
 }
