@@ -169,7 +169,9 @@ check("a trial is left as it stood, and no longer under sail", async tab => {
   await tab.visit(elsewhere)
   await tab.go(-1)
   await expectCached(tab)
-  await sleep(500)
+
+  // The move that had begun plays out. That takes frames, however slow the machine is.
+  for (const _ of Array(60)) await tab.run(() => new Promise(requestAnimationFrame))
   const { column } = await position(tab)
   for (const _ of Array(10)) {
     await sleep(100)

@@ -88,7 +88,7 @@ async function openTab(sendToBrowser, context) {
   // Calls a function in the page.
   async function run(action, ...values) {
     const expression = `(${action})(...${JSON.stringify(values)})`
-    const answer = await send("Runtime.evaluate", { expression, returnByValue: true })
+    const answer = await send("Runtime.evaluate", { expression, returnByValue: true, awaitPromise: true })
     if (answer.exceptionDetails) throw new Error(answer.result.description)
     return answer.result.value
   }
