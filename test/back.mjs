@@ -2,24 +2,8 @@
 // Back and Forward, to a page that the browser has kept alive in its cache.
 import { deepEqual } from "node:assert/strict"
 import { setTimeout as sleep } from "node:timers/promises"
+import { expectAt, expectText, position, waitFrames } from "./support/board.mjs"
 import { elsewhere, expect, game, inChromium } from "./support/chromium.mjs"
-
-// Patience's height, the count, and the column that has the helm's mark at that height.
-const position = tab => tab.run(() => {
-  const height = parseFloat(document.querySelector(".convoy .height").textContent)
-  const canvas = document.querySelector(".board canvas"), scale = canvas.width / 1250
-  const row = canvas.getContext("2d").getImageData(0, (606 - 36 * height) * scale, canvas.width, 1)
-  const isInked = x => row.data[4 * Math.floor(x * scale)] > 220
-  const columns = Array.from({ length: 16 }, (_, index) => index + 1)
-  return {
-    column: columns.find(column => [46, 48, 50].every(x => isInked(x + 72 * column))),
-    height,
-    count: Number(document.querySelectorAll(".title-block dd")[1].textContent),
-  }
-})
-
-const expectAt = (tab, column, height, count) =>
-  expect("Patience", () => position(tab), { column, height, count })
 
 // Leaves a mark that a reload would wipe.
 const mark = tab => tab.run(() => { window.isCached = true })
@@ -28,8 +12,6 @@ const expectCached = tab => expect("the cache", () => tab.run(() => window.isCac
 async function play(tab, keys) {
   for (const key of keys) await tab.press({ "<": "ArrowLeft", ">": "ArrowRight" }[key] ?? key)
 }
-
-const expectText = (tab, selector, texts) => expect(selector, () => tab.texts(selector), texts)
 
 // Each of these plays sheet 1 from its start, and then says how that play has to be found.
 const plays = {
@@ -170,8 +152,8 @@ check("a trial is left as it stood, and no longer under sail", async tab => {
   await tab.go(-1)
   await expectCached(tab)
 
-  // The move that had begun plays out. That takes frames, however slow the machine is.
-  for (const _ of Array(60)) await tab.run(() => new Promise(requestAnimationFrame))
+  // The move that had begun plays out.
+  await waitFrames(tab, 60)
   const { column } = await position(tab)
   for (const _ of Array(10)) {
     await sleep(100)

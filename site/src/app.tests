@@ -1,5 +1,5 @@
 import test_tabs { BrowserTab, css, wait }
-import ./helpers { heights, is_inked, open_sheet, play, readout }
+import ./helpers { heights, is_inked, open_sheet, play, readout, sluices }
 
 with test_tabs
 
@@ -174,4 +174,12 @@ test "a held key sails on until it's let go" {
   tab.key_up("left")
   wait(2s)
   expect is_inked(tab, 6.5, 1.55)
+}
+
+test "a ship that's berthed ahead of its convoy is told to change ship" {
+  tab = open_sheet(4)
+  play(tab, "space right right right 2 right right right space right right right")
+  play(tab, "1 down space right right right")
+  expect heights(tab) == ["6 m", "6 m"] and sluices(tab) == "3"
+  expect readout(tab) == "Berthed; kindly change ship. Basin A is not in clear view."
 }

@@ -92,3 +92,11 @@ test "Space presses a dialog's focused button, and opens no sluice" {
   play(tab, "space")
   expect tab.count(css("dialog")) == 0 and heights(tab) == ["5 m"]
 }
+
+test "Ctrl+Z undoes a move" {
+  tab = open_sheet(1)
+  play(tab, "space")
+  expect heights(tab) == ["5 m"] and sluices(tab) == "1"
+  play(tab, "ctrl+z")
+  expect heights(tab) == ["0 m"] and sluices(tab) == "0"
+}

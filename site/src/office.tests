@@ -1,7 +1,7 @@
 import test_tabs { css, open_tab, wait }
 import ./drafting {
   choose_sheet, copy_sheet, drag_finger, draw, draw_by_keyboard, enter_office, open_draft,
-  open_office, open_phone, point_at, saved_layout,
+  open_office, open_phone, point_at, press_by_keyboard, saved_layout,
 }
 import ./helpers { heights, is_inked, open_sheet, play, press_quickly, readout, revision_count }
 import ./rules/layout { blank, cell, span }
@@ -171,4 +171,25 @@ test "a second finger doesn't disturb a drag, and a touch that's canceled draws 
 test "random use doesn't break the office" {
   set_time_limit(120s)
   open_draft(first_layout()).run_random_steps(60)
+}
+
+test "Ctrl+Z undoes an edit from a button, but not from a field" {
+  tab = open_office()
+  draw(tab, "Rock", (5, 5), (5, 5))
+  tab.press_in("Title", "ctrl+z")
+  expect saved_layout(tab).ground[5] == "....#..........."
+  tab.press_in("Rock", "ctrl+z")
+  expect saved_layout(tab) == blank
+}
+
+test "the keys stop the pen at the edges of the grid" {
+  tab = open_sheet(1)
+  for button in ["All sheets", "Drawing office"] { press_by_keyboard(tab, button) }
+  press_quickly(tab, "left down")
+  expect readout(tab) == "Pen at column 1, 0 m."
+  for key in ["right", "up"] {
+    for _ in 0..20 { tab.press(key) }
+  }
+
+  expect readout(tab) == "Pen at column 16, 17 m."
 }

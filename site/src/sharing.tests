@@ -7,7 +7,7 @@ import ./drafting {
 }
 import ./helpers { heights, open_sheet, play, readout }
 import ./rules/issued { Design, first_design, short_design }
-import ./rules/layout { Layout, cell, span }
+import ./rules/layout { Layout, blank, cell, span }
 
 with test_tabs
 
@@ -260,4 +260,18 @@ test "a sheet is drawn, checked, issued and shared by touch, on a phone" {
   expect not tab.overflows_horizontally(css(".stamp"))
   for button in ["Issue", "Copy link"] { tab.tap(button) }
   expect_ship_in_basin(tab)
+}
+
+test "a linked sheet whose saved method is spoiled is left out, and the others close up" {
+  layout = Layout { ..blank, ships: [cell(1, 0)], harbor: span(3, 3, 0) }
+  designs = ["One", "Two", "Three"].map(title => Design { title, notes: [], layout, method: ">>" })
+  tab = open_sheet(1)
+  for design in designs { tab.visit(address_of(design)) }
+  key = "shelf/rank/{json.encode(designs[1])}"
+  expect tab.stored(:local, key) == "2"
+  tab.store(:local, key, none, is_heard: false)
+  tab.store(:local, key.replace(`">>"`, `"<"`), "2", is_heard: false)
+  tab.reload()
+  expect listed(tab) == ["1. One", "Estimate: 0 sluices", "2. Three", "Estimate: 0 sluices"]
+  expect heading(tab) == ["Your sheet 2 of 2", "Three"]
 }

@@ -1,6 +1,9 @@
 import test_tabs { BrowserTab, becomes_true, css, wait }
 import ../helpers { heights, open_sheet, play, readout }
-import ../rules/sheets { sheets }
+import ../rules/method { moves_of }
+import ../rules/names { name_of }
+import ../rules/plan { read_plan }
+import ../rules/sheets { Sheet, sheets }
 
 with test_tabs
 
@@ -96,4 +99,35 @@ test "the stamp's buttons fit inside it on a phone" {
   watch_to_the_end(tab)
   play(tab, "z right")
   expect tab.is_visible("Proceed") and not tab.overflows_horizontally(css(".stamp"))
+}
+
+// Makes a method's moves by the keys. A fall is left to play out, so it can't hold one.
+fn follow_method(tab: BrowserTab, sheet: Sheet) {
+  start = read_plan(sheet.plan)
+  for move in moves_of(sheet) {
+    match move {
+      :take_helm(ship) => play(tab, "{ship + 1}")
+      :sail(heading) => play(tab, heading.name)
+      :sink => wait(1s)
+      :open_sluice(partner) => {
+        while not readout(tab).contains(", {name_of(start, partner)} ") { tab.press("up") }
+        play(tab, "space")
+      }
+    }
+  }
+}
+
+test "the twelfth approval completes the set, and leads nowhere" {
+  set_time_limit(240s)
+  tab = open_sheet(12)
+  save_bests(tab, 11)
+  follow_method(tab, sheets[11])
+  expect stamp(tab) == [
+    "Approved",
+    "11 sluices, as estimated. Nobody jumped.",
+    "That completes the set. The Board now asks for the gravel to be brought back down.",
+  ]
+  expect tab.count(css(".stamp button")) == 0
+  tab.click("All sheets")
+  expect tab.is_visible("Drawing register: 12 of 12 approved")
 }
