@@ -1,5 +1,7 @@
 import test_tabs { BrowserTab, css, wait }
-import ./helpers { heights, is_inked, open_sheet, play, readout, sluices }
+import ./helpers/keyboard { play }
+import ./helpers/opening { open_sheet }
+import ./helpers/reading { heights, is_inked, readout, sluices }
 
 with test_tabs
 

@@ -1,9 +1,9 @@
 import json
 import test_tabs { BrowserTab, css, wait }
-import ./drafting {
-  copy_sheet, enter_office, heading, is_checked, open_phone, point_at, sail_right, saved_layout,
-}
-import ./helpers { open_sheet, play }
+import ./helpers/drafting { copy_sheet, enter_office, is_checked, point_at, saved_layout }
+import ./helpers/keyboard { play, sail_right }
+import ./helpers/opening { open_phone, open_sheet }
+import ./helpers/reading { heading }
 import ./rules/draft { Draft }
 import ./rules/issued { short_design }
 import ./rules/layout { blank, span }

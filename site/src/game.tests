@@ -1,5 +1,7 @@
 import test_tabs { BrowserTab, becomes_true, css, wait }
-import ./helpers { heights, open_sheet, play, press_quickly, readout, revision_count, sluices }
+import ./helpers/keyboard { across, play, press_quickly }
+import ./helpers/opening { open_sheet }
+import ./helpers/reading { heights, readout, revision_count, sluices }
 
 with test_tabs
 
@@ -21,7 +23,7 @@ test "a player can take over from the engineer, and finish the sheet" {
   if each(true, false) { tab.click("Take over from here") } else { tab.press("up") }
   wait(5s)
   expect heights(tab) == ["5 m"] and not tab.is_visible("Demonstrated")
-  play(tab, "right right right right right right right right")
+  play(tab, across)
   expect tab.is_visible("Assisted")
 }
 
@@ -40,7 +42,7 @@ test "random use doesn't break the page" {
 
 test "a player's own finish is still approved after a demonstration is undone" {
   tab = open_sheet(1)
-  play(tab, "space right right right right right right right right")
+  play(tab, "space {across}")
   tab.click("Ask the engineer to demonstrate")
   wait(5s)
   play(tab, "z z z z z z z z z z")
@@ -111,7 +113,7 @@ test "a sheet is found as it was left, with its revisions and its way back" {
 
 test "a finished sheet is found at its start, and an undo leads back to the finish" {
   tab = open_sheet(1)
-  play(tab, "space right right right right right right right right enter")
+  play(tab, "space {across} enter")
   tab.click("Previous sheet")
   expect heights(tab) == ["0 m"] and not tab.is_visible("Approved")
   play(tab, "z")

@@ -1,5 +1,7 @@
 import test_tabs { BrowserTab, css, wait }
-import ./helpers { heights, open_sheet, play, press_quickly, readout, revision_count, sluices }
+import ./helpers/keyboard { play, press_quickly }
+import ./helpers/opening { open_sheet }
+import ./helpers/reading { heights, readout, revision_count, sluices }
 
 with test_tabs
 

@@ -1,9 +1,11 @@
 import test_tabs { css, open_tab, wait }
-import ./drafting {
-  choose_sheet, copy_sheet, drag_finger, draw, draw_by_keyboard, enter_office, open_draft,
-  open_office, open_phone, point_at, press_by_keyboard, saved_layout,
+import ./helpers/drafting {
+  copy_sheet, drag_finger, draw, draw_by_keyboard, enter_office, open_draft, open_office, point_at,
+  saved_layout,
 }
-import ./helpers { heights, is_inked, open_sheet, play, press_quickly, readout, revision_count }
+import ./helpers/keyboard { play, press_by_keyboard, press_quickly }
+import ./helpers/opening { choose_sheet, open_phone, open_sheet }
+import ./helpers/reading { heights, is_inked, readout, revision_count }
 import ./rules/layout { blank, cell, span }
 import ./rules/stroke { first_layout }
 

@@ -1,11 +1,11 @@
 import test_tabs { BrowserTab, becomes_true, css, open_tab, wait }
-import ./drafting {
-  choose_sheet, copy_sheet, enter_office, heading, open_office, remove_sheet, sail_right,
-  save_sheets, stamp_text,
+import ./helpers/drafting { copy_sheet, enter_office, open_office }
+import ./helpers/keyboard { play, press_quickly, sail_right }
+import ./helpers/opening { choose_sheet, open_page, open_sheet, reload }
+import ./helpers/reading {
+  heading, heights, is_helm_at, readout, revision_count, sluices, stamp_text,
 }
-import ./helpers {
-  heights, is_helm_at, open_sheet, play, press_quickly, readout, revision_count, sluices,
-}
+import ./helpers/your_sheets { remove_sheet, save_sheets }
 import ./rules/issued { Design, first_design }
 
 with test_tabs
@@ -13,11 +13,6 @@ with test_tabs
 const failure = "Your changes couldn't be saved on this device. Dismiss"
 
 fn notices(tab: BrowserTab) -> List<Text> { tab.texts(css("#notices > *, .toast")) }
-
-fn reload(tab: BrowserTab) {
-  tab.reload()
-  tab.set_frame_rate(10)
-}
 
 fn first_standings(tab: BrowserTab) -> List<Text> {
   tab.click("All sheets")
@@ -282,8 +277,7 @@ test "looking at a tab that was left in a fall doesn't destroy another's play" {
   first = open_sheet(7)
   play(first, "right right right")
   first.hide()
-  second = open_tab("/")
-  second.set_frame_rate(10)
+  second = open_page()
   play(second, "space right right right right")
   first.show()
   wait(6s)
@@ -298,8 +292,7 @@ test "looking at a tab that was left in a fall doesn't destroy another's play" {
 test "looking at a tab that was left in a demonstration doesn't destroy another's play" {
   set_time_limit(120s)
   first = open_sheet(4)
-  second = open_tab("/")
-  second.set_frame_rate(10)
+  second = open_page()
   second.click("Ask the engineer to demonstrate")
   second.hide()
   play(first, "space right right right 2 right right right space")

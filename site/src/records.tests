@@ -1,9 +1,9 @@
 import test_tabs { BrowserTab, css, open_blank_tab, wait }
-import ./helpers { heights, open_sheet, play, readout }
+import ./helpers/keyboard { across, play }
+import ./helpers/opening { open_sheet }
+import ./helpers/reading { heights, readout }
 
 with test_tabs
-
-const across = "right right right right right right right right"
 
 test "a finished sheet is stamped, and the stamp leads to the next, which is remembered" {
   tab = open_sheet(1)

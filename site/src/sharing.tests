@@ -1,11 +1,11 @@
 import codec
 import json
 import test_tabs { BrowserTab, becomes_true, css, open_blank_tab, open_tab, wait }
-import ./drafting {
-  copy_sheet, drag_finger, draw_by_keyboard, enter_office, estimate, heading, listed, open_office,
-  open_phone, press_by_keyboard, remove_sheet, sail_right, save_sheets,
-}
-import ./helpers { heights, open_sheet, play, readout }
+import ./helpers/drafting { copy_sheet, drag_finger, draw_by_keyboard, enter_office, open_office }
+import ./helpers/keyboard { play, press_by_keyboard, sail_right }
+import ./helpers/opening { load_page, open_page, open_phone, open_sheet }
+import ./helpers/reading { estimate, heading, heights, readout }
+import ./helpers/your_sheets { listed, remove_sheet, save_sheets }
 import ./rules/issued { Design, first_design, short_design }
 import ./rules/layout { Layout, blank, cell, span }
 
@@ -22,9 +22,7 @@ fn copied_code(tab: BrowserTab) -> Text {
 }
 
 fn open_elsewhere(code: Str) -> BrowserTab {
-  tab = open_tab("/#sheet={code}", browser: "a friend's")
-  tab.set_frame_rate(10)
-  tab
+  open_page(address: "/#sheet={code}", browser: "a friend's")
 }
 
 test "a link carries a sheet to another browser, where it's listed once, and can be removed" {
@@ -61,8 +59,8 @@ test "a link carries a sheet to another browser, where it's listed once, and can
 test "a spoiled link is refused and changes nothing" {
   set_time_limit(120s)
   (design, whole) = (first_design(), address_of(first_design()))
-  tab = open_tab(
-    each(
+  tab = open_page(
+    address: each(
       whole[..whole.size / 2],
       address_of(Design { ..design, method: "@A>>>>>>>>" }),
       address_of(Design { ..design, method: "@A>>>>>>>>>>" }),
@@ -71,7 +69,6 @@ test "a spoiled link is refused and changes nothing" {
       "/#sheet=%E0%A4%A",
     )
   )
-  tab.set_frame_rate(10)
   expect tab.is_visible(refusal) and listed(tab) == [] and tab.stored_keys(:local) == []
   play(tab, "space")
   sail_right(tab, 8)
@@ -130,8 +127,7 @@ test "the largest sheet keeps its place after 20,000 moves" {
 }
 
 test "a sheet that's removed while nothing can be saved is still forgotten" {
-  tab = open_tab(address_of(first_design()))
-  tab.set_frame_rate(10)
+  tab = open_page(address: address_of(first_design()))
   play(tab, "space")
   tab.set_storage_full(true)
   play(tab, "right")
@@ -146,8 +142,7 @@ type Change = add(title: Text) | finish(number: Int) | remove(number: Int)
 fn open_with_two_sheets(browser: Str) -> BrowserTab {
   tab = open_blank_tab(browser: browser)
   save_sheets(tab, [short_design("Old")])
-  tab.visit(address_of(short_design("New")))
-  tab.set_frame_rate(10)
+  load_page(tab, address: address_of(short_design("New")))
   tab
 }
 

@@ -1,6 +1,7 @@
 import test_tabs { BrowserTab, becomes_true, css, wait }
-import ./drafting { choose_sheet, open_phone, save_sheets }
-import ./helpers { heights, is_helm_at, pixel_at, readout, revision_count, sluices }
+import ./helpers/opening { choose_sheet, open_phone }
+import ./helpers/reading { heights, is_helm_at, pixel_at, readout, revision_count, sluices }
+import ./helpers/your_sheets { save_sheets }
 import ./rules/issued { Design }
 import ./rules/layout { Layout, blank, cell, span }
 

@@ -1,5 +1,7 @@
 import test_tabs { BrowserTab, css, open_blank_tab, wait }
-import ../helpers { heights, open_sheet, pixel_at, play, readout }
+import ../helpers/keyboard { play }
+import ../helpers/opening { load_page, open_sheet }
+import ../helpers/reading { heights, pixel_at, readout }
 
 with test_tabs
 
@@ -71,8 +73,7 @@ test "the keys can aim away from a resting pointer" {
 test "a finger's first tap shows the dashed line, and its second opens the sluice" {
   tab = open_blank_tab()
   tab.add_touch_screen()
-  tab.visit("/")
-  tab.set_frame_rate(10)
+  load_page(tab)
   tab.tap("Next sheet")
   (x, y) = pixel_at(tab, 8.5, 16.0)
   for expected in ["0 m", "8 m"] {

@@ -1,9 +1,8 @@
 import test_tabs { css, wait }
-import ../drafting {
-  choose_sheet, draw, enter_office, is_checked, open_draft, open_office, sail_right, saved_layout,
-  stamp_text,
-}
-import ../helpers { heights, is_inked, open_sheet, play, press_quickly, readout, revision_count }
+import ../helpers/drafting { draw, enter_office, is_checked, open_draft, open_office, saved_layout }
+import ../helpers/keyboard { play, press_quickly, sail_right }
+import ../helpers/opening { choose_sheet, open_sheet }
+import ../helpers/reading { heights, is_inked, readout, revision_count, stamp_text }
 import ../rules/stroke { drawn, first_layout, stroke }
 
 with test_tabs

@@ -1,10 +1,10 @@
 import json
 import test_tabs { becomes_true, css, open_tab, wait }
-import ../drafting {
-  choose_sheet, copy_sheet, draw, enter_office, estimate, heading, listed, open_draft, open_office,
-  remove_sheet, sail_right, save_sheets, saved_layout, stamp_text,
-}
-import ../helpers { heights, open_sheet, play, readout, revision_count }
+import ../helpers/drafting { copy_sheet, draw, enter_office, open_draft, open_office, saved_layout }
+import ../helpers/keyboard { across, play, sail_right }
+import ../helpers/opening { choose_sheet, open_sheet }
+import ../helpers/reading { estimate, heading, heights, readout, revision_count, stamp_text }
+import ../helpers/your_sheets { listed, remove_sheet, save_sheets }
 import ../rules/issued { first_design, short_design }
 import ../rules/stroke { first_layout }
 
@@ -12,7 +12,7 @@ with test_tabs
 
 test "the register shows what's approved, and opens any sheet" {
   tab = open_sheet(1)
-  play(tab, "space right right right right right right right right")
+  play(tab, "space {across}")
   tab.click("All sheets")
   expect tab.is_visible("Drawing register: 1 of 12 approved")
   expect tab.texts(css(".sheets small"))[..2] == ["✓ Best 1, estimate 1", "Estimate: 2 sluices"]

@@ -1,5 +1,6 @@
 import test_tabs { css, wait }
-import ../helpers { open_sheet, play }
+import ../helpers/keyboard { play }
+import ../helpers/opening { open_sheet }
 
 with test_tabs
 

@@ -1,15 +1,13 @@
 import test_tabs { BrowserTab, becomes_true, css, wait }
-import ../helpers { heights, open_sheet, play, readout }
+import ../helpers/keyboard { across, play }
+import ../helpers/opening { open_sheet }
+import ../helpers/reading { heights, readout, stamp_text }
 import ../rules/method { moves_of }
 import ../rules/names { name_of }
 import ../rules/plan { read_plan }
 import ../rules/sheets { Sheet, sheets }
 
 with test_tabs
-
-const across = "right right right right right right right right"
-
-fn stamp(tab: BrowserTab) -> List<Text> { tab.texts(css(".stamp h2, .stamp p")) }
 
 fn watch_to_the_end(tab: BrowserTab) {
   tab.click("Ask the engineer to demonstrate")
@@ -27,7 +25,7 @@ test "repeating the engineer's last move earns no approval" {
   tab = open_sheet(1)
   watch_to_the_end(tab)
   play(tab, "z right")
-  expect stamp(tab) == ["Assisted", "1 sluice, 1 by the engineer."]
+  expect stamp_text(tab) == ["Assisted", "1 sluice, 1 by the engineer."]
   tab.click("Your turn")
   expect heights(tab) == ["0 m"]
   tab.click("All sheets")
@@ -39,7 +37,8 @@ test "an assisted finish gives the engineer's share, and leads on without settin
   take_over_in_first_glide(tab)
   expect heights(tab) == ["4 m"]
   play(tab, "right right right right right space right right")
-  expect stamp(tab) == ["Assisted", "2 sluices, 1 by the engineer."] and tab.is_focused("Proceed")
+  expect stamp_text(tab) == ["Assisted", "2 sluices, 1 by the engineer."]
+    and tab.is_focused("Proceed")
   tab.click("Proceed")
   expect tab.is_visible("Sheet 3 of 12")
   tab.click("All sheets")
@@ -50,7 +49,7 @@ test "the engineer's share comes back with an undone restart, and goes with an u
   tab = open_sheet(1)
   take_over_in_first_glide(tab)
   play(tab, "r z {across}")
-  expect stamp(tab) == ["Assisted", "1 sluice, 1 by the engineer."]
+  expect stamp_text(tab) == ["Assisted", "1 sluice, 1 by the engineer."]
   play(tab, "z z z z z z z z z")
   expect heights(tab) == ["0 m"] and tab.is_disabled("Undo")
   play(tab, "space {across}")
@@ -65,7 +64,7 @@ test "neither the engineer's sailing nor a sluice that was restarted away counts
   tab.click("Ask the engineer to demonstrate")
   wait(1500ms)
   play(tab, "space right right right right right space right right")
-  expect stamp(tab) == ["Approved", "2 sluices, as estimated. Nobody jumped."]
+  expect stamp_text(tab) == ["Approved", "2 sluices, as estimated. Nobody jumped."]
 }
 
 // Saves a best of 99 for each of the first sheets.
@@ -84,7 +83,7 @@ test "the last sheet's assisted finish leads to another that was skipped, and ch
   expect tab.stored(:local, "records") == saved
   for approved in [12, 11] {
     save_bests(tab, approved)
-    expect stamp(tab) == ["Assisted", "11 sluices, 11 by the engineer."]
+    expect stamp_text(tab) == ["Assisted", "11 sluices, 11 by the engineer."]
     expect tab.texts(css(".stamp button")) == ["Your turn"] and tab.is_focused("Your turn")
   }
 
@@ -122,7 +121,7 @@ test "the twelfth approval completes the set, and leads nowhere" {
   tab = open_sheet(12)
   save_bests(tab, 11)
   follow_method(tab, sheets[11])
-  expect stamp(tab) == [
+  expect stamp_text(tab) == [
     "Approved",
     "11 sluices, as estimated. Nobody jumped.",
     "That completes the set. The Board now asks for the gravel to be brought back down.",
