@@ -1,8 +1,9 @@
 import json
 import test_tabs { BrowserTab, css, wait }
-import ./helpers/drafting { copy_sheet, enter_office, is_checked, point_at, saved_layout }
+import ./helpers/drafting { copy_sheet, enter_office, is_checked, saved_layout }
 import ./helpers/keyboard { play, sail_right }
 import ./helpers/opening { open_phone, open_sheet }
+import ./helpers/pressing { Pointer, drag, in_window, lift_off, on_cell, press_on }
 import ./helpers/reading { heading }
 import ./rules/draft { Draft }
 import ./rules/issued { short_design }
@@ -10,32 +11,22 @@ import ./rules/layout { blank, span }
 
 with test_tabs
 
-type Device = mouse | finger
+const pointers: List<Pointer> = [:mouse, :finger(1)]
 
-fn open_with(device: Device) -> BrowserTab {
-  if device == :mouse { open_sheet(1) } else { open_phone(height: 844) }
+fn open_with(pointer: Pointer) -> BrowserTab {
+  if pointer == :mouse { open_sheet(1) } else { open_phone(height: 844) }
 }
 
-// Presses at a point of the window, whatever is there.
-fn press_at(tab: BrowserTab, device: Device, x: F64, y: F64) {
-  top = if tab.count(css("dialog")) > 0 { css("dialog") } else { css("html") }
-  box = tab.bounding_box(top)
-  if device == :mouse {
-    tab.point_at(top, x - box.x, y - box.y)
-    tab.pointer_down()
-    tab.pointer_up()
-  } else {
-    tab.finger_down(top, x - box.x, y - box.y)
-    tab.finger_up()
-  }
-}
-
-fn press_twice(tab: BrowserTab, device: Device, button: Str) {
-  if device == :mouse { return tab.double_click(button) }
+fn press_twice(tab: BrowserTab, pointer: Pointer, button: Str) {
+  if pointer == :mouse { return tab.double_click(button) }
   box = tab.bounding_box(button)
   tab.tap(button)
   wait(200ms)
-  press_at(tab, device, box.x + box.width / 2.0 + 8.0, box.y + box.height / 2.0 - 8.0)
+  press_on(
+    tab,
+    in_window(tab, box.x + box.width / 2.0 + 8.0, box.y + box.height / 2.0 - 8.0),
+    pointer,
+  )
 }
 
 fn check_a_copy(tab: BrowserTab) {
@@ -49,15 +40,13 @@ fn check_a_copy(tab: BrowserTab) {
 
 test "a double click on To the office only leads there, and a later click draws" {
   set_time_limit(120s)
-  device = each(Device.all)
-  tab = open_with(device)
+  pointer = each(pointers)
+  tab = open_with(pointer)
   check_a_copy(tab)
-  press_twice(tab, device, "To the office")
+  press_twice(tab, pointer, "To the office")
   expect saved_layout(tab).harbor == span(12, 14, 5) and tab.is_enabled("Issue")
   wait(1s)
-  point_at(tab, (5, 10))
-  tab.pointer_down()
-  tab.pointer_up()
+  press_on(tab, on_cell(tab, (5, 10)), :mouse)
   expect saved_layout(tab).harbor == span(5, 5, 10) and not is_checked(tab)
 }
 
@@ -69,8 +58,8 @@ test "a double click on Drawing office leaves the draft blank" {
   expect saved_layout(tab) == blank and tab.is_disabled("Undo")
 }
 
-fn open_on_a_draft(device: Device) -> BrowserTab {
-  tab = open_with(device)
+fn open_on_a_draft(pointer: Pointer) -> BrowserTab {
+  tab = open_with(pointer)
   tab.store(:local, "draft", json.encode(Draft { layout: short_design("").layout }))
   enter_office(tab)
   tab
@@ -96,16 +85,16 @@ fn outcome(tab: BrowserTab) -> (List<Text>, Text?, Bool) {
 
 test "two or three presses on any button that uncovers the office do just what one does" {
   set_time_limit(120s)
-  device = each(Device.all)
+  pointer = each(pointers)
   button = each("To the office", "Back to the office", "Drawing office", "Close")
-  tab = open_on_a_draft(device)
+  tab = open_on_a_draft(pointer)
   var outcomes = List<(List<Text>, Text?, Bool)>()
   for (presses, share) in [(1, 0.5), (2, 0.15), (2, 0.85), (3, 0.5)] {
     leave_for(tab, button)
     tab.hover(button)
     box = tab.bounding_box(button)
     for _ in 0..presses {
-      press_at(tab, device, box.x + share * box.width, box.y + box.height / 2.0)
+      press_on(tab, in_window(tab, box.x + share * box.width, box.y + box.height / 2.0), pointer)
       wait(300ms)
     }
 
@@ -115,32 +104,20 @@ test "two or three presses on any button that uncovers the office do just what o
 }
 
 test "a press somewhere else, or a drag, draws at once" {
-  device = each(Device.all)
-  tab = open_on_a_draft(device)
+  pointer = each(pointers)
+  tab = open_on_a_draft(pointer)
   leave_for(tab, "To the office")
   box = tab.bounding_box("To the office")
   (x, y) = (box.x + box.width / 2.0, box.y + box.height / 2.0)
-  press_at(tab, device, x, y)
+  press_on(tab, in_window(tab, x, y), pointer)
   if each(true, false) {
     for (rock, shift) in [(1, 70.0), (2, 140.0)] {
-      press_at(tab, device, x - shift, y)
+      press_on(tab, in_window(tab, x - shift, y), pointer)
       expect saved_layout(tab).ground.join("").bytes.count(mark => mark == '#') == rock
     }
   } else {
-    drag_from(tab, device, x, y)
+    drag(tab, in_window(tab, x, y), in_window(tab, x - 70.0, y), pointer)
+    lift_off(tab, pointer)
     expect saved_layout(tab).ground.any(line => line.contains("##"))
-  }
-}
-
-fn drag_from(tab: BrowserTab, device: Device, x: F64, y: F64) {
-  page = tab.bounding_box(css("html"))
-  if device == :mouse {
-    tab.pointer_down()
-    tab.point_at(css("html"), x - page.x - 70.0, y - page.y)
-    tab.pointer_up()
-  } else {
-    tab.finger_down(css("html"), x - page.x, y - page.y)
-    tab.finger_move(css("html"), x - page.x - 70.0, y - page.y)
-    tab.finger_up()
   }
 }

@@ -1,10 +1,10 @@
 import test_tabs { css, open_tab, wait }
 import ./helpers/drafting {
-  copy_sheet, drag_finger, draw, draw_by_keyboard, enter_office, open_draft, open_office, point_at,
-  saved_layout,
+  copy_sheet, draw, draw_by_keyboard, enter_office, open_draft, open_office, saved_layout,
 }
 import ./helpers/keyboard { play, press_by_keyboard, press_quickly }
 import ./helpers/opening { choose_sheet, open_phone, open_sheet }
+import ./helpers/pressing { drag, lift_off, move_to, on_cell }
 import ./helpers/reading { heights, is_inked, readout, revision_count }
 import ./rules/layout { blank, cell, span }
 import ./rules/stroke { first_layout }
@@ -13,10 +13,10 @@ with test_tabs
 
 test "a drag is previewed, drawn when it ends, and undone as one change" {
   tab = open_office()
-  point_at(tab, (3, 2))
+  move_to(tab, on_cell(tab, (3, 2)), :mouse)
   expect readout(tab) == "Pen at column 3, 2 m." and tab.is_disabled("Undo")
   tab.pointer_down()
-  for corner in [(9, 9), (6, 0)] { point_at(tab, corner) }
+  for corner in [(9, 9), (6, 0)] { move_to(tab, on_cell(tab, corner), :mouse) }
   wait(200ms)
   expect readout(tab) == "Rock from (3, 0) to (6, 2). Pen at column 6, 0 m."
   expect is_inked(tab, 2.1, 3.0) and saved_layout(tab) == blank
@@ -162,11 +162,11 @@ test "words that pass their limit are refused whole, with the reason" {
 test "a second finger doesn't disturb a drag, and a touch that's canceled draws nothing" {
   tab = open_phone()
   enter_office(tab)
-  drag_finger(tab, (5, 5), (9, 9))
+  drag(tab, on_cell(tab, (5, 5)), on_cell(tab, (9, 9)), :finger(1))
   tab.cancel_touch()
-  drag_finger(tab, (1, 0), (3, 0))
-  drag_finger(tab, (12, 12), (14, 14), finger: 2)
-  for finger in [2, 1] { tab.finger_up(finger: finger) }
+  drag(tab, on_cell(tab, (1, 0)), on_cell(tab, (3, 0)), :finger(1))
+  drag(tab, on_cell(tab, (12, 12)), on_cell(tab, (14, 14)), :finger(2))
+  for finger in [2, 1] { lift_off(tab, :finger(finger)) }
   expect saved_layout(tab).ground.filter(line => line.has('#')) == ["###............."]
 }
 

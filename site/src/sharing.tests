@@ -1,9 +1,10 @@
 import codec
 import json
 import test_tabs { BrowserTab, becomes_true, css, open_blank_tab, open_tab, wait }
-import ./helpers/drafting { copy_sheet, drag_finger, draw_by_keyboard, enter_office, open_office }
+import ./helpers/drafting { copy_sheet, draw_by_keyboard, enter_office, open_office }
 import ./helpers/keyboard { play, press_by_keyboard, sail_right }
 import ./helpers/opening { load_page, open_page, open_phone, open_sheet }
+import ./helpers/pressing { drag, lift_off, on_cell }
 import ./helpers/reading { estimate, heading, heights, readout }
 import ./helpers/your_sheets { listed, remove_sheet, save_sheets }
 import ./rules/issued { Design, first_design, short_design }
@@ -241,8 +242,8 @@ test "a sheet is drawn, checked, issued and shared by touch, on a phone" {
     ("Harbor", (6, 3), (7, 3)),
   ] {
     tab.tap(tool)
-    drag_finger(tab, from, to)
-    tab.finger_up()
+    drag(tab, on_cell(tab, from), on_cell(tab, to), :finger(1))
+    lift_off(tab, :finger(1))
   }
 
   expect not tab.overflows_horizontally(css("html"))

@@ -1,41 +1,28 @@
 import test_tabs { BrowserTab, becomes_true, css, wait }
 import ./helpers/opening { choose_sheet, open_phone }
-import ./helpers/reading { heights, is_helm_at, pixel_at, readout, revision_count, sluices }
+import ./helpers/pressing { Pointer, Spot, lift_off, move_to, on_drawing, press_on, put_down }
+import ./helpers/reading { heights, is_helm_at, readout, revision_count, sluices }
 import ./helpers/your_sheets { save_sheets }
 import ./rules/issued { Design }
 import ./rules/layout { Layout, blank, cell, span }
 
 with test_tabs
 
-// A point of an element, in pixels from its top left corner.
-data Spot { target: Text, x: F64 = 20.0, y: F64 = 20.0 }
-
-fn on_drawing(tab: BrowserTab, columns: F64, meters: F64) -> Spot {
-  (x, y) = pixel_at(tab, columns, meters)
-  Spot { target: css(".board canvas"), x, y }
-}
-
-fn put_down(tab: BrowserTab, spot: Spot, finger: Int) {
-  tab.finger_down(spot.target, spot.x, spot.y, finger: finger)
-}
-
-fn tap(tab: BrowserTab, spot: Spot) {
-  put_down(tab, spot, 2)
-  tab.finger_up(finger: 2)
-}
+const sailing_thumb = Pointer.finger(1)
+const other_thumb = Pointer.finger(2)
 
 // This leaves the first thumb on Sail right, and Patience in her first meter of sheet 7's fall.
 fn sail_off_the_ledge() -> BrowserTab {
   (width, height) = each((390, 844), (844, 390))
   tab = open_phone(sheet: "Controlled Descent", width: width, height: height)
-  put_down(tab, Spot { target: "Sail right" }, 1)
+  put_down(tab, Spot { target: "Sail right" }, sailing_thumb)
   expect becomes_true(2s, () => readout(tab).contains("Meet at 6.5 m"))
   tab
 }
 
 test "a second thumb opens the sluice in midair" {
   tab = sail_off_the_ledge()
-  tap(tab, Spot { target: "Open sluice" })
+  press_on(tab, Spot { target: "Open sluice" }, other_thumb)
   wait(3s)
   expect heights(tab) == ["6.5 m"] and is_helm_at(tab, 5, 6.5)
   expect sluices(tab) == "1" and revision_count(tab) == 0
@@ -44,12 +31,12 @@ test "a second thumb opens the sluice in midair" {
 test "a second thumb holds a fall, drops it a meter and turns a wheel" {
   tab = sail_off_the_ledge()
   for (button, height) in [("Hold fall", "11 m"), ("Drop 1 m", "10 m")] {
-    tap(tab, Spot { target: button })
+    press_on(tab, Spot { target: button }, other_thumb)
     wait(2s)
     expect heights(tab) == [height] and readout(tab).starts_with("Fall held;")
   }
 
-  tap(tab, on_drawing(tab, 7.5, 2.6))
+  press_on(tab, on_drawing(tab, 7.5, 2.6), other_thumb)
   wait(2s)
   expect heights(tab) == ["6 m"] and sluices(tab) == "1"
 }
@@ -64,10 +51,10 @@ fn over_disabled(tab: BrowserTab, name: Str) -> Spot {
 
 test "a thumb that waits on a disabled button presses it, if it lifts once that's enabled" {
   tab = open_phone(sheet: "Controlled Descent")
-  put_down(tab, Spot { target: "Sail right" }, 1)
-  put_down(tab, over_disabled(tab, "Open sluice"), 2)
+  put_down(tab, Spot { target: "Sail right" }, sailing_thumb)
+  put_down(tab, over_disabled(tab, "Open sluice"), other_thumb)
   expect becomes_true(2s, () => readout(tab).contains("Meet at 6.5 m"))
-  tab.finger_up(finger: 2)
+  lift_off(tab, other_thumb)
   expect becomes_true(1s, () => heights(tab) == ["6.5 m"])
 }
 
@@ -111,15 +98,15 @@ test "however a tap overlaps a thumb on Sail, it does just what it does under an
     for event in overlap {
       match event {
         :sail_down => {
-          put_down(thumbed, Spot { target: "Sail left" }, 1)
+          put_down(thumbed, Spot { target: "Sail left" }, sailing_thumb)
           keyed.key_down("left")
         }
         :sail_up => {
-          thumbed.finger_up(finger: 1)
+          lift_off(thumbed, sailing_thumb)
           keyed.key_up("left")
         }
-        :tap_down => for tab in [thumbed, keyed] { put_down(tab, spot, 2) }
-        :tap_up => for tab in [thumbed, keyed] { tab.finger_up(finger: 2) }
+        :tap_down => for tab in [thumbed, keyed] { put_down(tab, spot, other_thumb) }
+        :tap_up => for tab in [thumbed, keyed] { lift_off(tab, other_thumb) }
       }
     }
 
@@ -140,13 +127,13 @@ test "a swipe or an interrupted touch gives no order, with or without a thumb on
   tab.tap("Sail left")
   before = outcome(tab)
   for spot in buttons("Open sluice, Aim higher, Aggregate") + [on_drawing(tab, 8.5, 14.0)] {
-    if has_thumb { put_down(tab, Spot { target: "Sail left" }, 1) }
+    if has_thumb { put_down(tab, Spot { target: "Sail left" }, sailing_thumb) }
 
     // This ends where it began.
-    put_down(tab, spot, 2)
-    for dy in [-40.0, 0.0] { tab.finger_move(spot.target, spot.x, spot.y + dy, finger: 2) }
-    tab.finger_up(finger: 2)
-    put_down(tab, spot, 2)
+    put_down(tab, spot, other_thumb)
+    for dy in [-40.0, 0.0] { move_to(tab, Spot { ..spot, y: spot.y + dy }, other_thumb) }
+    lift_off(tab, other_thumb)
+    put_down(tab, spot, other_thumb)
     tab.cancel_touch()
     expect outcome(tab) == before
   }
@@ -154,8 +141,8 @@ test "a swipe or an interrupted touch gives no order, with or without a thumb on
 
 test "a disabled button gives no order to a second thumb" {
   tab = open_at_the_edge("tab")
-  put_down(tab, Spot { target: "Sail left" }, 1)
-  tap(tab, over_disabled(tab, "Restart"))
+  put_down(tab, Spot { target: "Sail left" }, sailing_thumb)
+  press_on(tab, over_disabled(tab, "Restart"), other_thumb)
 
   // A restart would have taken this line down.
   expect readout(tab).starts_with("The vessel does not fit that way.")

@@ -5,7 +5,7 @@ import ../rules/draft { Draft }
 import ../rules/layout { Layout }
 import ./keyboard { press_by_keyboard, press_quickly, tab_to }
 import ./opening { open_sheet }
-import ./reading { pixel_at }
+import ./pressing { drag, lift_off, on_cell }
 
 pub fn open_office() -> BrowserTab {
   tab = open_sheet(1)
@@ -18,21 +18,10 @@ pub fn enter_office(tab: BrowserTab) {
   tab.click(css("dialog button", text: "Drawing office"))
 }
 
-fn middle_of(tab: BrowserTab, cell: (Int, Int)) -> (F64, F64) {
-  pixel_at(tab, F64(cell.0) - 0.5, F64(cell.1) + 0.5)
-}
-
-pub fn point_at(tab: BrowserTab, cell: (Int, Int)) {
-  (x, y) = middle_of(tab, cell)
-  tab.point_at(css(".board canvas"), x, y)
-}
-
 pub fn draw(tab: BrowserTab, tool: Str, from: (Int, Int), to: (Int, Int)) {
   tab.click(tool)
-  point_at(tab, from)
-  tab.pointer_down()
-  point_at(tab, to)
-  tab.pointer_up()
+  drag(tab, on_cell(tab, from), on_cell(tab, to), :mouse)
+  lift_off(tab, :mouse)
 }
 
 pub fn copy_sheet(tab: BrowserTab, name: Str) {
@@ -66,10 +55,3 @@ pub fn draw_by_keyboard(tab: BrowserTab) {
 }
 
 pub fn is_checked(tab: BrowserTab) -> Bool { tab.is_visible("✓ Checked") }
-
-// This leaves the finger down.
-pub fn drag_finger(tab: BrowserTab, from: (Int, Int), to: (Int, Int), finger: Int = 1) {
-  (start, end) = (middle_of(tab, from), middle_of(tab, to))
-  tab.finger_down(css(".board canvas"), start.0, start.1, finger: finger)
-  tab.finger_move(css(".board canvas"), end.0, end.1, finger: finger)
-}

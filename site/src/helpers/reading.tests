@@ -1,5 +1,6 @@
 // Reads back what the page shows.
 import test_tabs { BrowserTab, css }
+import ./pressing { on_drawing }
 
 pub fn heading(tab: BrowserTab) -> List<Text> { tab.texts(css("nav h2 > *")) }
 
@@ -17,16 +18,11 @@ pub fn stamp_text(tab: BrowserTab) -> List<Text> { tab.texts(css(".stamp h2, .st
 
 // Whether there's white ink at a place, given in columns from the left and meters from the ground.
 pub fn is_inked(tab: BrowserTab, columns: F64, meters: F64) -> Bool {
-  (x, y) = pixel_at(tab, columns, meters)
-  tab.color_at(css(".board canvas"), x, y).r > 170
+  spot = on_drawing(tab, columns, meters)
+  tab.color_at(spot.target, spot.x, spot.y).r > 170
 }
 
 // Looks on the drawing for the mark over the ship that has the helm. Columns count from 1.
 pub fn is_helm_at(tab: BrowserTab, column: Int, meters: F64) -> Bool {
   is_inked(tab, F64(column) - 0.5, meters + 1.55)
-}
-
-pub fn pixel_at(tab: BrowserTab, columns: F64, meters: F64) -> (F64, F64) {
-  scale = tab.bounding_box(css(".board canvas")).width / 1250.0
-  ((84.0 + 72.0 * columns) * scale, (662.0 - 36.0 * meters) * scale)
 }

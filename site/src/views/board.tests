@@ -1,46 +1,36 @@
-import test_tabs { BrowserTab, css, open_blank_tab, wait }
+import test_tabs { css, open_blank_tab, wait }
 import ../helpers/keyboard { play }
 import ../helpers/opening { load_page, open_sheet }
-import ../helpers/reading { heights, pixel_at, readout }
+import ../helpers/pressing { move_to, on_drawing, press_on }
+import ../helpers/reading { heights, readout }
 
 with test_tabs
 
-fn point(tab: BrowserTab, columns: F64, meters: F64) {
-  (x, y) = pixel_at(tab, columns, meters)
-  tab.point_at(css(".board canvas"), x, y)
-}
-
-fn click(tab: BrowserTab, columns: F64, meters: F64) {
-  point(tab, columns, meters)
-  tab.pointer_down()
-  tab.pointer_up()
-  wait(1500ms)
-}
-
 test "pointing at a basin previews its sluice for as long as the pointer stays" {
   tab = open_sheet(2)
-  point(tab, 8.5, 16.0)
+  move_to(tab, on_drawing(tab, 8.5, 16.0), :mouse)
   expect readout(tab) == "Meet at 8 m: Patience up 8 m, Basin B down 8 m."
-  point(tab, 1.0, 12.0)
+  move_to(tab, on_drawing(tab, 1.0, 12.0), :mouse)
   expect readout(tab) == "Meet at 4 m: Patience up 4 m, Basin A down 4 m."
 }
 
 test "a click on a basin or a valve opens a sluice, and one on a hull takes the helm" {
   tab = open_sheet(4)
-  click(tab, 7.5, 16.0)
+  press_on(tab, on_drawing(tab, 7.5, 16.0), :mouse)
+  wait(1500ms)
   expect heights(tab) == ["8 m", "0 m"]
-  click(tab, 3.5, 0.3)
+  press_on(tab, on_drawing(tab, 3.5, 0.3), :mouse)
+  wait(1500ms)
   expect heights(tab) == ["8 m", "0 m"] and tab.attribute("Aggregate", "aria-pressed") == "true"
-  click(tab, 6.5, 9.7)
+  press_on(tab, on_drawing(tab, 6.5, 9.7), :mouse)
+  wait(1500ms)
   expect heights(tab) == ["4 m", "4 m"]
 }
 
 test "a basin that glides out from under the pointer gives up the aim" {
   tab = open_sheet(2)
-  point(tab, 4.5, 8.0)
-  tab.pointer_down()
-  tab.pointer_up()
-  point(tab, 4.52, 8.0)
+  press_on(tab, on_drawing(tab, 4.5, 8.0), :mouse)
+  move_to(tab, on_drawing(tab, 4.52, 8.0), :mouse)
   wait(2s)
   expect readout(tab) == "Meet at 10 m: Patience up 6 m, Basin B down 6 m."
 }
@@ -54,7 +44,7 @@ test "a pointer that's left on empty paper counts for nothing, however it came t
     tab.press(key)
   }
 
-  point(tab, 8.5, meters)
+  move_to(tab, on_drawing(tab, 8.5, meters), :mouse)
   expect tab.count(css(".over-handle")) == 1
   wait(1500ms)
   expect tab.count(css(".over-handle")) == 0
@@ -65,7 +55,7 @@ test "a pointer that's left on empty paper counts for nothing, however it came t
 
 test "the keys can aim away from a resting pointer" {
   tab = open_sheet(2)
-  point(tab, 8.5, 16.0)
+  move_to(tab, on_drawing(tab, 8.5, 16.0), :mouse)
   play(tab, "down space")
   expect heights(tab) == ["4 m"]
 }
@@ -75,10 +65,8 @@ test "a finger's first tap shows the dashed line, and its second opens the sluic
   tab.add_touch_screen()
   load_page(tab)
   tab.tap("Next sheet")
-  (x, y) = pixel_at(tab, 8.5, 16.0)
   for expected in ["0 m", "8 m"] {
-    tab.finger_down(css(".board canvas"), x, y)
-    tab.finger_up()
+    press_on(tab, on_drawing(tab, 8.5, 16.0), :finger(1))
     wait(1s)
     expect heights(tab) == [expected]
   }
