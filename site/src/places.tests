@@ -1,11 +1,11 @@
 import test_tabs { BrowserTab, becomes_true, css, open_tab, wait }
 import ./helpers/drafting { copy_sheet, enter_office, open_office }
 import ./helpers/keyboard { play, press_quickly, sail_right }
+import ./helpers/listing { SavedForm, remove_sheet, save_sheets }
 import ./helpers/opening { choose_sheet, open_page, open_sheet, reload }
 import ./helpers/reading {
   heading, heights, is_helm_at, readout, revision_count, sluices, stamp_text,
 }
-import ./helpers/your_sheets { remove_sheet, save_sheets }
 import ./rules/issued { Design, first_design }
 
 with test_tabs
@@ -212,7 +212,7 @@ test "a link turns to your sheet as it stood, until that's removed" {
 test "sheets that differ only in a note have their own places, which follow them up the list" {
   tab = open_sheet(1)
   design = Design { ..first_design(), title: "Twin" }
-  save_sheets(tab, [design, Design { ..design, notes: ["The other."] }])
+  save_sheets(tab, [design, Design { ..design, notes: ["The other."] }], each(SavedForm.all))
   choose_sheet(tab, "1. Twin")
   play(tab, "space")
   tab.click("Next sheet")
@@ -342,11 +342,17 @@ test "a place that couldn't be saved gives way to later play that this tab never
 
 test "a tab that plays on before it hears of a removal leaves no place behind" {
   tab = open_sheet(1)
-  save_sheets(tab, [Design { ..first_design(), title: "Mine" }])
+  form = each(SavedForm.all)
+  save_sheets(tab, [Design { ..first_design(), title: "Mine" }], form)
   choose_sheet(tab, "1. Mine")
-  tab.store(:local, "shelf", none, is_heard: false)
+  for key in tab.stored_keys(:local) {
+    if key.starts_with("shelf") { tab.store(:local, key, none, is_heard: false) }
+  }
+
   play(tab, "space")
   expect kept_count(tab) == 1
-  save_sheets(tab, [])
+
+  // It hears with the next change to the list.
+  save_sheets(tab, [Design { ..first_design(), title: "Another" }], form)
   expect heading(tab)[0] == "Sheet 1 of 12" and kept_count(tab) == 0
 }

@@ -3,10 +3,10 @@ import json
 import test_tabs { BrowserTab, becomes_true, css, open_blank_tab, open_tab, wait }
 import ./helpers/drafting { copy_sheet, draw_by_keyboard, enter_office, open_office }
 import ./helpers/keyboard { play, press_by_keyboard, sail_right }
+import ./helpers/listing { SavedForm, listed, remove_sheet, save_sheets }
 import ./helpers/opening { load_page, open_page, open_phone, open_sheet }
 import ./helpers/pressing { drag, lift_off, on_cell }
 import ./helpers/reading { estimate, heading, heights, readout }
-import ./helpers/your_sheets { listed, remove_sheet, save_sheets }
 import ./rules/issued { Design, first_design, short_design }
 import ./rules/layout { Layout, blank, cell, span }
 
@@ -90,7 +90,7 @@ test "a link that's pasted into an open page is checked there" {
 
 test "the register copies each sheet's link, and shows it" {
   tab = open_sheet(1)
-  save_sheets(tab, [short_design("One"), short_design("Two")])
+  save_sheets(tab, [short_design("One"), short_design("Two")], each(SavedForm.all))
   tab.click("All sheets")
   tab.click(css(".yours > :nth-child(2) button", text: "Copy link"))
   expect sheet_in(copied_code(tab))?.design == short_design("Two")
@@ -142,7 +142,7 @@ type Change = add(title: Text) | finish(number: Int) | remove(number: Int)
 // Has a sheet that an earlier version saved, and one from a link.
 fn open_with_two_sheets(browser: Str) -> BrowserTab {
   tab = open_blank_tab(browser: browser)
-  save_sheets(tab, [short_design("Old")])
+  save_sheets(tab, [short_design("Old")], :old_list)
   load_page(tab, address: address_of(short_design("New")))
   tab
 }

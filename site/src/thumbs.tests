@@ -1,8 +1,8 @@
 import test_tabs { BrowserTab, becomes_true, css, wait }
+import ./helpers/listing { save_sheets }
 import ./helpers/opening { choose_sheet, open_phone }
 import ./helpers/pressing { Pointer, Spot, lift_off, move_to, on_drawing, press_on, put_down }
 import ./helpers/reading { heights, is_helm_at, readout, revision_count, sluices }
-import ./helpers/your_sheets { save_sheets }
 import ./rules/issued { Design }
 import ./rules/layout { Layout, blank, cell, span }
 
@@ -63,7 +63,7 @@ fn open_at_the_edge(browser: Str) -> BrowserTab {
   (ships, basins) = ([cell(1, 0), cell(1, 6)], [span(4, 6, 8), span(9, 11, 14)])
   layout = Layout { ..blank, ships, basins, harbor: span(1, 1, 3) }
   tab = open_phone(height: 1000, browser: browser)
-  save_sheets(tab, [Design { title: "Edge", notes: [], layout, method: "@2" }])
+  save_sheets(tab, [Design { title: "Edge", notes: [], layout, method: "@2" }], :own_keys)
   choose_sheet(tab, "1. Edge")
   tab
 }

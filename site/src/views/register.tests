@@ -2,9 +2,9 @@ import json
 import test_tabs { becomes_true, css, open_tab, wait }
 import ../helpers/drafting { copy_sheet, draw, enter_office, open_draft, open_office, saved_layout }
 import ../helpers/keyboard { across, play, sail_right }
+import ../helpers/listing { SavedForm, listed, remove_sheet, save_sheets }
 import ../helpers/opening { choose_sheet, open_sheet }
 import ../helpers/reading { estimate, heading, heights, readout, revision_count, stamp_text }
-import ../helpers/your_sheets { listed, remove_sheet, save_sheets }
 import ../rules/issued { first_design, short_design }
 import ../rules/stroke { first_layout }
 
@@ -91,7 +91,7 @@ test "a changed copy of a sheet is issued, and neither follows the draft" {
 
 test "Previous sheet, Next sheet and Proceed stay within your sheets, or within the twelve" {
   tab = open_sheet(1)
-  save_sheets(tab, ["One", "Two", "Three"].map(title => short_design(title)))
+  save_sheets(tab, ["One", "Two", "Three"].map(title => short_design(title)), each(SavedForm.all))
   choose_sheet(tab, "12. The Summit")
   expect tab.is_disabled("Next sheet")
   choose_sheet(tab, "2. Two")
@@ -111,7 +111,7 @@ test "a saved sheet that fails its check is left out, and the others stay" {
   tab = open_sheet(1)
   var designs = ["One", "Two", "Three"].map(title => short_design(title))
   designs[1].method = "<"
-  save_sheets(tab, designs)
+  save_sheets(tab, designs, each(SavedForm.all))
   tab.reload()
   expect listed(tab) == ["1. One", "Estimate: 0 sluices", "2. Three", "Estimate: 0 sluices"]
 }
@@ -152,7 +152,7 @@ test "sheets that couldn't be saved are saved with the next one, once there's ro
 
 test "a sheet is removed only after confirmation, and takes just its own best with it" {
   tab = open_sheet(3)
-  save_sheets(tab, ["One", "Two", "Three"].map(title => short_design(title)))
+  save_sheets(tab, ["One", "Two", "Three"].map(title => short_design(title)), each(SavedForm.all))
   choose_sheet(tab, "1. One")
   play(tab, "right enter right")
   remove_sheet(tab, 1, answer: "Cancel")
@@ -180,7 +180,7 @@ test "a sheet that's removed and issued again has no best, and nothing to undo" 
 
 test "two tabs share their sheets, even while one is asking about a removal" {
   one = open_sheet(1)
-  save_sheets(one, ["One", "Two", "Three"].map(title => short_design(title)))
+  save_sheets(one, ["One", "Two", "Three"].map(title => short_design(title)), each(SavedForm.all))
   other = open_tab("/")
   choose_sheet(one, "1. One")
   one.click("All sheets")

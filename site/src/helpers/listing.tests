@@ -2,11 +2,20 @@
 import json
 import test_tabs { BrowserTab, css }
 import ../rules/issued { Design }
-import ../rules/shelf { Entry }
 
-pub fn save_sheets(tab: BrowserTab, designs: [Design]) {
-  entries = json.encode(designs.map(design => Entry { design }))
-  tab.store(:local, "shelf", "\{\"entries\": {entries}}")
+// Today's version saves each sheet under keys of its own. Earlier ones saved a single list.
+pub type SavedForm = own_keys | old_list
+
+// Both forms are spelled out here, so that a change to either one fails a test.
+pub fn save_sheets(tab: BrowserTab, designs: [Design], form: SavedForm) {
+  texts = designs.map(design => json.encode(design))
+  match form {
+    :own_keys => for index, text in texts { tab.store(:local, "shelf/rank/{text}", "{index + 1}") }
+    :old_list => {
+      entries = texts.map(text => `{"design": ` + text + "}").join(", ")
+      tab.store(:local, "shelf", `{"entries": [` + entries + "]}")
+    }
+  }
 }
 
 // The title and standing of each of the player's own sheets, from a look at the register.
