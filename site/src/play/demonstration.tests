@@ -9,8 +9,8 @@ import ../rules/plan { read_plan }
 import ../rules/sheets { sheets }
 import ../rules/stroke { Stroke, Tool }
 import ./commentary { commentary }
+import ./driving { Input, at_rest, drawn_input, give }
 import ./scene { scene }
-import ./session { drawn_input, give }
 
 test "every sheet can be finished with a player's controls, and lettered along the way" {
   sheet = sheets[each(0..sheets.size)]
@@ -108,4 +108,39 @@ test "the drawn trials change ship, open sluices in midair and finish by falling
   expect methods.any(
     moves => moves.find(:sink) is some(at) and moves.get(at + 1) is some(:open_sluice(_))
   )
+}
+
+// Whether the engineer opened each sluice that counts, and the same for those restarted away.
+data Openers { counted: List<Bool> = [], restarted: List<List<Bool>> = [] }
+
+fn Openers.catch_up(edit self, session: Session, is_engineer: Bool) {
+  @counted.truncate(session.voyage().sluices)
+  while @counted.size < session.voyage().sluices { @counted.push(is_engineer) }
+  expect session.voyage().engineer_sluices == @counted.count(it => it)
+}
+
+test "through any takeovers, undos and restarts, each sluice stays its opener's" (seed: u32) {
+  sheet = sheets[Int(seed) % sheets.size]
+  var rng = random.new(seed), session = Session(read_plan(sheet.plan)), openers = Openers {}
+  for _ in 0..100 {
+    is_asking = rng.below(15) == 0
+    drawn = if rng.below(4) == 0 { Input.undo } else { drawn_input(edit rng, session.voyage()) }
+    input = if is_asking { Input.restart } else { drawn }
+    give(edit session, input)
+    if input == :restart and openers.counted.size > 0 { openers.restarted.push(openers.counted) }
+    if input == :undo and session.voyage().sluices > openers.counted.size {
+      openers.counted = openers.restarted.pop() else panic("an undo opened a sluice")
+    }
+
+    openers.catch_up(session, false)
+    if not is_asking { continue }
+    var demonstration = Demonstration.begin(edit session, moves_of(sheet))
+    for _ in 0..rng.below(30) {
+      session.advance(0.3)
+      demonstration.advance(edit session, 0.3)
+    }
+
+    // A sluice that the engineer had left waiting would be the engineer's too.
+    openers.catch_up(at_rest(session), true)
+  }
 }

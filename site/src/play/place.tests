@@ -5,8 +5,8 @@ import ../rules/plan { read_plan }
 import ../rules/sheets { sheets }
 import ./commentary { commentary }
 import ./demonstration { Demonstration }
+import ./driving { drawn_input, give, tap }
 import ./scene { scene }
-import ./session { drawn_input, give, run, tap }
 
 // A session has to come back just as if it had only been set aside.
 fn reloaded(take session: Session) -> Session {

@@ -3,8 +3,8 @@ import ../rules/method { moves_of }
 import ../rules/plan { read_plan }
 import ../rules/sheets { sheets }
 import ./demonstration { Demonstration }
+import ./driving { run, tap }
 import ./scene { scene }
-import ./session { run, tap }
 
 // On the paper, the middle of column 2 is at 264, and the ground is at 662.
 test "either of two ships that share a place can be clicked" {

@@ -4,7 +4,7 @@ import ../drawing/reading { extent_of, words }
 import ../rules/layout { Layout, blank, cell, span }
 import ../rules/plan { read_plan }
 import ../rules/voyage { Voyage }
-import ./session { run }
+import ./driving { run }
 
 test "a wreck takes the ship's place, and its revision stays when the ship comes back" {
   var session = Session(read_plan("1..\n#..\n#..\n#..\n#._"))
