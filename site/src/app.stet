@@ -10,7 +10,7 @@ import ./shelving
 import ./thumbs
 import ./views/board { Board }
 import ./views/controls { Controls }
-import ./views/heading { Heading }
+import ./views/header { Header }
 import ./views/margin { Margin }
 import ./views/office { Office }
 
@@ -25,7 +25,7 @@ view Page() {
     on.pointerdown={double_click.note_press(event)}
     on.pointerup={double_click.note_lift(event)}
   >
-    <Heading/>
+    <Header/>
     if game.is_in_office {
       <Office/>
     } else {

@@ -4,7 +4,7 @@ import ./helpers/drafting { copy_sheet, enter_office, is_checked, saved_layout }
 import ./helpers/keyboard { play, sail_right }
 import ./helpers/opening { open_phone, open_sheet }
 import ./helpers/pressing { Pointer, drag, in_window, lift_off, on_cell, press_on }
-import ./helpers/reading { heading }
+import ./helpers/reading { header }
 import ./rules/draft { Draft }
 import ./rules/issued { short_design }
 import ./rules/layout { blank, span }
@@ -54,7 +54,7 @@ test "a double click on Drawing office leaves the draft blank" {
   tab = open_sheet(1)
   tab.click("All sheets")
   tab.double_click("Drawing office")
-  expect heading(tab)[1] == "Drawing office"
+  expect header(tab)[1] == "Drawing office"
   expect saved_layout(tab) == blank and tab.is_disabled("Undo")
 }
 
@@ -99,7 +99,7 @@ test "two or three presses on any button that uncovers the office do just what o
     }
 
     outcomes.push(outcome(tab))
-    expect heading(tab)[1] == "Drawing office" and outcome(tab) == outcomes[0]
+    expect header(tab)[1] == "Drawing office" and outcome(tab) == outcomes[0]
   }
 }
 

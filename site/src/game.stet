@@ -109,7 +109,7 @@ fn handle_events() {
 fn note_delivery() {
   @demonstration = none
   finish = @voyage
-  if finish.credit() == :approved { records.note_delivery(@sheet, finish) }
+  if finish.stamp_kind() == :approved { records.note_delivery(@sheet, finish) }
   note_check()
 }
 

@@ -4,7 +4,7 @@ import ./helpers/keyboard { play, press_quickly, sail_right }
 import ./helpers/listing { SavedForm, remove_sheet, save_sheets }
 import ./helpers/opening { choose_sheet, open_page, open_sheet, reload }
 import ./helpers/reading {
-  heading, heights, is_helm_at, readout, revision_count, sluices, stamp_text,
+  header, heights, is_helm_at, readout, revision_count, sluices, stamp_text,
 }
 import ./rules/issued { Design, first_design }
 
@@ -43,7 +43,7 @@ test "a glide counts as made, and a sheet is kept whether or not it's on the boa
   play(tab, "right right right")
   tab.press("space")
   reload(tab)
-  expect heading(tab)[0] == "Sheet 2 of 12" and is_helm_at(tab, 6, 4) and sluices(tab) == "1"
+  expect header(tab)[0] == "Sheet 2 of 12" and is_helm_at(tab, 6, 4) and sluices(tab) == "1"
   play(tab, "down")
   expect heights(tab) == ["4 m"] and readout(tab) == "Patience and Basin A are level."
   tab.click("Previous sheet")
@@ -195,15 +195,15 @@ test "a link turns to your sheet as it stood, until that's removed" {
   choose_sheet(tab, "2. Order of Works")
   tab.click("Previous sheet")
   reload(tab)
-  expect heading(tab)[0] == "Sheet 1 of 12" and is_helm_at(tab, 4, 0) and revision_count(tab) == 0
+  expect header(tab)[0] == "Sheet 1 of 12" and is_helm_at(tab, 4, 0) and revision_count(tab) == 0
   tab.visit(link)
-  expect heading(tab)[0] == "Your sheet 1 of 1"
+  expect header(tab)[0] == "Your sheet 1 of 1"
   expect is_helm_at(tab, 6, 5) and revision_count(tab) == 1
   remove_sheet(tab, 1)
   expect kept_count(tab) == 0
   tab.visit(link)
   for _ in 0..2 {
-    expect heading(tab)[0] == "Your sheet 1 of 1"
+    expect header(tab)[0] == "Your sheet 1 of 1"
     expect is_helm_at(tab, 4, 0) and revision_count(tab) == 0
     reload(tab)
   }
@@ -219,7 +219,7 @@ test "sheets that differ only in a note have their own places, which follow them
   play(tab, "right")
   remove_sheet(tab, 1)
   reload(tab)
-  expect heading(tab)[0] == "Your sheet 1 of 1" and is_helm_at(tab, 5, 0)
+  expect header(tab)[0] == "Your sheet 1 of 1" and is_helm_at(tab, 5, 0)
 }
 
 test "a trial isn't kept, but the sheet that was left for the office is" {
@@ -232,7 +232,7 @@ test "a trial isn't kept, but the sheet that was left for the office is" {
     expect is_helm_at(tab, 3, 0)
     play(tab, "right")
     reload(tab)
-    expect heading(tab)[1] == "Drawing office" and kept_count(tab) == 1
+    expect header(tab)[1] == "Drawing office" and kept_count(tab) == 1
   }
 
   choose_sheet(tab, "2. Order of Works")
@@ -354,5 +354,5 @@ test "a tab that plays on before it hears of a removal leaves no place behind" {
 
   // It hears with the next change to the list.
   save_sheets(tab, [Design { ..first_design(), title: "Another" }], form)
-  expect heading(tab)[0] == "Sheet 1 of 12" and kept_count(tab) == 0
+  expect header(tab)[0] == "Sheet 1 of 12" and kept_count(tab) == 0
 }

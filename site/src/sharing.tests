@@ -6,7 +6,7 @@ import ./helpers/keyboard { play, press_by_keyboard, sail_right }
 import ./helpers/listing { SavedForm, listed, remove_sheet, save_sheets }
 import ./helpers/opening { load_page, open_page, open_phone, open_sheet }
 import ./helpers/pressing { drag, lift_off, on_cell }
-import ./helpers/reading { estimate, heading, heights, readout }
+import ./helpers/reading { estimate, header, heights, readout }
 import ./rules/issued { Design, first_design, short_design }
 import ./rules/layout { Layout, blank, cell, span }
 
@@ -44,7 +44,7 @@ test "a link carries a sheet to another browser, where it's listed once, and can
   author.click("Copy link")
 
   tab = open_elsewhere(copied_code(author))
-  expect heading(tab) == ["Your sheet 1 of 1", title] and tab.texts(css("aside li")) == [note]
+  expect header(tab) == ["Your sheet 1 of 1", title] and tab.texts(css("aside li")) == [note]
   tab.click("Ask the engineer to demonstrate")
   expect becomes_true(10s, () => heights(tab) == ["6 m"])
   expect readout(tab).starts_with("The engineer has the helm. Meet at 8.5 m")
@@ -84,7 +84,7 @@ test "a link that's pasted into an open page is checked there" {
   enter_office(tab)
   tab.click("All sheets")
   tab.visit(address_of(short_design("Pasted")))
-  expect heading(tab) == ["Your sheet 1 of 1", "Pasted"] and tab.address() == "/"
+  expect header(tab) == ["Your sheet 1 of 1", "Pasted"] and tab.address() == "/"
   expect tab.count(css("dialog")) == 0 and not tab.is_visible(refusal)
 }
 
@@ -134,7 +134,7 @@ test "a sheet that's removed while nothing can be saved is still forgotten" {
   play(tab, "right")
   remove_sheet(tab, 1)
   tab.visit(address_of(first_design()))
-  expect heading(tab)[0] == "Your sheet 1 of 1" and heights(tab) == ["0 m"]
+  expect header(tab)[0] == "Your sheet 1 of 1" and heights(tab) == ["0 m"]
 }
 
 type Change = add(title: Text) | finish(number: Int) | remove(number: Int)
@@ -269,5 +269,5 @@ test "a linked sheet whose saved method is spoiled is left out, and the others c
   tab.store(:local, key.replace(`">>"`, `"<"`), "2", is_heard: false)
   tab.reload()
   expect listed(tab) == ["1. One", "Estimate: 0 sluices", "2. Three", "Estimate: 0 sluices"]
-  expect heading(tab) == ["Your sheet 2 of 2", "Three"]
+  expect header(tab) == ["Your sheet 2 of 2", "Three"]
 }

@@ -1,7 +1,7 @@
 // Draws the ships and basins, wherever they have got to.
 import ../rules/body { Body }
 import ../rules/height { in_meters }
-import ../rules/names { Vessel, basin_letters }
+import ../rules/names { Vessel, basin_name }
 import ../rules/voyage { Voyage }
 import ./marks {
   Mark, Point, column_width, datum, label, meter_height, paper_margin, shape, x_of, y_of,
@@ -76,7 +76,7 @@ pub fn basins(bodies: [Body], places: [Point], ships: [Point]) -> List<Mark> {
     ships.map(keel => Patch { at: Point { ..keel, y: keel.y - 30.0 }, width: 72.0, height: 60.0 })
   for index, body in bodies {
     at = places[index]
-    text = "BASIN {basin_letters[index..index + 1]}  {gauge(body, at)}"
+    text = "{basin_name(index).upper_ascii()}  {gauge(body, at)}"
     var spot = patch_for(text, Point { ..at, y: at.y + 21.0 }, name_size)
     if spot.overlaps_any(taken) {
       spot = spot.nearest_where(it => not it.overlaps_any(taken) and not it.overlaps_any(hulls))

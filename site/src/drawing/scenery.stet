@@ -85,10 +85,10 @@ fn rock_outline(terrain: Terrain) -> Text {
 }
 
 fn bridges(terrain: Terrain) -> List<Mark> {
-  steelwork = terrain.blocks.filter(block => block.material == :steel)
-  lowest = steelwork.map(block => block.bottom).min() else return []
-  piers = steelwork.filter(block => block.bottom == lowest).map(block => pier(terrain, block))
-  piers + steelwork.flat_map(truss)
+  spans = terrain.blocks.filter(block => block.material == :bridge)
+  lowest = spans.map(block => block.bottom).min() else return []
+  piers = spans.filter(block => block.bottom == lowest).map(block => pier(terrain, block))
+  piers + spans.flat_map(truss)
 }
 
 // A pier stands behind the channel, so it's drawn faintly and stops nothing.

@@ -2,7 +2,8 @@
 import test_tabs { BrowserTab, css }
 import ./pressing { on_drawing }
 
-pub fn heading(tab: BrowserTab) -> List<Text> { tab.texts(css("nav h2 > *")) }
+// The sheet's number and its title.
+pub fn header(tab: BrowserTab) -> List<Text> { tab.texts(css("nav h2 > *")) }
 
 pub fn readout(tab: BrowserTab) -> Text { tab.texts(css(".readout")).join("") }
 

@@ -24,7 +24,7 @@ test "every sheet can be finished with a player's controls, and lettered along t
     }
   }
 
-  expect session.voyage().is_finished() and session.voyage().sluices == estimate_for(sheet)
+  expect session.voyage().is_finished() and session.voyage().sluices == estimate_for(sheet.method)
 }
 
 test "with or without dialogs, each of the engineer's dashed lines is in view for a second" {
@@ -52,7 +52,7 @@ test "with or without dialogs, each of the engineer's dashed lines is in view fo
     offers.push(if session.is_gliding() { [] } else { lines })
   }
 
-  expect session.voyage().is_finished() and session.voyage().sluices == estimate_for(sheet)
+  expect session.voyage().is_finished() and session.voyage().sluices == estimate_for(sheet.method)
 }
 
 // Everything is drawn in a corner of the grid, so that things overlap and some trials finish.
@@ -92,6 +92,7 @@ fn try_and_demonstrate(edit rng: random.Rng) -> List<Move> {
 
   expect session.logbook.moves() == trial.logbook.moves()
   expect session.voyage().bodies == trial.voyage().bodies and session.voyage().was_demonstrated
+  expect session.voyage().sluices == estimate_for(sheet.design.method)
   sheet.moves
 }
 

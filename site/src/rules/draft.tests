@@ -69,3 +69,13 @@ test "Issue is offered just while the layout is the last that was finished in 1,
   desk.undo()
   expect desk.draft.issued() is none
 }
+
+test "a draft that was saved by the first version to keep one still opens" {
+  ground = [`"#==............."`] + List.filled(17, `"................"`)
+  text = `{"title":"Old","notes":["","",""],"layout":{"ground":[`
+    + ground.join(",")
+    + `],"ships":[{"column":2,"height":1}],"basins":[{"first":4,"last":8,"height":8}]}}`
+  draft = json.decode<Draft>(text)
+  expect draft.layout.terrain().blocks.map(block => block.material) == [:rock, :bridge, :bridge]
+  expect draft.layout.bodies().size == 2
+}

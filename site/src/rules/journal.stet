@@ -4,6 +4,7 @@ import json { Json }
 import ./logbook { Logbook }
 import ./voyage { Move, Voyage }
 
+// A `credit` is how many of the last move's sluices the engineer opened.
 pub type Step = left | right | sink | helm(Size) | sluice(Size) | credit(Int) | undo | restart
 
 // A journal is saved whole after every move, so the common steps get short names.

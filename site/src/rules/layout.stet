@@ -4,7 +4,7 @@
 import json { Json }
 import ./body { Body, ship_at }
 import ./height { meter, sheet_columns, sheet_rows }
-import ./names { Vessel, basin_letters }
+import ./names { body_name }
 import ./plan { blocks_in }
 import ./terrain { Harbor, Terrain }
 import ./voyage { Voyage }
@@ -92,8 +92,7 @@ pub fn Layout.fault(self) -> Fault? {
   if @basins.size > max_basins { return :too_many_basins }
   terrain = @terrain()
   cramped = try @bodies().find_where(body => not body.fits(terrain))
-  if cramped < @ships.size { return :no_room(Vessel.all[cramped].title) }
-  :no_room("Basin {Char(basin_letters[cramped - @ships.size])}")
+  :no_room(body_name(cramped, @ships.size))
 }
 
 // The position that play begins from.

@@ -52,7 +52,7 @@ pub fn write_method(moves: [Move], ship_count: Size) -> Text {
 }
 
 // How many sluices the method opens. It may be possible to do better.
-pub fn estimate_for(sheet: Sheet) -> Int { sheet.method.bytes.count(mark => mark == '@') }
+pub fn estimate_for(method: Str) -> Int { method.bytes.count(mark => mark == '@') }
 
 fn is_finished_by_method(sheet: Sheet) -> Bool {
   claim if result { is_finished_by(read_plan(sheet.plan), moves_of(sheet)) }

@@ -7,7 +7,7 @@ test "a method that leaves a ship behind, or makes a refused move, doesn't count
   expect not is_finished_by_method(Sheet { ..sheets[2], method })
 }
 
-expect sheets.map(estimate_for) == [1, 2, 2, 3, 3, 6, 1, 1, 3, 3, 4, 11]
+expect sheets.map(sheet => estimate_for(sheet.method)) == [1, 2, 2, 3, 3, 6, 1, 1, 3, 3, 4, 11]
 
 test "every method is written as it was read, but for its spaces" {
   sheet = sheets[each(0..sheets.size)]

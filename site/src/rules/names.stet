@@ -11,12 +11,12 @@ pub table Vessel | title: Str    | cargo: Str {
 
 pub const basin_letters = "ABCDEF"
 
-fn basin_letter(voyage: Voyage, index: Size) -> Text {
-  position = index - voyage.ship_count()
-  basin_letters[position..position + 1]
+// `index` counts the basins alone.
+pub fn basin_name(index: Size) -> Text { "Basin {basin_letters[index..index + 1]}" }
+
+// `index` counts all of a sheet's bodies, of which the ships come first.
+pub fn body_name(index: Size, ship_count: Size) -> Text {
+  if index < ship_count { Vessel.all[index].title } else { basin_name(index - ship_count) }
 }
 
-pub fn name_of(voyage: Voyage, index: Size) -> Text {
-  if voyage.bodies[index].kind == :ship { return Vessel.all[index].title }
-  "Basin {basin_letter(voyage, index)}"
-}
+pub fn name_of(voyage: Voyage, index: Size) -> Text { body_name(index, voyage.ship_count()) }

@@ -47,6 +47,6 @@ pub fn blocks_in(rows: [Str]) -> List<Block> {
 
 table material_of(cell: u8) -> Material? {
   '#'  => :rock
-  '='  => :steel
+  '='  => :bridge
   else => none
 }

@@ -14,7 +14,7 @@ test "a plan gives the ships in order, then the basins, and the terrain" {
   expect voyage.terrain.harbor == Harbor { first: 5, last: 5, level: 2 * meter }
   expect voyage.terrain.blocks == [
     Block { column: 5, bottom: 0, top: 2 * meter },
-    Block { column: 4, bottom: 3 * meter, top: 4 * meter, material: :steel },
+    Block { column: 4, bottom: 3 * meter, top: 4 * meter, material: :bridge },
   ]
 }
 

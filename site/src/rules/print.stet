@@ -42,8 +42,8 @@ pub fn Print.method(self) -> List<Move>? {
 
 pub fn Print.estimate(self) -> Int? {
   match self {
-    :standard(index) => estimate_for(sheets[index])
-    :issued(sheet) => sheet.moves.count(move => move is :open_sluice(_))
+    :standard(index) => estimate_for(sheets[index].method)
+    :issued(sheet) => estimate_for(sheet.design.method)
     :trial(_, _) => none
   }
 }

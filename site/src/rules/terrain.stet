@@ -6,7 +6,7 @@ must not panic
 
 part proofs/terrain
 
-pub type Material = rock | steel
+pub type Material = rock | bridge
 
 // A solid stretch of one column.
 pub data Block { column: Column, bottom: Height, top: Height, material: Material = :rock }

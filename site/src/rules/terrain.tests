@@ -88,7 +88,7 @@ test "clear view agrees with a model, on any terrain and between whole meters" (
   var rng = random.new(seed), blocks = List<Block>()
   for _ in 0..rng.below(8) {
     bottom = rng.below(15) * meter
-    material: Material = if rng.below(2) == 0 { :rock } else { :steel }
+    material: Material = if rng.below(2) == 0 { :rock } else { :bridge }
     blocks.push(Block {
       column: rng.below(16),
       bottom,

@@ -23,7 +23,7 @@ pub type Footing = steady | falling(from: Height) | wrecked(from: Height)
 pub type Move = take_helm(ship: Size) | sail(Heading) | sink | open_sluice(partner: Size)
 
 // What a finished sheet is stamped. Only an approval goes in the register.
-pub type Credit = approved | assisted | demonstrated
+pub type StampKind = approved | assisted | demonstrated
 
 pub type Voyage {
   pub readonly terrain: Terrain,
@@ -87,7 +87,7 @@ pub fn Voyage.is_finished(self) -> Bool {
   true
 }
 
-pub fn Voyage.credit(self) -> Credit {
+pub fn Voyage.stamp_kind(self) -> StampKind {
   if @was_demonstrated { return :demonstrated }
   if @engineer_sluices == 0 { :approved } else { :assisted }
 }

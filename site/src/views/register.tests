@@ -4,7 +4,7 @@ import ../helpers/drafting { copy_sheet, draw, enter_office, open_draft, open_of
 import ../helpers/keyboard { across, play, sail_right }
 import ../helpers/listing { SavedForm, listed, remove_sheet, save_sheets }
 import ../helpers/opening { choose_sheet, open_sheet }
-import ../helpers/reading { estimate, heading, heights, readout, revision_count, stamp_text }
+import ../helpers/reading { estimate, header, heights, readout, revision_count, stamp_text }
 import ../rules/issued { first_design, short_design }
 import ../rules/stroke { first_layout }
 
@@ -42,7 +42,7 @@ test "an issued sheet has only the moves that stood, and its own stamps and best
   tab.click("To the office")
   tab.type("Title", "General Arrangement")
   tab.click("Issue")
-  expect heading(tab) == ["Your sheet 1 of 1", "General Arrangement"]
+  expect header(tab) == ["Your sheet 1 of 1", "General Arrangement"]
   expect estimate(tab) == "1" and revision_count(tab) == 0
   expect listed(tab) == ["1. General Arrangement", "Estimate: 1 sluice"]
   expect tab.stored(:local, "shelf/rank/{json.encode(first_design())}") == "1"
@@ -56,7 +56,7 @@ test "an issued sheet has only the moves that stood, and its own stamps and best
   sail_right(tab, 9)
   expect stamp_text(tab)[0] == "Approved"
   tab.reload()
-  expect heading(tab)[0] == "Your sheet 1 of 1" and listed(tab)[1] == "✓ Best 1, estimate 1"
+  expect header(tab)[0] == "Your sheet 1 of 1" and listed(tab)[1] == "✓ Best 1, estimate 1"
   tab.click("All sheets")
   expect tab.is_visible("Drawing register: 0 of 12 approved")
   expect tab.texts(css(".sheets small"))[0] == "Estimate: 1 sluice"
@@ -96,15 +96,15 @@ test "Previous sheet, Next sheet and Proceed stay within your sheets, or within 
   expect tab.is_disabled("Next sheet")
   choose_sheet(tab, "2. Two")
   play(tab, "right enter")
-  expect heading(tab) == ["Your sheet 3 of 3", "Three"] and tab.is_disabled("Next sheet")
+  expect header(tab) == ["Your sheet 3 of 3", "Three"] and tab.is_disabled("Next sheet")
   play(tab, "right enter")
-  expect heading(tab) == ["Your sheet 1 of 3", "One"] and tab.is_disabled("Previous sheet")
+  expect header(tab) == ["Your sheet 1 of 3", "One"] and tab.is_disabled("Previous sheet")
   play(tab, "right enter")
   tab.click("Next sheet")
   play(tab, "right")
   expect stamp_text(tab)[2].starts_with("That completes your sheets.")
   tab.click("Previous sheet")
-  expect heading(tab)[1] == "Two"
+  expect header(tab)[1] == "Two"
 }
 
 test "a saved sheet that fails its check is left out, and the others stay" {
@@ -156,13 +156,13 @@ test "a sheet is removed only after confirmation, and takes just its own best wi
   choose_sheet(tab, "1. One")
   play(tab, "right enter right")
   remove_sheet(tab, 1, answer: "Cancel")
-  expect heading(tab) == ["Your sheet 2 of 3", "Two"]
+  expect header(tab) == ["Your sheet 2 of 3", "Two"]
   remove_sheet(tab, 1)
-  expect heading(tab) == ["Your sheet 1 of 2", "Two"] and tab.is_visible("Approved")
+  expect header(tab) == ["Your sheet 1 of 2", "Two"] and tab.is_visible("Approved")
   tab.reload()
   expect listed(tab) == ["1. Two", "✓ Best 0, estimate 0", "2. Three", "Estimate: 0 sluices"]
   remove_sheet(tab, 1)
-  expect heading(tab)[0] == "Sheet 3 of 12" and heights(tab) == ["0 m", "0 m"]
+  expect header(tab)[0] == "Sheet 3 of 12" and heights(tab) == ["0 m", "0 m"]
 }
 
 test "a sheet that's removed and issued again has no best, and nothing to undo" {
@@ -190,6 +190,6 @@ test "two tabs share their sheets, even while one is asking about a removal" {
   remove_sheet(other, 1)
   one.click(css("dialog.confirm button", text: "Remove"))
   one.click("Close")
-  expect heading(one)[0] == "Sheet 1 of 12"
+  expect header(one)[0] == "Sheet 1 of 12"
   for tab in [one, other] { expect listed(tab) == ["1. Three", "✓ Best 0, estimate 0"] }
 }

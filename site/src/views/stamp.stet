@@ -15,7 +15,7 @@ live next = if game.sheet_index is some(index) and index + 1 < game.series.size 
 pub view Stamp() {
   // The stamp keeps clear of the harbor.
   <section class="stamp" class.on-right={game.voyage.terrain.harbor.first < sheet_columns / 2}>
-    match game.voyage.credit() {
+    match game.voyage.stamp_kind() {
       :approved if game.sheet is :trial(_, _) => <Check/>
       :approved => <Approval/>
       :assisted => <Assistance/>

@@ -1,4 +1,4 @@
-// The top of the sheet, with the way to the others.
+// The top of the page, with the way to the others.
 import icons { Icon }
 import ../game
 import ../sound
@@ -6,7 +6,7 @@ import ./instructions { Instructions }
 import ./register { Register }
 import ./stencil { Stencil }
 
-pub view Heading() {
+pub view Header() {
   <header>
     <h1><Stencil text="Kindly Meet Me Halfway"/></h1>
     <nav aria-label="Sheets">
