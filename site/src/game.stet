@@ -6,7 +6,7 @@ import ./play/demonstration { Demonstration }
 import ./play/session { Order }
 import ./records
 import ./rules/issued { Issued }
-import ./rules/print { Print }
+import ./rules/sheet { Sheet }
 import ./rules/voyage { Heading }
 import ./shelving
 import ./sound
@@ -28,24 +28,24 @@ pub live voyage = @session.logbook.voyage
 pub live series = if @is_in_office { [] } else { records.series_of(@sheet) }
 pub live sheet_index = @series.find(@sheet)
 
-pub fn neighbor(step: Int) -> Print? { @series.get(try @sheet_index + step) }
+pub fn neighbor(step: Int) -> Sheet? { @series.get(try @sheet_index + step) }
 
-pub fn turn_to(wanted: Print) {
+pub fn turn_to(wanted: Sheet) {
   change_session(wanted)
   @is_in_office = false
   records.note_visit(wanted)
 }
 
-fn change_session(wanted: Print) {
+fn change_session(wanted: Sheet) {
   @demonstration = none
   @sheet = wanted
   @session = places.recall(wanted)
 }
 
-pub fn is_on_board(wanted: Print) -> Bool { wanted == @sheet and not @is_in_office }
+pub fn is_on_board(wanted: Sheet) -> Bool { wanted == @sheet and not @is_in_office }
 
 // Choosing the sheet that's already on the board leaves it as it stands.
-pub fn choose(wanted: Print) {
+pub fn choose(wanted: Sheet) {
   if not is_on_board(wanted) { turn_to(wanted) }
   close_dialog()
 }

@@ -4,11 +4,11 @@ import json
 import ./play/place { read_place, write_place }
 import ./play/session { Session }
 import ./rules/issued { Design }
-import ./rules/print { Print }
+import ./rules/sheet { Sheet }
 import ./saves
 
 // A trial has none, since it isn't kept.
-fn key_of(sheet: Print) -> Text? {
+fn key_of(sheet: Sheet) -> Text? {
   match sheet {
     :standard(_) => "place/standard/{sheet.title()}"
     :issued(own) => "place/issued/{json.encode(own.design)}"
@@ -16,7 +16,7 @@ fn key_of(sheet: Print) -> Text? {
   }
 }
 
-pub proof fn no_two_sheets_share_a_key(one: Print, other: Print, key: Text) {
+pub proof fn no_two_sheets_share_a_key(one: Sheet, other: Sheet, key: Text) {
   require key_of(one) == key and key_of(other) == key
 
   claim match (one, other) {
@@ -34,7 +34,7 @@ pub proof fn no_two_sheets_share_a_key(one: Print, other: Print, key: Text) {
   }
 }
 
-pub fn keep(sheet: Print, session: Session) {
+pub fn keep(sheet: Sheet, session: Session) {
   // Only this sheet's key is written, in the browser or among the places that it has refused.
   claim before Storage.set(_, written, _) { key_of(sheet) == written }
   claim before saves.set(written, _) { key_of(sheet) == written }
@@ -42,15 +42,15 @@ pub fn keep(sheet: Print, session: Session) {
   saves.set(key_of(sheet) else return, write_place(session))
 }
 
-pub fn forget(sheet: Print) {
+pub fn forget(sheet: Sheet) {
   claim before Storage.set(_, written, _) { key_of(sheet) == written }
 
   saves.remove(key_of(sheet) else return)
 }
 
 // The sheet as it was last played, in any tab, or else at its start.
-pub fn recall(sheet: Print) -> Session { kept_session(sheet) else Session(sheet.start()) }
+pub fn recall(sheet: Sheet) -> Session { kept_session(sheet) else Session(sheet.start()) }
 
-fn kept_session(sheet: Print) -> Session? {
+fn kept_session(sheet: Sheet) -> Session? {
   read_place(sheet.start(), try saves.get(try key_of(sheet)))
 }

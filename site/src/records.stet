@@ -3,8 +3,8 @@ import json { Json }
 import storage
 import ./places
 import ./rules/issued { Issued }
-import ./rules/print { Print }
-import ./rules/sheets { sheets }
+import ./rules/sheet { Sheet, standard_sheets }
+import ./rules/twelve { the_twelve }
 import ./rules/voyage { Voyage }
 import ./shelving
 
@@ -26,14 +26,14 @@ live saved = storage.slot("records", Records {})
 live designs = shelving.shelf.entries.map(entry => entry.design)
 
 pub live your_sheets = @designs.filter_map(design => Issued.from(design))
-pub live issued_sheets = @your_sheets.map(sheet => Print.issued(sheet))
+pub live issued_sheets = @your_sheets.map(sheet => Sheet.issued(sheet))
 
 pub fn remove(sheet: Issued) {
   places.forget(:issued(sheet))
   shelving.remove(sheet)
 }
 
-pub fn last_sheet() -> Print {
+pub fn last_sheet() -> Sheet {
   for sheet in @your_sheets {
     if json.encode(sheet.design) == @saved.value.last_issued { return :issued(sheet) }
   }
@@ -41,12 +41,12 @@ pub fn last_sheet() -> Print {
   last_standard_sheet()
 }
 
-pub fn last_standard_sheet() -> Print {
+pub fn last_standard_sheet() -> Sheet {
   title = @saved.value.last_sheet
-  :standard(sheets.find_where(sheet => sheet.title == title) else 0)
+  :standard(the_twelve.find_where(sheet => sheet.title == title) else 0)
 }
 
-pub fn note_visit(sheet: Print) {
+pub fn note_visit(sheet: Sheet) {
   // A reload ends a trial, and leads back to the office.
   if sheet is :trial(_, _) { return }
   @saved.change(it => {
@@ -60,7 +60,7 @@ pub fn was_in_office() -> Bool { @saved.value.is_in_office }
 pub fn note_office_visit() { @saved.change(it => it.is_in_office = true) }
 
 // This is none until the sheet has been finished.
-pub fn best_for(sheet: Print) -> Int? {
+pub fn best_for(sheet: Sheet) -> Int? {
   match sheet {
     :standard(_) => @saved.value.fewest_sluices.get(sheet.title())
     :issued(own) => shelving.shelf.best_for(own)
@@ -68,7 +68,7 @@ pub fn best_for(sheet: Print) -> Int? {
   }
 }
 
-pub fn note_delivery(sheet: Print, finish: Voyage) {
+pub fn note_delivery(sheet: Sheet, finish: Voyage) {
   // No approval or best includes any of the engineer's sluices.
   proved require finish.engineer_sluices == 0 and not finish.was_demonstrated
 
@@ -82,12 +82,10 @@ pub fn note_delivery(sheet: Print, finish: Voyage) {
   }
 }
 
-pub const standard_sheets = List.filled_by(sheets.size, index => Print.standard(index))
-
 pub live approved_count = standard_sheets.count(sheet => best_for(sheet) is not none)
 
 // The sheets that Previous sheet, Next sheet and Proceed stay within.
-pub fn series_of(sheet: Print) -> List<Print> {
+pub fn series_of(sheet: Sheet) -> List<Sheet> {
   match sheet {
     :standard(_) => standard_sheets
     :issued(_) => @issued_sheets

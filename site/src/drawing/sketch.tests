@@ -1,12 +1,12 @@
 import ../rules/layout { blank, cell, layout_of, span }
 import ../rules/plan { read_plan }
-import ../rules/sheets { sheets }
+import ../rules/twelve { the_twelve }
 import ../rules/stroke { stroke }
 import ./fixtures { fixtures }
 import ./reading { outlines, words }
 
 test "a copy of any sheet is drawn just as that sheet is" {
-  start = read_plan(sheets[each(0..sheets.size)].plan)
+  start = read_plan(the_twelve[each(0..the_twelve.size)].plan)
   expect sketch(layout_of(start))
     == scenery(start.terrain) + fixtures(start) + fleet(start, start.bodies.map(place_of), Set())
 }

@@ -5,7 +5,7 @@ import ../drawing/marks { Mark }
 import ../drawing/reading { outlines }
 import ../rules/height { meter }
 import ../rules/plan { read_plan }
-import ../rules/sheets { sheets }
+import ../rules/twelve { the_twelve }
 import ../rules/voyage { Voyage }
 import ./aim { likeliest_partner }
 import ./commentary { is_hopeless }
@@ -135,7 +135,7 @@ fn try_the_line(ordered: Session, is_picked: Bool) -> Bool {
 // Returns the sessions in which that opened a sluice, and those in which the sluice lapsed.
 fn play_and_try_lines(seed: Int) -> (List<Session>, List<Session>) {
   var rng = random.new(seed), opened = List<Session>(), lapsed = List<Session>()
-  var session = partway(edit rng, sheets[seed % sheets.size])
+  var session = partway(edit rng, the_twelve[seed % the_twelve.size])
   session.advance(0.0)
   for _ in 0..40 {
     give_and_watch(edit session, drawn_input(edit rng, session.voyage()))
@@ -180,7 +180,7 @@ test "the drawn sluices lapse at an edge, and on the level" {
 }
 
 test "the dashed line stays with a sluice that's waiting its turn" {
-  var session = Session(read_plan(sheets[1].plan))
+  var session = Session(read_plan(the_twelve[1].plan))
   tap(edit session, :right)
   session.open_sluice()
   give(edit session, each(Input.hover(2), Input.aim(:higher), Input.pick(2)))

@@ -6,14 +6,14 @@ import ../rules/layout { cell }
 import ../rules/link { code_of, sheet_in }
 import ../rules/method { estimate_for, moves_of }
 import ../rules/plan { read_plan }
-import ../rules/sheets { sheets }
+import ../rules/twelve { the_twelve }
 import ../rules/stroke { Stroke, Tool }
 import ./commentary { commentary }
 import ./driving { Input, at_rest, drawn_input, give }
 import ./scene { scene }
 
 test "every sheet can be finished with a player's controls, and lettered along the way" {
-  sheet = sheets[each(0..sheets.size)]
+  sheet = the_twelve[each(0..the_twelve.size)]
   var session = Session(read_plan(sheet.plan))
   var demonstration = Demonstration.begin(edit session, moves_of(sheet))
   while not demonstration.is_over() {
@@ -28,7 +28,7 @@ test "every sheet can be finished with a player's controls, and lettered along t
 }
 
 test "with or without dialogs, each of the engineer's dashed lines is in view for a second" {
-  (sheet, has_dialogs) = (sheets[each(0..sheets.size)], each(false, true))
+  (sheet, has_dialogs) = (the_twelve[each(0..the_twelve.size)], each(false, true))
   var rng = random.new(1), session = Session(read_plan(sheet.plan))
   var demonstration = Demonstration.begin(edit session, moves_of(sheet))
 
@@ -121,7 +121,7 @@ fn Openers.catch_up(edit self, session: Session, is_engineer: Bool) {
 }
 
 test "through any takeovers, undos and restarts, each sluice stays its opener's" (seed: u32) {
-  sheet = sheets[Int(seed) % sheets.size]
+  sheet = the_twelve[Int(seed) % the_twelve.size]
   var rng = random.new(seed), session = Session(read_plan(sheet.plan)), openers = Openers {}
   for _ in 0..100 {
     is_asking = rng.below(15) == 0

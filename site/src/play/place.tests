@@ -2,7 +2,7 @@ import random
 import ../rules/height { meter }
 import ../rules/method { moves_of }
 import ../rules/plan { read_plan }
-import ../rules/sheets { sheets }
+import ../rules/twelve { the_twelve }
 import ./commentary { commentary }
 import ./demonstration { Demonstration }
 import ./driving { drawn_input, give, tap }
@@ -22,7 +22,7 @@ fn reloaded(take session: Session) -> Session {
 // Watches some of a demonstration, and then plays at random. Returns each position that it reloaded
 // in.
 fn play_with_reloads(seed: Int) -> List<Voyage> {
-  sheet = sheets[seed % sheets.size]
+  sheet = the_twelve[seed % the_twelve.size]
   var rng = random.new(seed), session = Session(read_plan(sheet.plan)), positions = List<Voyage>()
   var demonstration = Demonstration.begin(edit session, moves_of(sheet))
   for _ in 0..rng.below(40) {
@@ -58,15 +58,15 @@ test "the drawn reloads come in midair, after a wreck, after a takeover and at t
 test "a place that was saved by the first version to keep them still opens" {
   text = `{"journal":[{"sluice":1},"<","z"],"facing_left":[0],"spots":`
     + `[{"column":3,"height":5368709120},{"column":3,"height":5368709120}]}`
-  session = read_place(read_plan(sheets[0].plan), text) else panic("it was refused")
+  session = read_place(read_plan(the_twelve[0].plan), text) else panic("it was refused")
   expect session.voyage().ship().height == 5 * meter and session.facing_left.has(0)
 }
 
 test "a place fits no other of the twelve, even one where its moves could be made" {
-  index = each(0..sheets.size)
-  var session = Session(read_plan(sheets[index].plan))
+  index = each(0..the_twelve.size)
+  var session = Session(read_plan(the_twelve[index].plan))
   tap(edit session, :right)
-  for other, sheet in sheets {
+  for other, sheet in the_twelve {
     expect (read_place(read_plan(sheet.plan), write_place(session)) is not none) == (other == index)
   }
 }

@@ -1,7 +1,7 @@
 import random
 import ../rules/method { moves_of }
 import ../rules/plan { read_plan }
-import ../rules/sheets { sheets }
+import ../rules/twelve { the_twelve }
 import ./demonstration { Demonstration }
 import ./driving { run, tap }
 import ./scene { scene }
@@ -55,7 +55,7 @@ fn painted_at(session: Session, marks: [Mark], point: Point) -> Handle? {
 
 test "a click goes to the wheel or the hull that's painted on top" {
   set_time_limit(120s)
-  sheet = sheets[each(0..sheets.size)]
+  sheet = the_twelve[each(0..the_twelve.size)]
   var rng = random.new(1), session = Session(read_plan(sheet.plan))
   var demonstration = Demonstration.begin(edit session, moves_of(sheet))
   while not demonstration.is_over() {

@@ -2,14 +2,14 @@
 import random
 import ../rules/method { moves_of }
 import ../rules/plan { read_plan }
-import ../rules/sheets { Sheet, sheets }
+import ../rules/twelve { Standard, the_twelve }
 import ../rules/voyage { Heading, Voyage }
 import ./commentary { commentary }
 import ./driving { Input, at_rest, give, given }
 import ./session { Session, partway }
 
 // Every fall that sailing straight on would begin, from any position in a sheet's method.
-fn falls_on(sheet: Sheet) -> List<Voyage> {
+fn falls_on(sheet: Standard) -> List<Voyage> {
   var falls = List<Voyage>(), position = read_plan(sheet.plan)
   for move in moves_of(sheet) {
     for heading in Heading.all {
@@ -26,7 +26,7 @@ fn falls_on(sheet: Sheet) -> List<Voyage> {
 
 test "in any held fall, each press of F drops one meter, however soon it comes" (seed: u32) {
   var rng = random.new(seed)
-  for fall in falls_on(sheets[Int(seed) % sheets.size]) {
+  for fall in falls_on(the_twelve[Int(seed) % the_twelve.size]) {
     var session = given(Session(fall), :hold), expected = copy fall
     for _ in 0..rng.below(15) {
       give(edit session, :hold)
@@ -84,7 +84,7 @@ fn after_quick_keys(start: Voyage, partner: Size, keys: [Input]) -> Session {
 test "any quick run of sails, sluices and presses of F ends as foreseen" (seed: u32) {
   var rng = random.new(seed)
   for _ in 0..30 {
-    start = copy partway(edit rng, sheets[Int(seed) % sheets.size]).voyage()
+    start = copy partway(edit rng, the_twelve[Int(seed) % the_twelve.size]).voyage()
     if start.footing != :steady { continue }
     partner = rng.below(start.bodies.size)
     onward = Input.press(Heading.all[rng.below(2)])

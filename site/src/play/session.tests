@@ -3,7 +3,7 @@ import ../rules/body { ship_at }
 import ../rules/height { meter }
 import ../rules/method { moves_of }
 import ../rules/plan { read_plan }
-import ../rules/sheets { Sheet, sheets }
+import ../rules/twelve { Standard, the_twelve }
 import ./driving { at_rest, drawn_input, give, run, tap, tells_of_lapse }
 
 test "a short press sails one length, and a long one sails on to the wall" {
@@ -47,7 +47,7 @@ test "undo in the middle of a move takes it back, and cancels what was waiting" 
 
 // The ship has just left a ledge at 12 m, and there's a basin at 2 m.
 fn over_the_edge() -> Session {
-  var session = Session(read_plan(sheets[6].plan))
+  var session = Session(read_plan(the_twelve[6].plan))
   for _ in 0..3 { tap(edit session, :right) }
   run(edit session, 0.5)
   session
@@ -86,7 +86,7 @@ test "undoing a sluice in midair holds the fall" {
 }
 
 test "a double press opens one sluice, and is no lapse" {
-  var session = Session(read_plan(sheets[1].plan))
+  var session = Session(read_plan(the_twelve[1].plan))
   if each(false, true) { tap(edit session, :right) }
   session.open_sluice()
   session.open_sluice()
@@ -95,7 +95,7 @@ test "a double press opens one sluice, and is no lapse" {
 }
 
 test "a change of ship cancels the orders that were waiting" {
-  var session = Session(read_plan(sheets[2].plan))
+  var session = Session(read_plan(the_twelve[2].plan))
   for _ in 0..2 { tap(edit session, :right) }
   session.open_sluice()
   session.take_helm(1)
@@ -104,7 +104,7 @@ test "a change of ship cancels the orders that were waiting" {
 }
 
 test "nothing is said of a sluice that the player cancels" {
-  var session = Session(read_plan(sheets[2].plan))
+  var session = Session(read_plan(the_twelve[2].plan))
   tap(edit session, :right)
   session.open_sluice()
   match each(some(Order.next_ship), some(Order.undo), some(Order.restart), none) {
@@ -127,7 +127,7 @@ test "a convoy that has arrived spreads out along the quay" {
 
 test "whatever a player does, undoing it all brings the picture back to the start" (seed: u32) {
   var rng = random.new(seed)
-  start = read_plan(sheets[Int(seed) % sheets.size].plan)
+  start = read_plan(the_twelve[Int(seed) % the_twelve.size].plan)
   var session = Session(start)
   for _ in 0..100 {
     give(edit session, drawn_input(edit rng, session.voyage()))
@@ -155,7 +155,7 @@ pub fn waiting_moves(session: Session) -> List<Move> {
 
 pub fn is_hovering(session: Session) -> Bool { session.hovered_partner is not none }
 
-pub fn partway(edit rng: random.Rng, sheet: Sheet) -> Session {
+pub fn partway(edit rng: random.Rng, sheet: Standard) -> Session {
   method = moves_of(sheet)
   var session = Session(read_plan(sheet.plan))
   for move in method[..rng.below(method.size)] { expect session.logbook.make(move) }

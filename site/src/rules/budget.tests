@@ -2,17 +2,17 @@ import ./body { Body, ship_at }
 import ./height { meter }
 import ./method { moves_of }
 import ./plan { read_plan }
-import ./sheets { sheets }
+import ./twelve { the_twelve }
 import ./terrain { Harbor, Terrain }
 
 test "no method is ever called hopeless, even one with nothing to spare" {
-  sheet = sheets[each(0..sheets.size)]
+  sheet = the_twelve[each(0..the_twelve.size)]
   var voyage = read_plan(sheet.plan)
   for move in moves_of(sheet) { expect voyage.make(move) and not is_out_of_height(voyage) }
 }
 
 test "no move adds to the height that's available" (sheet: u8, choices: List<(u8, u8)>) {
-  var voyage = read_plan(sheets[Int(sheet) % sheets.size].plan)
+  var voyage = read_plan(the_twelve[Int(sheet) % the_twelve.size].plan)
   for (kind, target) in choices {
     index = Int(target) % voyage.bodies.size
     moves = [Move.open_sluice(index), :take_helm(index), :sail(:right), :sail(:left), :sink]

@@ -1,7 +1,7 @@
 import ./layout { layout_of }
 import ./method { read_method }
 import ./plan { read_plan }
-import ./sheets { sheets }
+import ./twelve { the_twelve }
 import ./stroke { Stroke, first_layout, stroke }
 
 fn Desk.draw(edit self, next: Stroke) -> Fault? { @lay_out(next.drawn_on(@draft.layout)) }
@@ -27,7 +27,7 @@ test "any run of strokes, clearings, copies and undos unwinds to a blank" (chang
     match change {
       :draw(next) => _ = desk.draw(next)
       :clear => _ = desk.lay_out(blank)
-      :copy_sheet(index) => _ = desk.lay_out(layout_of(read_plan(sheets[index % 12].plan)))
+      :copy_sheet(index) => _ = desk.lay_out(layout_of(read_plan(the_twelve[index % 12].plan)))
       :undo => {
         desk.undo()
         layouts.truncate(max(layouts.size - 1, 1))

@@ -1,6 +1,6 @@
 import ./layout { cell, layout_of, span }
 import ./plan { read_plan }
-import ./sheets { sheets }
+import ./twelve { the_twelve }
 import ./stroke { drawn, first_layout, stroke }
 
 pub fn first_design() -> Design {
@@ -18,7 +18,7 @@ pub fn issue(design: Design) -> Issued { Issued.from(design) else panic("it fail
 fn passes(design: Design) -> Bool { Issued.from(design) is not none }
 
 test "a copy of any of the twelve passes with its method" {
-  sheet = sheets[each(0..sheets.size)]
+  sheet = the_twelve[each(0..the_twelve.size)]
   (layout, method) = (layout_of(read_plan(sheet.plan)), sheet.method.replace(" ", ""))
   expect passes(Design { title: sheet.title, notes: sheet.notes, layout, method })
 }

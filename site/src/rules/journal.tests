@@ -1,9 +1,9 @@
 import ./height { meter }
 import ./plan { read_plan }
-import ./sheets { sheets }
+import ./twelve { the_twelve }
 
 fn on_first_sheet(journal: Str) -> Logbook? {
-  replay(read_plan(sheets[0].plan), json.decode<List<Step>>(journal))
+  replay(read_plan(the_twelve[0].plan), json.decode<List<Step>>(journal))
 }
 
 test "a journal gives back a wreck that was undone, and the way back past a restart" {

@@ -1,11 +1,11 @@
 import ./plan { read_plan }
-import ./sheets { sheets }
+import ./twelve { the_twelve }
 
 pub fn cell(column: Int, height: Int) -> Cell { Cell { column, height } }
 pub fn span(first: Int, last: Int, height: Int) -> Span { Span { first, last, height } }
 
 test "a copy of any sheet starts just as that sheet does" {
-  start = read_plan(sheets[each(0..sheets.size)].plan)
+  start = read_plan(the_twelve[each(0..the_twelve.size)].plan)
   expect layout_of(start).start() == start
 }
 

@@ -2,7 +2,7 @@ import random
 import ./height { meter }
 import ./method { moves_of }
 import ./plan { read_plan }
-import ./sheets { sheets }
+import ./twelve { the_twelve }
 
 expect [0, 25, 26, 27, 702].map(index => revision_letter(index)) == ["A", "Z", "AA", "AB", "AAA"]
 
@@ -18,7 +18,7 @@ test "one undo takes back a whole fall, and the wreck stays on record" {
 }
 
 test "a finished sheet can be undone, position by position, to its start" {
-  sheet = sheets[each(0..sheets.size)]
+  sheet = the_twelve[each(0..the_twelve.size)]
   var logbook = Logbook(read_plan(sheet.plan)), positions = List<Voyage>()
   for move in moves_of(sheet) {
     if move != :sink { positions.push(logbook.voyage) }
@@ -137,7 +137,7 @@ fn drawn_step(edit rng: random.Rng, voyage: Voyage) -> Step {
 // the position that it was taken in.
 fn play_and_unwind(seed: Int) -> List<(Voyage, Step)> {
   var rng = random.new(seed), taken = List<(Voyage, Step)>()
-  sheet = sheets[seed % sheets.size]
+  sheet = the_twelve[seed % the_twelve.size]
   (start, method) = (read_plan(sheet.plan), moves_of(sheet))
   var logbook = Logbook(start), model = Model { start, now: start }
   played = if rng.below(4) == 0 { method.size } else { rng.below(method.size) }

@@ -5,14 +5,14 @@
 import ./budget { is_finished_by }
 import ./names { basin_letters }
 import ./plan { read_plan }
-import ./sheets { Sheet, sheets }
+import ./twelve { Standard, the_twelve }
 import ./voyage { Move, Voyage }
 
 // Every sheet can be finished with the whole convoy. The build works this out by playing them all.
-const unfinishable_sheets = sheets.count(sheet => not is_finished_by_method(sheet))
+const unfinishable_sheets = the_twelve.count(sheet => not is_finished_by_method(sheet))
 claim unfinishable_sheets == 0
 
-pub fn moves_of(sheet: Sheet) -> List<Move> {
+pub fn moves_of(sheet: Standard) -> List<Move> {
   read_method(sheet.method, read_plan(sheet.plan).ship_count())
 }
 
@@ -54,7 +54,7 @@ pub fn write_method(moves: [Move], ship_count: Size) -> Text {
 // How many sluices the method opens. It may be possible to do better.
 pub fn estimate_for(method: Str) -> Int { method.bytes.count(mark => mark == '@') }
 
-fn is_finished_by_method(sheet: Sheet) -> Bool {
+fn is_finished_by_method(sheet: Standard) -> Bool {
   claim if result { is_finished_by(read_plan(sheet.plan), moves_of(sheet)) }
 
   ends_at_the_finish(read_plan(sheet.plan), moves_of(sheet))

@@ -1,5 +1,5 @@
 import ./body { ship_at }
-import ./sheets { sheets }
+import ./twelve { the_twelve }
 
 test "a plan gives the ships in order, then the basins, and the terrain" {
   voyage = read_plan("""
@@ -37,7 +37,7 @@ fn cell_at(voyage: Voyage, column: Int, height: Int) -> u8 {
 
 // A ship that the reader missed would be left behind by a method that still seemed to finish.
 test "every sheet has just what its plan shows, cell for cell" {
-  plan = sheets[each(0..sheets.size)].plan
+  plan = the_twelve[each(0..the_twelve.size)].plan
   (voyage, lines) = (read_plan(plan), plan.lines())
   for index, line in lines {
     for column, cell in line.bytes {

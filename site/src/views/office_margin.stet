@@ -4,6 +4,7 @@ import ../records
 import ../rules/draft { Note, Title }
 import ../rules/issued { max_note, max_title }
 import ../rules/layout { blank, layout_of }
+import ../rules/sheet { standard_sheets }
 
 pub view OfficeMargin() {
   <aside class="office">
@@ -68,7 +69,7 @@ view Wording() {
 
 view StartOver() {
   var chosen = 0
-  live choices = records.standard_sheets + records.issued_sheets
+  live choices = standard_sheets + records.issued_sheets
 
   fn copy_sheet() { office.lay_out(layout_of(@choices[@chosen].start())) }
 
@@ -76,7 +77,7 @@ view StartOver() {
     <h2>"Start over"</h2>
     <select aria-label="Sheet to copy" value={edit @chosen}>
       for index, sheet in @choices key index {
-        own_number = index + 1 - records.standard_sheets.size
+        own_number = index + 1 - standard_sheets.size
         number = if sheet is :issued(_) { "Your sheet {own_number}" } else { "{index + 1}" }
         <option value="{index}">"{number}. {sheet.title()}"</option>
       }

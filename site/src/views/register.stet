@@ -9,14 +9,13 @@ import ../game
 import ../office
 import ../records
 import ../rules/issued { Issued }
-import ../rules/print { Print }
-import ../rules/sheets { sheets }
+import ../rules/sheet { Sheet, standard_sheets }
 import ./copy_link { CopyLink }
 
 pub view Register(on.close) {
   <dialog.Dialog class="register" aria-label="Drawing register" on.close={on.close()}>
     <header>
-      <h2>"Drawing register: {records.approved_count} of {sheets.size} approved"</h2>
+      <h2>"Drawing register: {records.approved_count} of {standard_sheets.size} approved"</h2>
       <button on.click={on.close()}>"Close"</button>
     </header>
     <p class="group">
@@ -31,7 +30,7 @@ pub view Register(on.close) {
       <small>"Further sheets may be drawn there."</small>
     </p>
     <div class="sheets">
-      for index, sheet in records.standard_sheets key index {
+      for index, sheet in standard_sheets key index {
         <Card sheet={sheet} number={index + 1}/>
       }
     </div>
@@ -66,7 +65,7 @@ view YourSheets() {
   </div>
 }
 
-view Card(sheet: Print, number: Int) {
+view Card(sheet: Sheet, number: Int) {
   <button class="sheet" aria-current={game.is_on_board(sheet)} on.click={game.choose(sheet)}>
     <Blueprint marks={thumbnail(sheet)} aria-hidden="true"/>
     <b>"{number}. {sheet.title()}"</b>
@@ -74,14 +73,14 @@ view Card(sheet: Print, number: Int) {
   </button>
 }
 
-fn standing(sheet: Print, best: Int?) -> Text {
+fn standing(sheet: Sheet, best: Int?) -> Text {
   estimate = sheet.estimate() else panic("a trial is in the register")
   sluices = best else return "Estimate: {estimate.with_noun("sluice", "sluices")}"
   "✓ Best {sluices}, estimate {estimate}"
 }
 
 // At this size no lettering can be read, and the main lines need a broader pen.
-fn thumbnail(sheet: Print) -> List<Mark> {
+fn thumbnail(sheet: Sheet) -> List<Mark> {
   start = sheet.start()
   marks = scenery(start.terrain) + fixtures(start) + fleet(start, start.bodies.map(place_of), Set())
   marks.filter_map(mark => {

@@ -5,7 +5,7 @@ import ../helpers/reading { heights, readout, stamp_text }
 import ../rules/method { moves_of }
 import ../rules/names { name_of }
 import ../rules/plan { read_plan }
-import ../rules/sheets { Sheet, sheets }
+import ../rules/twelve { Standard, the_twelve }
 
 with test_tabs
 
@@ -69,7 +69,7 @@ test "neither the engineer's sailing nor a sluice that was restarted away counts
 
 // Saves a best of 99 for each of the first sheets.
 fn save_bests(tab: BrowserTab, count: Size) {
-  bests = sheets[..count].map(sheet => "\"{sheet.title}\": 99").join(", ")
+  bests = the_twelve[..count].map(sheet => "\"{sheet.title}\": 99").join(", ")
   tab.store(:local, "records", `{"fewest_sluices": {` + bests + "}}")
 }
 
@@ -101,7 +101,7 @@ test "the stamp's buttons fit inside it on a phone" {
 }
 
 // Makes a method's moves by the keys. A fall is left to play out, so it can't hold one.
-fn follow_method(tab: BrowserTab, sheet: Sheet) {
+fn follow_method(tab: BrowserTab, sheet: Standard) {
   start = read_plan(sheet.plan)
   for move in moves_of(sheet) {
     match move {
@@ -120,7 +120,7 @@ test "the twelfth approval completes the set, and leads nowhere" {
   set_time_limit(240s)
   tab = open_sheet(12)
   save_bests(tab, 11)
-  follow_method(tab, sheets[11])
+  follow_method(tab, the_twelve[11])
   expect stamp_text(tab) == [
     "Approved",
     "11 sluices, as estimated. Nobody jumped.",

@@ -1,9 +1,9 @@
-// The drawing set. plan.stet says how to read a plan, and method.stet how to read a method.
+// The twelve sheets. plan.stet says how to read a plan, and method.stet how to read a method.
 
-pub data Sheet { title: Text, notes: List<Text>, plan: Text, method: Text }
+pub data Standard { title: Text, notes: List<Text>, plan: Text, method: Text }
 
-pub const sheets: List<Sheet> = [
-  Sheet {
+pub const the_twelve: List<Standard> = [
+  Standard {
     title: "General Arrangement",
     notes: [
       "The vessel is not rated for jumping.",
@@ -25,7 +25,7 @@ pub const sheets: List<Sheet> = [
       """,
     method: "@A >>>>>>>>",
   },
-  Sheet {
+  Standard {
     title: "Order of Works",
     notes: [
       "A basin comes down by as much as the ship goes up. This is not a defect.",
@@ -52,7 +52,7 @@ pub const sheets: List<Sheet> = [
       """,
     method: ">>> @A >>>>> @B >>",
   },
-  Sheet {
+  Standard {
     title: "The Ships Behind",
     notes: [
       "The whole convoy is expected. Take the helm of each ship in turn.",
@@ -76,7 +76,7 @@ pub const sheets: List<Sheet> = [
       """,
     method: "@A >>>>>vv>> 2 >>> @A >>>>>>>",
   },
-  Sheet {
+  Standard {
     title: "Gravel",
     notes: [
       "The basin will not lift both. The gravel is not optional.",
@@ -104,7 +104,7 @@ pub const sheets: List<Sheet> = [
       """,
     method: "@A >>> 2 >>> @A >>> 1 @2 >>> 2 >>>",
   },
-  Sheet {
+  Standard {
     title: "Headroom",
     notes: [
       "A sluice needs a clear view. The rock has been asked to move.",
@@ -132,7 +132,7 @@ pub const sheets: List<Sheet> = [
       """,
     method: "@B >> @A >>>>> @C >>>",
   },
-  Sheet {
+  Standard {
     title: "Fair Shares",
     notes: [
       "Two basins were ordered for three ships. The estimate was described as competitive.",
@@ -158,7 +158,7 @@ pub const sheets: List<Sheet> = [
       """,
     method: "@A >> 2 >> @A >>>>>> @B 3 >>>>>> @1 >>>> @2 >> 2 >> 1 >> @B >>>>",
   },
-  Sheet {
+  Standard {
     title: "Controlled Descent",
     notes: [
       "Sail off the ledge. This is the approved procedure.",
@@ -182,7 +182,7 @@ pub const sheets: List<Sheet> = [
       """,
     method: ">>> @A >>>>>>vv>>",
   },
-  Sheet {
+  Standard {
     title: "Low Bridge",
     notes: [
       "The bridge was built to another drawing.",
@@ -206,7 +206,7 @@ pub const sheets: List<Sheet> = [
       """,
     method: ">>>vvvv @A >>>>>>vv>>>",
   },
-  Sheet {
+  Standard {
     title: "Counterweight",
     notes: [
       "The harbor is indoors. The basins are on back order.",
@@ -231,7 +231,7 @@ pub const sheets: List<Sheet> = [
       """,
     method: "2 <<<< 1 >> @2 3 >>>> @2 @1 << 1 << 2 <v<",
   },
-  Sheet {
+  Standard {
     title: "Short Span",
     notes: [
       "The basin is three ships too short. The supplier regrets this.",
@@ -253,7 +253,7 @@ pub const sheets: List<Sheet> = [
       """,
     method: ">>>>> @A > @A > @A >>>",
   },
-  Sheet {
+  Standard {
     title: "Under and Over",
     notes: [
       "The convoy has to descend by one meter. The route is indirect.",
@@ -281,7 +281,7 @@ pub const sheets: List<Sheet> = [
       """,
     method: ">>vvvvvv @A >>>>>v>>> 2 >>>> @1 >>>>>v>>> @B @1 >> 1 >>",
   },
-  Sheet {
+  Standard {
     title: "The Summit",
     notes: [
       "Four vessels, five basins, one mountain. The figures have been checked.",
