@@ -18,7 +18,7 @@ pub var session = places.recall(@sheet)
 var demonstration: Demonstration? = none
 pub var dialog: Dialog? = none
 
-// While this is true, the session has been set aside and isn't on show.
+// While this is true, the session is paused and isn't on show.
 pub var is_in_office = records.was_in_office()
 
 pub live is_demonstrating = @demonstration is not none
@@ -57,7 +57,7 @@ pub fn add_and_choose(own: Issued) {
 
 pub fn leave_for_office() {
   @demonstration = none
-  @session.set_aside()
+  @session.drop_all_but_position()
   @is_in_office = true
   records.note_office_visit()
 }
@@ -70,11 +70,11 @@ pub fn demonstrate() {
 
 pub fn take_over() { @demonstration = none }
 
-tested claim if @dialog is not none or @is_in_office { @session.is_standing_by() }
+tested claim if @dialog is not none or @is_in_office { @session.is_paused() }
 
 pub fn open_dialog(wanted: Dialog) {
   @dialog = wanted
-  @session.stand_by()
+  @session.pause()
 }
 
 pub fn close_dialog() {
@@ -165,7 +165,7 @@ task watch_page {
 // Otherwise play would go on, and be saved over another tab's, when the page was next looked at.
 fn stop_play() {
   @demonstration = none
-  @session.stand_by()
+  @session.pause()
 }
 
 // Back and Forward may wake the page just as it was left, however the sheet has been played since.

@@ -2,10 +2,10 @@ import test_tabs { css, open_tab, wait }
 import ./helpers/drafting {
   copy_sheet, draw, draw_by_keyboard, enter_office, open_draft, open_office, saved_layout,
 }
-import ./helpers/keyboard { play, press_by_keyboard, press_quickly }
+import ./helpers/keyboard { across, play, press_by_keyboard, press_quickly }
 import ./helpers/opening { choose_sheet, open_phone, open_sheet }
 import ./helpers/pressing { drag, lift_off, move_to, on_cell }
-import ./helpers/reading { heights, is_inked, readout, revision_count }
+import ./helpers/reading { heights, is_inked, readout, revision_count, stamp_text }
 import ./rules/layout { blank, cell, span }
 import ./rules/stroke { first_layout }
 
@@ -194,4 +194,14 @@ test "the keys stop the pen at the edges of the grid" {
   }
 
   expect readout(tab) == "Pen at column 16, 17 m."
+}
+
+test "a finished sheet that's left for the office is found at its start" {
+  tab = open_sheet(1)
+  play(tab, "space {across}")
+  enter_office(tab)
+  choose_sheet(tab, "1. General Arrangement")
+  expect heights(tab) == ["0 m"] and stamp_text(tab) == []
+  play(tab, "z")
+  expect stamp_text(tab)[0] == "Approved"
 }

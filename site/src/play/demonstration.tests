@@ -36,7 +36,7 @@ test "with or without dialogs, each of the engineer's dashed lines is in view fo
   var offers = List<List<Text>>()
   while not demonstration.is_over() {
     if has_dialogs and rng.below(8) == 0 {
-      session.stand_by()
+      session.pause()
       session.advance(rng.float())
       offers.push([])
       demonstration.prepare(edit session)

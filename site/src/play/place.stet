@@ -38,7 +38,7 @@ pub proof fn an_unfinished_sheet_comes_back_as_it_stood(session: Session) {
     found is some(back)
       and back.voyage().bodies == session.voyage().bodies
       and identical(back.logbook, session.logbook)
-      and back.is_standing_by()
+      and back.is_paused()
   }
 }
 
@@ -49,7 +49,7 @@ pub proof fn a_finished_sheet_comes_back_at_its_start(session: Session) {
     found is some(back)
       and back.voyage() == session.logbook.start
       and back.logbook.revisions == session.logbook.revisions
-      and back.is_standing_by()
+      and back.is_paused()
   }
 }
 

@@ -8,10 +8,11 @@ import ./demonstration { Demonstration }
 import ./driving { drawn_input, give, tap }
 import ./scene { scene }
 
-// A session has to come back just as if it had only been set aside.
+// A session has to come back as it stood, or at its start if it was finished.
 fn reloaded(take session: Session) -> Session {
   var back = read_place(session.logbook.start, write_place(session)) else panic("it was refused")
-  session.set_aside()
+  if session.voyage().is_finished() { session.restart() }
+  session.drop_all_but_position()
   expect not back.is_busy() and back.take_events().is_empty()
   back.advance(5.0)
   expect back.logbook == session.logbook and scene(back) == scene(session)

@@ -51,12 +51,13 @@ pub type Session {
 
 pub fn Session.new(start: Voyage) -> Session { Session { logbook: Logbook(start) } }
 
-// Takes up an earlier session, as if it had been set aside. Returns none if its journal can't be
-// replayed from this start.
+// Takes up an earlier session, paused. A finished sheet is restarted, ready to play again. Returns
+// none if the journal can't be replayed from this start.
 pub fn Session.resume(start: Voyage, take journal: List<Step>, facing_left: Set<Size>) -> Session? {
   logbook = try replay(start, journal)
   var session = Session { logbook, journal, facing_left }
-  session.set_aside()
+  if session.voyage().is_finished() { session.restart() }
+  session.drop_all_but_position()
   session
 }
 
@@ -187,7 +188,10 @@ pub fn Session.release(edit self, heading: Heading) {
 }
 
 pub fn Session.take_helm(edit self, ship: Size) {
-  if @take_step(:helm(ship)) { @drop_orders() }
+  if not @take_step(:helm(ship)) { return }
+  @cancel_orders()
+  @clear_aim()
+  @has_bumped = false
 }
 
 pub fn Session.credit_engineer(edit self, sluices: Int) {
@@ -209,48 +213,45 @@ pub fn Session.restart(edit self) {
   @rewind(from)
 }
 
-// No move begins until the next order, though one that's playing out will finish. The aim stays.
-pub fn Session.stand_by(edit self) {
-  claim @is_standing_by() and identical(@logbook, old @logbook)
+fn Session.rewind(edit self, take from: List<Point>) {
+  @drop_all_but_position()
+  @motion = Motion { style: :rewinding, from, seconds: 0.2 }
+}
 
-  @waiting = Deque()
-  @held = none
+// No move begins until the next order, though one that's playing out will finish. The aim stays.
+pub fn Session.pause(edit self) {
+  claim @is_paused() and identical(@logbook, old @logbook)
+
+  @cancel_orders()
   @is_fall_held = @is_falling()
 }
 
-pub fn Session.is_standing_by(self) -> Bool {
+pub fn Session.is_paused(self) -> Bool {
   @waiting.is_empty() and @held is none and (@is_fall_held or not @is_falling())
 }
 
-// Stops everything until the player comes back. A finished sheet is made ready to play again.
-pub fn Session.set_aside(edit self) {
-  if @voyage().is_finished() { @restart() }
-  @stop()
-}
-
-fn Session.stop(edit self) {
-  @drop_orders()
-  @is_fall_held = @is_falling()
+// Pauses, and also drops what a reload wouldn't bring back: the aim, the messages and the motion.
+pub fn Session.drop_all_but_position(edit self) {
+  @pause()
+  @clear_aim()
+  @has_bumped = false
   @has_lapsed = false
   @motion = none
 }
 
-fn Session.rewind(edit self, take from: List<Point>) {
-  @stop()
-  @motion = Motion { style: :rewinding, from, seconds: 0.2 }
-}
-
-fn Session.drop_orders(edit self) {
+fn Session.cancel_orders(edit self) {
   @waiting = Deque()
   @held = none
-  @has_bumped = false
+}
+
+fn Session.clear_aim(edit self) {
   @chosen_partner = none
   @hovered_partner = none
 }
 
 pub fn Session.advance(edit self, seconds: F64) {
-  // Time alone begins no move in a session that's standing by.
-  claim if (old self).is_standing_by() { @is_standing_by() and identical(@logbook, old @logbook) }
+  // Time alone begins no move in a session that's paused.
+  claim if (old self).is_paused() { @is_paused() and identical(@logbook, old @logbook) }
   claim @voyage().engineer_sluices == old @voyage().engineer_sluices
 
   @seconds_held += seconds
@@ -317,7 +318,8 @@ fn Session.make(edit self, move: Move) {
   if move is :sail(heading) { @turn(heading) }
   if move is :open_sluice(partner) {
     @events.push(:traded(before.ship().height, before.bodies[partner].height, motion.seconds))
-    @drop_orders()
+    @cancel_orders()
+    @clear_aim()
   }
 
   if motion.style != :sailing { @sift_orders_after(move) }

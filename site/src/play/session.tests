@@ -109,7 +109,7 @@ test "nothing is said of a sluice that the player cancels" {
   session.open_sluice()
   match each(some(Order.next_ship), some(Order.undo), some(Order.restart), none) {
     some(order) => session.give(order)
-    none => session.set_aside()
+    none => session.drop_all_but_position()
   }
 
   run(edit session, 3.0)
