@@ -4,9 +4,8 @@ import widgets/toasts
 import ./double_click
 import ./game
 import ./keys
-import ./records
-import ./saves
-import ./shelving
+import ./saving/saves
+import ./saving/your_sheets
 import ./thumbs
 import ./views/board { Board }
 import ./views/controls { Controls }
@@ -14,8 +13,7 @@ import ./views/header { Header }
 import ./views/margin { Margin }
 import ./views/office { Office }
 
-claim before records.remove(_) { dialog.confirm returned true }
-claim before shelving.remove(_) { dialog.confirm returned true }
+claim before your_sheets.remove(_) { dialog.confirm returned true }
 
 view Page() {
   <main

@@ -1,14 +1,14 @@
 // The page's state: which sheet is on the board, and the session that's playing it.
 import browser
 import ./office
-import ./places
 import ./play/demonstration { Demonstration }
 import ./play/session { Order }
-import ./records
 import ./rules/issued { Issued }
-import ./rules/sheet { Sheet }
+import ./rules/sheet { Sheet, standard_sheets }
 import ./rules/voyage { Heading }
-import ./shelving
+import ./saving/places
+import ./saving/records
+import ./saving/your_sheets
 import ./sound
 
 pub type Dialog = register | instructions
@@ -24,8 +24,13 @@ pub var is_in_office = records.was_in_office()
 pub live is_demonstrating = @demonstration is not none
 pub live voyage = @session.logbook.voyage
 
-// The sheets that go with the one on the board, and its place among them. The office has none.
-pub live series = if @is_in_office { [] } else { records.series_of(@sheet) }
+// The sheets that Previous sheet, Next sheet and Proceed stay within. The office has none.
+pub live series: List<Sheet> = match @sheet {
+  :standard(_) if not @is_in_office => standard_sheets
+  :issued(_) if not @is_in_office => your_sheets.all.map(own => Sheet.issued(own))
+  else => []
+}
+
 pub live sheet_index = @series.find(@sheet)
 
 pub fn neighbor(step: Int) -> Sheet? { @series.get(try @sheet_index + step) }
@@ -51,7 +56,7 @@ pub fn choose(wanted: Sheet) {
 }
 
 pub fn add_and_choose(own: Issued) {
-  shelving.add(own)
+  your_sheets.add(own)
   choose(:issued(own))
 }
 
@@ -146,9 +151,9 @@ task keep_time {
 
 // A sheet may be removed in this tab or in another.
 task forget_removed_sheets {
-  restart on records.issued_sheets
+  restart on your_sheets.all
 
-  if @sheet is :issued(_) and not records.issued_sheets.has(@sheet) {
+  if @sheet is :issued(own) and not your_sheets.all.has(own) {
     // This tab may have saved a move before it heard of the removal.
     places.forget(@sheet)
     change_session(records.last_standard_sheet())

@@ -1,16 +1,16 @@
 // The margin of the draft.
 import ../office
-import ../records
 import ../rules/draft { Note, Title }
 import ../rules/issued { max_note, max_title }
 import ../rules/layout { blank, layout_of }
-import ../rules/sheet { standard_sheets }
+import ../rules/sheet { Sheet, standard_sheets }
+import ../saving/your_sheets
 
 pub view OfficeMargin() {
   <aside class="office">
     <Standing/>
     <Wording/>
-    <StartOver key={records.your_sheets.size}/>
+    <StartOver key={your_sheets.all.size}/>
     <section>
       <p>
         "Choose a tool and drag. Or move the pen with the arrow keys, and press Space at each end. "
@@ -69,7 +69,7 @@ view Wording() {
 
 view StartOver() {
   var chosen = 0
-  live choices = standard_sheets + records.issued_sheets
+  live choices = standard_sheets + your_sheets.all.map(own => Sheet.issued(own))
 
   fn copy_sheet() { office.lay_out(layout_of(@choices[@chosen].start())) }
 

@@ -7,9 +7,10 @@ import ../drawing/marks { Mark, Shape }
 import ../drawing/scenery { scenery }
 import ../game
 import ../office
-import ../records
 import ../rules/issued { Issued }
 import ../rules/sheet { Sheet, standard_sheets }
+import ../saving/records
+import ../saving/your_sheets
 import ./copy_link { CopyLink }
 
 pub view Register(on.close) {
@@ -34,7 +35,7 @@ pub view Register(on.close) {
         <Card sheet={sheet} number={index + 1}/>
       }
     </div>
-    if records.your_sheets.size > 0 { <YourSheets/> }
+    if your_sheets.all.size > 0 { <YourSheets/> }
   </dialog.Dialog>
 }
 
@@ -47,13 +48,13 @@ action ask_to_remove(sheet: Issued) {
     accept: "Remove",
     is_destructive: true,
   )
-  if is_sure { records.remove(sheet) }
+  if is_sure { your_sheets.remove(sheet) }
 }
 
 view YourSheets() {
   <h2>"Your sheets"</h2>
   <div class="sheets yours">
-    for index, sheet in records.your_sheets key index {
+    for index, sheet in your_sheets.all key index {
       <div>
         <Card sheet={:issued(sheet)} number={index + 1}/>
         <div class="group" role="group" aria-label={sheet.design.title}>

@@ -1,9 +1,9 @@
 // The stamp on a finished sheet. It isn't a dialog, since the last move can still be undone.
 import ../game
 import ../office
-import ../records
 import ../rules/height { sheet_columns }
 import ../rules/issued { max_moves }
+import ../saving/records
 
 // After the last sheet comes the first one that was skipped.
 live next = if game.sheet_index is some(index) and index + 1 < game.series.size {

@@ -1,12 +1,11 @@
-// What the browser remembers between visits.
+// Where the player last was, and their bests. The twelve's are saved here, and those of
+// the player's own sheets are passed on to your_sheets.stet.
 import json { Json }
 import storage
-import ./places
-import ./rules/issued { Issued }
-import ./rules/sheet { Sheet, standard_sheets }
-import ./rules/twelve { the_twelve }
-import ./rules/voyage { Voyage }
-import ./shelving
+import ../rules/sheet { Sheet, standard_sheets }
+import ../rules/twelve { the_twelve }
+import ../rules/voyage { Voyage }
+import ./your_sheets
 
 // The twelve are known by their titles, so that they can be reordered.
 data Records {
@@ -22,19 +21,8 @@ Records is Json
 
 live saved = storage.slot("records", Records {})
 
-// This is apart from the bests, so that a new best doesn't have every sheet checked again.
-live designs = shelving.shelf.entries.map(entry => entry.design)
-
-pub live your_sheets = @designs.filter_map(design => Issued.from(design))
-pub live issued_sheets = @your_sheets.map(sheet => Sheet.issued(sheet))
-
-pub fn remove(sheet: Issued) {
-  places.forget(:issued(sheet))
-  shelving.remove(sheet)
-}
-
 pub fn last_sheet() -> Sheet {
-  for sheet in @your_sheets {
+  for sheet in your_sheets.all {
     if json.encode(sheet.design) == @saved.value.last_issued { return :issued(sheet) }
   }
 
@@ -63,7 +51,7 @@ pub fn note_office_visit() { @saved.change(it => it.is_in_office = true) }
 pub fn best_for(sheet: Sheet) -> Int? {
   match sheet {
     :standard(_) => @saved.value.fewest_sluices.get(sheet.title())
-    :issued(own) => shelving.shelf.best_for(own)
+    :issued(own) => your_sheets.best_for(own)
     :trial(_, _) => none
   }
 }
@@ -77,18 +65,9 @@ pub fn note_delivery(sheet: Sheet, finish: Voyage) {
       edit best = it.fewest_sluices.get_or_insert(sheet.title(), finish.sluices)
       best = min(best, finish.sluices)
     })
-    :issued(own) => shelving.note_result(own, finish.sluices)
+    :issued(own) => your_sheets.note_result(own, finish.sluices)
     :trial(_, _) => {}
   }
 }
 
 pub live approved_count = standard_sheets.count(sheet => best_for(sheet) is not none)
-
-// The sheets that Previous sheet, Next sheet and Proceed stay within.
-pub fn series_of(sheet: Sheet) -> List<Sheet> {
-  match sheet {
-    :standard(_) => standard_sheets
-    :issued(_) => @issued_sheets
-    :trial(_, _) => []
-  }
-}

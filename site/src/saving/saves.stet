@@ -2,8 +2,15 @@
 // for the visit, with the usual notice.
 import storage
 
-// `last_saved` is what the browser held under that key when it refused the text.
-data Refused { text: Text, last_saved: Text?, retries: Int = 0 }
+data Refused {
+  text: Text,
+
+  // What the browser held under that key when it refused the text.
+  last_saved: Text?,
+
+  // `Retry` saves whenever this record changes, so raising this has the same text tried again.
+  retries: Int = 0,
+}
 
 var unsaved = Map<Text, Refused>()
 
@@ -47,7 +54,8 @@ pub fn remove(key: Str) {
   _ = Storage.set(:local, key, none)
 }
 
-// A refused text is otherwise tried again only when its own key is next set.
+// Has the refused texts under this prefix tried again, once the event is over. Otherwise one is
+// tried only when its own key is next set.
 pub fn retry(prefix: Str) {
   for key, edit refused in @unsaved {
     if key.starts_with(prefix) { refused.retries += 1 }
@@ -69,6 +77,7 @@ view Retry(name: Text) {
   }
 
   task save {
+    // That changes with each new text, and with each call of `retry`.
     restart on @unsaved.get(name)
 
     @slot.set(refused_text(name) else return)

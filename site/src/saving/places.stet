@@ -1,10 +1,10 @@
 // The player's place on each sheet. Each has its own key in the browser's storage, so that neither
 // a save in another tab nor a damaged one can touch a second sheet.
 import json
-import ./play/place { read_place, write_place }
-import ./play/session { Session }
-import ./rules/issued { Design }
-import ./rules/sheet { Sheet }
+import ../play/place { read_place, write_place }
+import ../play/session { Session }
+import ../rules/issued { Design }
+import ../rules/sheet { Sheet }
 import ./saves
 
 // A trial has none, since it isn't kept.

@@ -1,7 +1,7 @@
 import test_tabs { BrowserTab, css, open_blank_tab, wait }
-import ./helpers/keyboard { across, play }
-import ./helpers/opening { open_sheet }
-import ./helpers/reading { heights, readout }
+import ../helpers/keyboard { across, play }
+import ../helpers/opening { open_sheet }
+import ../helpers/reading { heights, readout }
 
 with test_tabs
 

@@ -1,12 +1,12 @@
 import test_tabs { BrowserTab, becomes_true, css, open_tab, wait }
-import ./helpers/drafting { copy_sheet, enter_office, open_office }
-import ./helpers/keyboard { play, press_quickly, sail_right }
-import ./helpers/listing { SavedForm, remove_sheet, save_sheets }
-import ./helpers/opening { choose_sheet, open_page, open_sheet, reload }
-import ./helpers/reading {
+import ../helpers/drafting { copy_sheet, enter_office, open_office }
+import ../helpers/keyboard { play, press_quickly, sail_right }
+import ../helpers/listing { SavedForm, remove_sheet, save_sheets }
+import ../helpers/opening { choose_sheet, open_page, open_sheet, reload }
+import ../helpers/reading {
   header, heights, is_helm_at, readout, revision_count, sluices, stamp_text,
 }
-import ./rules/issued { Design, first_design }
+import ../rules/issued { Design, first_design }
 
 with test_tabs
 
