@@ -1,9 +1,11 @@
 // A platform game for cargo ships that cannot jump.
 import widgets/dialog
 import widgets/toasts
+import ./clock
 import ./double_click
 import ./game
 import ./keys
+import ./page_events
 import ./saving/saves
 import ./saving/your_sheets
 import ./thumbs

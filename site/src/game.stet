@@ -1,6 +1,7 @@
-// The page's state: which sheet is on the board, and the session that's playing it.
-import browser
-import ./office
+// What a player does with the board: turns to a sheet or the office, gives orders, or hands over to
+// the engineer.
+import ./current
+import ./dialogs
 import ./play/demonstration { Demonstration }
 import ./play/session { Order }
 import ./rules/issued { Issued }
@@ -9,50 +10,44 @@ import ./rules/voyage { Heading }
 import ./saving/places
 import ./saving/records
 import ./saving/your_sheets
-import ./sound
-
-pub type Dialog = register | instructions
-
-pub var sheet = records.last_sheet()
-pub var session = places.recall(@sheet)
-var demonstration: Demonstration? = none
-pub var dialog: Dialog? = none
 
 // While this is true, the session is paused and isn't on show.
 pub var is_in_office = records.was_in_office()
+var demonstration: Demonstration? = none
 
 pub live is_demonstrating = @demonstration is not none
-pub live voyage = @session.logbook.voyage
 
 // The sheets that Previous sheet, Next sheet and Proceed stay within. The office has none.
-pub live series: List<Sheet> = match @sheet {
+pub live series: List<Sheet> = match current.sheet {
   :standard(_) if not @is_in_office => standard_sheets
   :issued(_) if not @is_in_office => your_sheets.all.map(own => Sheet.issued(own))
   else => []
 }
 
-pub live sheet_index = @series.find(@sheet)
+pub live sheet_index = @series.find(current.sheet)
+
+tested claim if dialogs.shown is not none or @is_in_office { current.session.is_paused() }
 
 pub fn neighbor(step: Int) -> Sheet? { @series.get(try @sheet_index + step) }
 
+pub fn is_on_board(wanted: Sheet) -> Bool { wanted == current.sheet and not @is_in_office }
+
 pub fn turn_to(wanted: Sheet) {
-  change_session(wanted)
+  put_on_board(wanted)
   @is_in_office = false
   records.note_visit(wanted)
 }
 
-fn change_session(wanted: Sheet) {
-  @demonstration = none
-  @sheet = wanted
-  @session = places.recall(wanted)
+// Unlike `turn_to`, this isn't a visit, and doesn't leave the office.
+pub fn put_on_board(wanted: Sheet) {
+  end_demonstration()
+  current.load(wanted)
 }
-
-pub fn is_on_board(wanted: Sheet) -> Bool { wanted == @sheet and not @is_in_office }
 
 // Choosing the sheet that's already on the board leaves it as it stands.
 pub fn choose(wanted: Sheet) {
   if not is_on_board(wanted) { turn_to(wanted) }
-  close_dialog()
+  dialogs.close()
 }
 
 pub fn add_and_choose(own: Issued) {
@@ -60,128 +55,63 @@ pub fn add_and_choose(own: Issued) {
   choose(:issued(own))
 }
 
-pub fn leave_for_office() {
-  @demonstration = none
-  @session.drop_all_but_position()
+pub fn turn_to_office() {
+  end_demonstration()
+  current.change((edit session) => session.drop_all_but_position())
   @is_in_office = true
   records.note_office_visit()
-}
-
-pub fn demonstrate() {
-  steps = @session.journal.size
-  @demonstration = Demonstration.begin(edit @session, @sheet.method() else return)
-  keep_play_since(steps)
-}
-
-pub fn take_over() { @demonstration = none }
-
-tested claim if @dialog is not none or @is_in_office { @session.is_paused() }
-
-pub fn open_dialog(wanted: Dialog) {
-  @dialog = wanted
-  @session.pause()
-}
-
-pub fn close_dialog() {
-  @dialog = none
-  if edit @demonstration is some(demonstration) { demonstration.prepare(edit @session) }
-}
-
-pub fn give(order: Order) {
-  if @dialog is not none or @is_in_office { return }
-  take_over()
-  steps = @session.journal.size
-  @session.give(order)
-  handle_events()
-  keep_play_since(steps)
-
-  // An undo can lead back to an earlier finish, and its stamp.
-  if order == :undo and @voyage.is_finished() { note_check() }
-}
-
-// Only a new step is saved, so that looking at a sheet can't replace another tab's play.
-fn keep_play_since(steps: Size) {
-  if @session.journal.size > steps { places.keep(@sheet, @session) }
-}
-
-fn handle_events() {
-  for event in @session.take_events() {
-    sound.play(event)
-    if event == :delivered { note_delivery() }
-  }
-}
-
-fn note_delivery() {
-  @demonstration = none
-  finish = @voyage
-  if finish.stamp_kind() == :approved { records.note_delivery(@sheet, finish) }
-  note_check()
-}
-
-fn note_check() {
-  if @sheet is :trial(design, _) { office.note_finish(design.layout, @session.logbook.moves()) }
-}
-
-pub fn hover(partner: Size?) {
-  if not @is_demonstrating { @session.hover(partner) }
-}
-
-pub fn release(heading: Heading) { @session.release(heading) }
-
-task keep_time {
-  run while @session.is_busy() or @is_demonstrating
-
-  var last_frame = await Window.next_frame()
-  loop {
-    now = await Window.next_frame()
-
-    // A hidden tab gets no frames, so a long gap counts as a short one.
-    seconds = min(now - last_frame, 100.0) / 1000.0
-    steps = @session.journal.size
-    @session.advance(seconds)
-    if @dialog is none and edit @demonstration is some(demonstration) {
-      demonstration.advance(edit @session, seconds)
-    }
-
-    handle_events()
-    keep_play_since(steps)
-    last_frame = now
-  }
 }
 
 // A sheet may be removed in this tab or in another.
 task forget_removed_sheets {
   restart on your_sheets.all
 
-  if @sheet is :issued(own) and not your_sheets.all.has(own) {
+  if current.sheet is :issued(own) and not your_sheets.all.has(own) {
     // This tab may have saved a move before it heard of the removal.
-    places.forget(@sheet)
-    change_session(records.last_standard_sheet())
+    places.forget(current.sheet)
+    put_on_board(records.last_standard_sheet())
   }
 }
 
-task watch_page {
-  document.on_visibilitychange(_ => if not Window.is_visible() { stop_play() })
-  window.on_pagehide(_ => stop_play())
-  window.on_pageshow(event => if event.persisted { catch_up() })
-  await sleep(forever)
+pub fn give(order: Order) {
+  if dialogs.shown is not none or @is_in_office { return }
+  end_demonstration()
+  current.change((edit session) => session.give(order))
+
+  // An undo can lead back to an earlier finish, and its stamp.
+  if order == :undo { current.check_draft() }
 }
 
-// Otherwise play would go on, and be saved over another tab's, when the page was next looked at.
-fn stop_play() {
-  @demonstration = none
-  @session.pause()
+pub fn hover(partner: Size?) {
+  if not @is_demonstrating { current.change((edit session) => session.hover(partner)) }
 }
 
-// Back and Forward may wake the page just as it was left, however the sheet has been played since.
-fn catch_up() {
-  if @sheet is not :trial(_, _) { change_session(@sheet) }
+pub fn release(heading: Heading) { current.change((edit session) => session.release(heading)) }
+
+pub fn pause() { current.change((edit session) => session.pause()) }
+
+// A demonstration waits behind a dialog, though the move that's playing out doesn't.
+pub fn advance(seconds: F64) {
+  current.change((edit session) => {
+    session.advance(seconds)
+    if dialogs.shown is none and edit @demonstration is some(demonstration) {
+      demonstration.advance(edit session, seconds)
+    }
+  })
+
+  if current.voyage.is_finished() { end_demonstration() }
 }
 
-// A key that's let go in another window is never reported.
-task release_keys {
-  loop {
-    await Window.wait_for(["blur"])
-    for heading in Heading.all { release(heading) }
-  }
+pub fn demonstrate() {
+  method = current.sheet.method() else return
+  current.change((edit session) => @demonstration = Demonstration.begin(edit session, method))
 }
+
+// Gives the engineer's next dashed line its full time in view.
+pub fn resume_demonstration() {
+  current.change((edit session) => {
+    if edit @demonstration is some(demonstration) { demonstration.prepare(edit session) }
+  })
+}
+
+pub fn end_demonstration() { @demonstration = none }

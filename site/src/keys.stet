@@ -1,5 +1,7 @@
 // The keyboard.
 import widgets/shortcuts { Command }
+import ./current
+import ./dialogs
 import ./game
 import ./office
 import ./play/session { Order }
@@ -54,7 +56,7 @@ pub fn press(event: KeyEvent) {
 
 // Each of these keys takes the focus to the grid, where Space and Enter work the pen.
 fn press_in_office(event: KeyEvent) {
-  if event.in_text_field or game.dialog is not none { return }
+  if event.in_text_field or dialogs.shown is not none { return }
   match @listener.press(event, pen_keys + tool_keys) else return {
     :step(across, up) => office.step_pen(across, up)
     :tool(tool) => office.choose_tool(tool)
@@ -76,5 +78,6 @@ pub fn release(event: KeyEvent) {
 // In a dialog or the office, or once the sheet is stamped, Space presses buttons as it usually
 // does.
 fn is_space_free(event: KeyEvent) -> Bool {
-  event.key == " " and (game.dialog is not none or game.is_in_office or game.session.has_arrived())
+  event.key == " "
+    and (dialogs.shown is not none or game.is_in_office or current.session.has_arrived())
 }

@@ -26,7 +26,7 @@ fn follow_other_tab() { @desk.take_up(@saved.value) }
 
 pub fn enter() {
   lift_pen()
-  game.leave_for_office()
+  game.turn_to_office()
 }
 
 pub fn choose_tool(wanted: Tool) {

@@ -1,4 +1,5 @@
 // The drawing itself.
+import ../current
 import ../drawing/blueprint { Blueprint }
 import ../drawing/fixtures { fixtures }
 import ../drawing/marks { Point, paper_width }
@@ -9,7 +10,7 @@ import ../play/pointing { Handle, handle_at }
 import ../play/scene { scene }
 import ./stamp { Stamp }
 
-live start = game.sheet.start()
+live start = current.sheet.start()
 live backdrop = scenery(@start.terrain) + fixtures(@start)
 
 pub fn point_of(event: PointerEvent) -> Point {
@@ -18,7 +19,7 @@ pub fn point_of(event: PointerEvent) -> Point {
 }
 
 fn press(event: PointerEvent) {
-  match handle_at(game.session, point_of(event)) else return {
+  match handle_at(current.session, point_of(event)) else return {
     :hull(ship) => game.give(:take_helm(ship))
     :sluice(partner) => game.give(:pick(partner))
   }
@@ -28,10 +29,10 @@ pub view Board() {
   // Where the pointer last moved to, and what was there at the time.
   var pointed: (Point, Handle)? = none
   live is_over_handle =
-    @pointed is some((point, handle)) and handle_at(game.session, point) == handle
+    @pointed is some((point, handle)) and handle_at(current.session, point) == handle
 
   fn hover(point: Point) {
-    handle = handle_at(game.session, point)
+    handle = handle_at(current.session, point)
     @pointed = handle.map(it => (point, it))
     game.hover(if handle is some(:sluice(partner)) { partner } else { none })
   }
@@ -52,12 +53,12 @@ pub view Board() {
       on.click={press(event)}
     >
       <Blueprint
-        marks={@backdrop + scene(game.session)}
+        marks={@backdrop + scene(current.session)}
         role="img"
         aria-label="The convoy and the mountain, in section"
       />
     </div>
-    if game.session.has_arrived() { <Stamp/> }
+    if current.session.has_arrived() { <Stamp/> }
   </div>
-  <p class="readout" role="status">{commentary(game.session, game.is_demonstrating)}</p>
+  <p class="readout" role="status">{commentary(current.session, game.is_demonstrating)}</p>
 }

@@ -1,5 +1,6 @@
 // A button for each order, with the key that gives it.
 import icons { Icon }
+import ../current
 import ../game
 import ../play/commentary { is_hopeless }
 import ../rules/voyage { Heading }
@@ -23,32 +24,32 @@ pub view Controls() {
     <button
       class="primary sluice"
       aria-label="Open sluice"
-      disabled={not game.session.can_open_sluice()}
+      disabled={not current.session.can_open_sluice()}
       on.click={game.give(:open_sluice)}
     >
       "Open sluice" <kbd>"Space"</kbd>
     </button>
     <div class="group">
-      hold_label = if game.session.is_fall_held { "Drop 1 m" } else { "Hold fall" }
+      hold_label = if current.session.is_fall_held { "Drop 1 m" } else { "Hold fall" }
       <button
         class="hold"
         aria-label={hold_label}
-        disabled={not game.session.can_hold_fall()}
+        disabled={not current.session.can_hold_fall()}
         on.click={game.give(:hold_fall)}
       >
         {hold_label} <kbd>"F"</kbd>
       </button>
       <button
-        class.primary={game.session.is_wrecked() or is_hopeless(game.session)}
+        class.primary={current.session.is_wrecked() or is_hopeless(current.session)}
         aria-label="Undo"
-        disabled={not game.session.logbook.can_undo()}
+        disabled={not current.session.logbook.can_undo()}
         on.click={game.give(:undo)}
       >
         "Undo" <kbd>"Z"</kbd>
       </button>
       <button
         aria-label="Restart"
-        disabled={not game.session.logbook.can_restart()}
+        disabled={not current.session.logbook.can_restart()}
         on.click={game.give(:restart)}
       >
         "Restart" <kbd>"R"</kbd>

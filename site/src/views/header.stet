@@ -1,5 +1,7 @@
 // The top of the page, with the way to the others.
 import icons { Icon }
+import ../current
+import ../dialogs
 import ../game
 import ../sound
 import ./instructions { Instructions }
@@ -23,7 +25,7 @@ pub view Header() {
         if game.is_in_office {
           <span>"Drawing office"</span>
         } else {
-          <span class.as-typed={game.sheet is not :standard(_)}>{game.sheet.title()}</span>
+          <span class.as-typed={current.sheet is not :standard(_)}>{current.sheet.title()}</span>
         }
       </h2>
       <button
@@ -36,8 +38,8 @@ pub view Header() {
       </button>
     </nav>
     <div class="group">
-      <button on.click={game.open_dialog(:register)}>"All sheets"</button>
-      <button on.click={game.open_dialog(:instructions)}>"How to play"</button>
+      <button on.click={dialogs.open(:register)}>"All sheets"</button>
+      <button on.click={dialogs.open(:instructions)}>"How to play"</button>
       <button
         class="icon"
         aria-label={if sound.is_on { "Mute" } else { "Unmute" }}
@@ -47,12 +49,12 @@ pub view Header() {
       </button>
     </div>
   </header>
-  if game.dialog == :register { <Register on.close={game.close_dialog()}/> }
-  if game.dialog == :instructions { <Instructions on.close={game.close_dialog()}/> }
+  if dialogs.shown == :register { <Register on.close={dialogs.close()}/> }
+  if dialogs.shown == :instructions { <Instructions on.close={dialogs.close()}/> }
 }
 
 fn numbering() -> Text {
   index = game.sheet_index else return "Draft"
-  series = if game.sheet is :issued(_) { "Your sheet" } else { "Sheet" }
+  series = if current.sheet is :issued(_) { "Your sheet" } else { "Sheet" }
   "{series} {index + 1} of {game.series.size}"
 }

@@ -1,5 +1,5 @@
 // The record of wrecks in the margin, latest first.
-import ../game
+import ../current
 import ../rules/height { drop_in_meters }
 import ../rules/logbook { revision_letter }
 import ../rules/names { Vessel }
@@ -15,7 +15,7 @@ const remarks: List<Text> = [
 ]
 
 pub view Revisions() {
-  revisions = game.session.logbook.revisions
+  revisions = current.session.logbook.revisions
 
   if revisions.is_empty() { return }
   <section class="revisions">

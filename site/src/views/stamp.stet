@@ -1,4 +1,5 @@
 // The stamp on a finished sheet. It isn't a dialog, since the last move can still be undone.
+import ../current
 import ../game
 import ../office
 import ../rules/height { sheet_columns }
@@ -14,9 +15,9 @@ live next = if game.sheet_index is some(index) and index + 1 < game.series.size 
 
 pub view Stamp() {
   // The stamp keeps clear of the harbor.
-  <section class="stamp" class.on-right={game.voyage.terrain.harbor.first < sheet_columns / 2}>
-    match game.voyage.stamp_kind() {
-      :approved if game.sheet is :trial(_, _) => <Check/>
+  <section class="stamp" class.on-right={current.voyage.terrain.harbor.first < sheet_columns / 2}>
+    match current.voyage.stamp_kind() {
+      :approved if current.sheet is :trial(_, _) => <Check/>
       :approved => <Approval/>
       :assisted => <Assistance/>
       :demonstrated => {
@@ -29,7 +30,7 @@ pub view Stamp() {
 }
 
 view Check() {
-  moves = game.session.logbook.moves().size
+  moves = current.session.logbook.moves().size
 
   if moves > max_moves {
     <h2>"Not checked"</h2>
@@ -37,7 +38,7 @@ view Check() {
   } else {
     <h2>"Checked"</h2>
     <p>
-      "{game.voyage.sluices.with_noun("sluice", "sluices")} in {moves.with_noun("move", "moves")}. "
+      "{current.voyage.sluices.with_noun("sluice", "sluices")} in {moves.with_noun("move", "moves")}. "
       "The engineer adopts your method."
     </p>
   }
@@ -51,10 +52,12 @@ view Check() {
 
 view Approval() {
   <h2>"Approved"</h2>
-  if game.sheet.estimate() is some(estimate) { <p>{verdict(game.voyage.sluices, estimate)}</p> }
+  if current.sheet.estimate() is some(estimate) {
+    <p>{verdict(current.voyage.sluices, estimate)}</p>
+  }
   if @next is some(index) {
     <Proceed index={index}/>
-  } else if game.sheet is :issued(_) {
+  } else if current.sheet is :issued(_) {
     <p>"That completes your sheets. The drawing office is open."</p>
   } else {
     <p>"That completes the set. The Board now asks for the gravel to be brought back down."</p>
@@ -62,10 +65,10 @@ view Approval() {
 }
 
 view Assistance() {
-  count = game.voyage.sluices.with_noun("sluice", "sluices")
+  count = current.voyage.sluices.with_noun("sluice", "sluices")
 
   <h2>"Assisted"</h2>
-  <p>"{count}, {game.voyage.engineer_sluices} by the engineer."</p>
+  <p>"{count}, {current.voyage.engineer_sluices} by the engineer."</p>
   if @next is some(index) and index != game.sheet_index {
     <YourTurn is_primary={false}/>
     <Proceed index={index}/>
