@@ -15,6 +15,9 @@ pub var pen = Cell { column: 1, height: 0 }
 // Where the drag that's under way began.
 var anchor: Cell? = none
 
+// The mouse or finger that's dragging. Any other is ignored until it lifts.
+pub var holder: Int? = none
+
 // Why the last thing that was asked for wasn't done.
 pub var refusal: Text? = none
 
@@ -25,6 +28,8 @@ pub live drag = @anchor.map(from => Stroke { tool: @tool, from, to: @pen })
 fn follow_other_tab() { @desk.take_up(@saved.value) }
 
 pub fn enter() {
+  // The grid never heard the lift of a pointer that was down when the office was left.
+  if not game.is_in_office { @holder = none }
   lift_pen()
   game.turn_to_office()
 }
@@ -49,12 +54,31 @@ pub fn press_pen() {
   if was_dragging or @tool == :ship { end_drag() }
 }
 
-pub fn begin_drag() {
+pub fn begin_drag_by(pointer: Int, cell: Cell) {
+  if @holder is not none { return }
+  @holder = pointer
+  @pen = cell
+  begin_drag()
+}
+
+pub fn end_drag_by(pointer: Int) {
+  if @holder != pointer { return }
+  @holder = none
+  end_drag()
+}
+
+pub fn cancel_drag_by(pointer: Int) {
+  if @holder != pointer { return }
+  @holder = none
+  lift_pen()
+}
+
+fn begin_drag() {
   @refusal = none
   @anchor = @pen
 }
 
-pub fn end_drag() {
+fn end_drag() {
   stroke = @drag else return
   lay_out(stroke.drawn_on(@draft.layout))
 }

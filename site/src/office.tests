@@ -4,7 +4,7 @@ import ./helpers/drafting {
 }
 import ./helpers/keyboard { across, play, press_by_keyboard, press_quickly }
 import ./helpers/opening { choose_sheet, open_phone, open_sheet }
-import ./helpers/pressing { drag, lift_off, move_to, on_cell }
+import ./helpers/pressing { drag, lift_off, move_to, on_cell, put_down }
 import ./helpers/reading { heights, is_inked, readout, revision_count, stamp_text }
 import ./rules/layout { blank, cell, span }
 import ./rules/stroke { first_layout }
@@ -170,11 +170,6 @@ test "a second finger doesn't disturb a drag, and a touch that's canceled draws 
   expect saved_layout(tab).ground.filter(line => line.has('#')) == ["###............."]
 }
 
-test "random use doesn't break the office" {
-  set_time_limit(120s)
-  open_draft(first_layout()).run_random_steps(60)
-}
-
 test "Ctrl+Z undoes an edit from a button, but not from a field" {
   tab = open_office()
   draw(tab, "Rock", (5, 5), (5, 5))
@@ -204,4 +199,21 @@ test "a finished sheet that's left for the office is found at its start" {
   expect heights(tab) == ["0 m"] and stamp_text(tab) == []
   play(tab, "z")
   expect stamp_text(tab)[0] == "Approved"
+}
+
+test "a drag that's left behind for a trial doesn't keep the pen from another pointer" {
+  tab = open_phone()
+  enter_office(tab)
+  tab.click("Copy sheet")
+  put_down(tab, on_cell(tab, (1, 12)), :finger(1))
+  press_by_keyboard(tab, "Trial")
+  lift_off(tab, :finger(1))
+  press_by_keyboard(tab, "Back to the office")
+  draw(tab, "Rock", (3, 12), (3, 12))
+  expect saved_layout(tab).ground[12] == "..#............."
+}
+
+test "random use doesn't break the office" {
+  set_time_limit(120s)
+  open_draft(first_layout()).run_random_steps(60)
 }

@@ -1,5 +1,4 @@
 // The drawing office, which takes the place of the board, its controls and its margin.
-import ../double_click
 import ../drawing/blueprint { Blueprint }
 import ../drawing/sketch { cell_near, is_on_grid, pen_marks, preview, sketch }
 import ../office
@@ -24,27 +23,17 @@ fn describe(stroke: Stroke) -> Text {
 }
 
 view Grid() {
-  // The mouse or finger that's dragging. Any other is ignored until it lifts.
-  var pointer: Int? = none
   live backdrop = sketch(office.draft.layout)
   live dragged = if office.drag is some(stroke) { preview(stroke) } else { [] }
 
   fn press(event: PointerEvent) {
-    if event.button != 0 or @pointer is not none or not is_on_grid(point_of(event)) { return }
-    @pointer = event.id
-    office.move_pen(cell_near(point_of(event)))
-    office.begin_drag()
+    if event.button != 0 or not is_on_grid(point_of(event)) { return }
+    office.begin_drag_by(event.id, cell_near(point_of(event)))
   }
 
   fn follow(event: PointerEvent) {
     is_hovering = office.drag is none and is_on_grid(point_of(event))
-    if is_hovering or @pointer == event.id { office.move_pen(cell_near(point_of(event))) }
-  }
-
-  fn release(event: PointerEvent, is_canceled: Bool) {
-    if @pointer != event.id { return }
-    @pointer = none
-    if is_canceled or double_click.is_left_over() { office.lift_pen() } else { office.end_drag() }
+    if is_hovering or office.holder == event.id { office.move_pen(cell_near(point_of(event))) }
   }
 
   <div class="board">
@@ -58,8 +47,8 @@ view Grid() {
       on.keydown.enter.prevent={if not event.repeat { office.press_pen() }}
       on.pointerdown={press(event)}
       on.pointermove={follow(event)}
-      on.pointerup={release(event, false)}
-      on.pointercancel={release(event, true)}
+      on.pointerup={office.end_drag_by(event.id)}
+      on.pointercancel={office.cancel_drag_by(event.id)}
     >
       <Blueprint
         marks={@backdrop + @dragged + pen_marks(office.pen)}

@@ -1,13 +1,13 @@
 import json
 import test_tabs { BrowserTab, css, wait }
-import ./helpers/drafting { copy_sheet, enter_office, is_checked, saved_layout }
-import ./helpers/keyboard { play, sail_right }
-import ./helpers/opening { open_phone, open_sheet }
-import ./helpers/pressing { Pointer, drag, in_window, lift_off, on_cell, press_on }
-import ./helpers/reading { header }
-import ./rules/draft { Draft }
-import ./rules/issued { short_design }
-import ./rules/layout { blank, span }
+import ../helpers/drafting { copy_sheet, enter_office, is_checked, saved_layout }
+import ../helpers/keyboard { play, sail_right }
+import ../helpers/opening { open_phone, open_sheet }
+import ../helpers/pressing { Pointer, drag, in_window, lift_off, on_cell, press_on }
+import ../helpers/reading { header }
+import ../rules/draft { Draft }
+import ../rules/issued { short_design }
+import ../rules/layout { blank, span }
 
 with test_tabs
 

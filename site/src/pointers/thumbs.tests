@@ -1,10 +1,10 @@
 import test_tabs { BrowserTab, becomes_true, css, wait }
-import ./helpers/listing { save_sheets }
-import ./helpers/opening { choose_sheet, open_phone }
-import ./helpers/pressing { Pointer, Spot, lift_off, move_to, on_drawing, press_on, put_down }
-import ./helpers/reading { heights, is_helm_at, readout, revision_count, sluices }
-import ./rules/issued { Design }
-import ./rules/layout { Layout, blank, cell, span }
+import ../helpers/listing { save_sheets }
+import ../helpers/opening { choose_sheet, open_phone }
+import ../helpers/pressing { Pointer, Spot, lift_off, move_to, on_drawing, press_on, put_down }
+import ../helpers/reading { heights, is_helm_at, readout, revision_count, sluices }
+import ../rules/issued { Design }
+import ../rules/layout { Layout, blank, cell, span }
 
 with test_tabs
 
