@@ -5,6 +5,15 @@ import ../rules/terrain { Harbor, Terrain }
 import ../rules/voyage { Voyage }
 import ./marks { Mark, Point, circle, label, paper_margin, shape, x_of, y_of }
 
+// The crane's heights. Its beam has its top at `crane_height` over the quay, and the pennant's pole
+// stands on that.
+const crane_height = 72.0
+const beam_depth = 10.0
+const pole_height = 30.0
+const shortest_pole = 17.0
+
+const engineer_height = 26.0
+
 pub fn fixtures(start: Voyage) -> List<Mark> {
   cloud(start.terrain, start.bodies) + harbor_works(start.terrain.harbor)
 }
@@ -13,7 +22,8 @@ pub fn harbor_works(harbor: Harbor) -> List<Mark> {
   (left, right, quay) = (x_of(harbor.first), x_of(harbor.last + 1), y_of(harbor.level))
 
   // The engineer stands on the crane, if the paper has room for that.
-  feet = if quay - 72.0 - 26.0 < paper_margin { quay } else { quay - 72.0 }
+  beam_top = quay - crane_height
+  feet = if beam_top - engineer_height < paper_margin { quay } else { beam_top }
   gantry(left, right, quay) + engineer(Point { x: right - 18.0, y: feet }) + [
     shape("M{left} {quay + 5.0}v17H{right}v-17", :medium),
     label("HARBOR {in_meters(harbor.level)}", (left + right) / 2.0, quay + 22.0, size: 13.0),
@@ -23,12 +33,12 @@ pub fn harbor_works(harbor: Harbor) -> List<Mark> {
 // A crane spans the berths, with a pennant at one end. Near the top of the paper, the pennant's
 // pole is cut down, and then the legs.
 fn gantry(left: F64, right: F64, quay: F64) -> List<Mark> {
-  masthead = max(quay - 102.0, paper_margin)
-  beam_top = max(quay - 72.0, masthead + 17.0)
-  legs = quay - beam_top - 10.0
+  masthead = max(quay - (crane_height + pole_height), paper_margin)
+  beam_top = max(quay - crane_height, masthead + shortest_pole)
+  legs = quay - beam_top - beam_depth
   leg = "v{-legs}h6v{legs}" + "l-6 -6l6 -6".repeat((legs / 12.0).to_int_clamped(0, 5))
-  lattice = "l9 -10l9 10".repeat(((right - left) / 18.0).to_int_clamped(0, 100))
-  beam = "M{left} {quay - legs}H{right}v-10H{left}v10{lattice}"
+  lattice = "l9 {-beam_depth}l9 {beam_depth}".repeat(((right - left) / 18.0).to_int_clamped(0, 100))
+  beam = "M{left} {quay - legs}H{right}v{-beam_depth}H{left}v{beam_depth}{lattice}"
   [
     shape("M{left + 2.0} {quay}{leg}M{right - 8.0} {quay}{leg}", :faint),
     shape(beam, :thin),

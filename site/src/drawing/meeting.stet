@@ -1,26 +1,26 @@
 // Shows what a sluice would do before it's opened, and the water passing while it is.
 import ../rules/body { Body }
-import ../rules/height { Height, in_meters, meet }
+import ../rules/height { Height, in_meters }
 import ../rules/names { Vessel }
 import ../rules/sluice { column_in_view }
 import ../rules/terrain { eye_level }
 import ../rules/voyage { Voyage }
 import ./dimension { dimension }
-import ./fleet { half_width, place_of }
 import ./marks {
   Mark, Point, box, circle, column_width, label, left_edge, right_edge, shape, x_of, y_of,
 }
-import ./shipyard { hull_of, trough }
+import ./positions { half_width, place_of }
+import ./shipyard { hull_of, rim_height, ship_height, trough }
 
 pub fn proposal(voyage: Voyage, partner: Size) -> List<Mark> {
   (ship, other) = (voyage.ship(), voyage.bodies[partner])
   match voyage.offer(partner) {
-    :meeting(ship_height, partner_height) => {
+    :meeting(ship_level, partner_level) => {
       // Each figure goes on the side that faces away from the other.
       side = if place_of(ship).x <= place_of(other).x { -1.0 } else { 1.0 }
-      var marks = sight_line(voyage, other) + meeting_line(ship_height)
-      marks += journey(voyage, voyage.helm, ship_height, side)
-      marks + journey(voyage, partner, partner_height, -side)
+      var marks = sight_line(voyage, other) + meeting_line(ship_level)
+      marks += journey(voyage, voyage.helm, ship_level, side)
+      marks + journey(voyage, partner, partner_level, -side)
     }
     :refused(:out_of_view) => sight_line(voyage, other) + objection("NO VIEW", other)
     :refused(:already_level) => sight_line(voyage, other) + objection("ALREADY LEVEL", other)
@@ -78,15 +78,11 @@ fn change_in_meters(from: Height, to: Height) -> Text {
   if to >= from { "+{in_meters(to - from)}" } else { "-{in_meters(from - to)}" }
 }
 
+// This stands over the body, and keeps within the grid.
 fn objection(text: Str, body: Body) -> List<Mark> {
   at = place_of(body)
-  [
-    label(
-      text,
-      at.x.clamp(left_edge + 66.0, right_edge - 66.0),
-      max(at.y - (if body.kind == :ship { 74.0 } else { 40.0 }), 10.0),
-    ),
-  ]
+  lift = if body.kind == :ship { ship_height + 30.0 } else { rim_height + 27.0 }
+  [label(text, at.x.clamp(left_edge + 66.0, right_edge - 66.0), max(at.y - lift, 10.0))]
 }
 
 // A pipe between two gliding bodies, with water running down it.

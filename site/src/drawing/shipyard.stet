@@ -1,6 +1,22 @@
 // The lines of each vessel, bow to the right, measured from the middle of its keel.
 import ../rules/names { Vessel }
-import ./marks { Mark, Pen, Point, Shape, box, circle }
+import ./marks { Mark, Pen, Point, Shape, box, circle, column_width }
+
+// What's drawn near a ship, or pointed at on one, is placed by these. They follow the lines below.
+// A ship fills a column, and its height is to the top of a freighter's funnel.
+pub const ship_length = column_width
+pub const ship_height = 44.0
+
+// Every hull covers at least this much to each side of its middle, and about this much above its
+// keel.
+pub const hull_reach = 25.0
+pub const deck_height = 20.0
+
+// The helm's mark hangs over the ship, and this is the height of its top.
+pub const helm_mark_height = ship_height + 15.0
+
+// A basin's rim is this far above its floor.
+pub const rim_height = 13.0
 
 const freighter_hull = "M-33 -20H17L20 -24H35Q30 -10 26 0H-25Q-32 -4 -33 -20Z"
 const barge_hull = "M-34 -19H34L28 0H-29Z"
@@ -58,5 +74,6 @@ fn logs() -> Text {
 
 // A basin is a trough, measured from the middle of its floor.
 pub fn trough(half_width: F64) -> Text {
-  "M{-half_width} -13h4V0H{half_width - 4.0}V-13h4V2l-6 6H{6.0 - half_width}l-6 -6Z"
+  rim = -rim_height
+  "M{-half_width} {rim}h4V0H{half_width - 4.0}V{rim}h4V2l-6 6H{6.0 - half_width}l-6 -6Z"
 }

@@ -4,11 +4,12 @@ import ../rules/layout { Cell, Layout }
 import ../rules/stroke { Stroke }
 import ../rules/voyage { Voyage }
 import ./fixtures { cloud, harbor_works }
-import ./fleet { basins, fleet, place_of }
+import ./fleet { basins, fleet }
 import ./marks {
   Mark, Point, box, column_width, datum, label, left_edge, meter_height, right_edge, shape,
   top_edge, x_of, y_of,
 }
+import ./positions { place_of }
 import ./scenery { scenery }
 
 pub fn sketch(layout: Layout) -> List<Mark> {

@@ -1,4 +1,5 @@
 // Finds room for a label that would be hidden where it belongs.
+import ../rules/layout { max_basins }
 import ./lettering { width_of }
 import ./marks { Point, paper_height, paper_width }
 
@@ -19,13 +20,19 @@ pub fn Patch.overlaps_any(self, others: [Patch]) -> Bool {
   })
 }
 
-// Tries the lines below, and then the same further and further to each side, right across the
-// paper.
-pub fn Patch.nearest_where(self, is_free: fn(Patch) -> Bool) -> Patch? {
+// With a line for each basin, the names of all that share a place can go one under another.
+const lines_to_try = max_basins
+
+// A basin's name is at least 100 wide, so this many steps reach right across the paper.
+const steps_to_each_side = 11
+
+// Tries this spot and the lines below it, and then the same further and further to the right and
+// the left by turns. So the patch that it finds may not be the nearest.
+pub fn Patch.first_free(self, is_free: fn(Patch) -> Bool) -> Patch? {
   reach = @width / 2.0
-  for turn in 1..24 {
-    side = if turn % 2 == 0 { turn / 2 } else { -(turn / 2) }
-    for line in 0..6 {
+  for turn in 0..=2 * steps_to_each_side {
+    side = if turn % 2 == 1 { (turn + 1) / 2 } else { -(turn / 2) }
+    for line in 0..lines_to_try {
       at = Point { x: @at.x + F64(side) * (@width + 4.0), y: @at.y + F64(line) * (@height + 1.0) }
       is_on_paper = reach <= at.x <= paper_width - reach and at.y + @height / 2.0 <= paper_height
       if is_on_paper and is_free(Patch { ..self, at }) { return Patch { ..self, at } }

@@ -1,6 +1,6 @@
 // A move takes effect at once, and a motion is the picture catching up with it.
-import ../drawing/fleet { place_of }
 import ../drawing/marks { Point }
+import ../drawing/positions { place_of }
 import ../rules/height { meter }
 import ../rules/voyage { Move, Voyage }
 import ./aim { willing_partners }

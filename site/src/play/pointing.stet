@@ -1,7 +1,9 @@
 // What can be pointed at on the drawing. A ship's hull takes its helm, so anything that would trade
 // also has a valve wheel, which opens a sluice to it.
-import ../drawing/fleet { back_to_front, half_width, spread_out, wheel_of, wheel_radius }
-import ../drawing/marks { Mark, Point, circle, column_width, shape }
+import ../drawing/marks { Mark, Point }
+import ../drawing/positions { back_to_front, half_width, spread_out }
+import ../drawing/shipyard { deck_height, hull_reach, ship_height, ship_length }
+import ../drawing/wheels { wheel, wheel_of, wheel_radius }
 import ./aim { willing_partners }
 import ./session { Session }
 
@@ -32,10 +34,10 @@ fn ship_near(session: Session, point: Point) -> Size? {
   for ship in reverse back_to_front(session.voyage()) {
     keel = shown_place(session, ship)
     (across, up) = ((point.x - keel.x).abs(), keel.y - point.y)
-    if across > column_width / 2.0 or not (-4.0 < up < 45.0) { continue }
 
-    // Every hull covers 25 units to each side of its middle, and about 20 above its keel.
-    gaps.push((ship, max(across - 25.0, 0.0).hypot(up - up.clamp(0.0, 20.0))))
+    // A point that's just under the keel, or just over the funnel, still counts.
+    if across > ship_length / 2.0 or not (-4.0 < up < ship_height + 1.0) { continue }
+    gaps.push((ship, max(across - hull_reach, 0.0).hypot(up - up.clamp(0.0, deck_height))))
   }
 
   (try gaps.min_by(((_, gap)) => gap)).0
@@ -52,10 +54,7 @@ fn basin_near(session: Session, point: Point) -> Size? {
 }
 
 pub fn valve_marks(session: Session) -> List<Mark> {
-  wheel = circle(0.0, 0.0, wheel_radius) + circle(0.0, 0.0, 3.0) + "M0 3v8M0 -3v-8M3 0h8M-3 0h-8"
-  valves(session).map(((partner, at)) => {
-    shape(wheel, if session.partner() == partner { :bold } else { :thin }, fill: :paper, at: at)
-  })
+  valves(session).map(((partner, at)) => wheel(at, session.partner() == partner))
 }
 
 fn valves(session: Session) -> List<(Size, Point)> {

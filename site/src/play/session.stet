@@ -1,7 +1,7 @@
 // A sheet being played in real time. This turns a player's orders and the passing seconds into
 // moves, and knows nothing about the page.
-import ../drawing/fleet { moorings, place_of }
 import ../drawing/marks { Point }
+import ../drawing/positions { moorings, place_of }
 import ../rules/height { Height }
 import ../rules/journal { Step, replay, replayed, step_for }
 import ../rules/logbook { Logbook }

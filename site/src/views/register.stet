@@ -2,8 +2,9 @@
 import widgets/dialog
 import ../drawing/blueprint { Blueprint }
 import ../drawing/fixtures { fixtures }
-import ../drawing/fleet { fleet, place_of }
+import ../drawing/fleet { fleet }
 import ../drawing/marks { Mark, Shape }
+import ../drawing/positions { place_of }
 import ../drawing/scenery { scenery }
 import ../game
 import ../office
