@@ -1,20 +1,9 @@
-import test_tabs { BrowserTab, becomes_true, css, wait }
+import test_tabs { BrowserTab, css, wait }
 import ./helpers/keyboard { across, play, press_quickly }
 import ./helpers/opening { open_sheet }
 import ./helpers/reading { heights, readout, revision_count, sluices }
 
 with test_tabs
-
-test "the engineer finishes a sheet, but that earns no approval" {
-  tab = open_sheet(1)
-  tab.click("Ask the engineer to demonstrate")
-  wait(5s)
-  expect tab.is_visible("Demonstrated") and heights(tab) == ["5 m"]
-  tab.click("Your turn")
-  expect heights(tab) == ["0 m"]
-  tab.click("All sheets")
-  expect tab.is_visible("Drawing register: 0 of 12 approved")
-}
 
 test "a player can take over from the engineer, and finish the sheet" {
   tab = open_sheet(1)
@@ -38,41 +27,6 @@ test "a demonstration doesn't carry on to another sheet" {
 test "random use doesn't break the page" {
   set_time_limit(120s)
   open_sheet(11).run_random_steps(60)
-}
-
-test "a player's own finish is still approved after a demonstration is undone" {
-  tab = open_sheet(1)
-  play(tab, "space {across}")
-  tab.click("Ask the engineer to demonstrate")
-  wait(5s)
-  play(tab, "z z z z z z z z z z")
-  expect tab.is_visible("Approved")
-}
-
-test "each finish keeps its own stamp, whoever has finished the sheet since" {
-  set_time_limit(120s)
-  tab = open_sheet(1)
-
-  // Each kind follows itself, and the other.
-  stamps = ["Approved", "Approved", "Demonstrated", "Demonstrated", "Approved"]
-  for stamp in stamps {
-    if stamp == "Demonstrated" {
-      tab.click("Ask the engineer to demonstrate")
-    } else {
-      play(tab, "r space")
-      for _ in 0..8 { tab.press("right") }
-    }
-
-    expect becomes_true(5s, () => tab.texts(css(".stamp h2")) == [stamp])
-  }
-
-  for stamp in reverse stamps {
-    expect tab.texts(css(".stamp h2")) == [stamp]
-
-    // Each finish took a restart, a sluice and eight lengths.
-    for _ in 0..10 { tab.press("z") }
-    wait(500ms)
-  }
 }
 
 test "a stray press of Next sheet loses nothing" {

@@ -102,3 +102,12 @@ test "Ctrl+Z undoes a move" {
   play(tab, "ctrl+z")
   expect heights(tab) == ["0 m"] and sluices(tab) == "0"
 }
+
+test "a press of Space as the convoy arrives doesn't turn the sheet" {
+  tab = open_sheet(1)
+  tab.focus("Next sheet")
+  play(tab, "space right right right right right right right")
+  tab.press("right")
+  play(tab, "space")
+  expect tab.is_visible("General Arrangement") and tab.is_visible("Approved")
+}

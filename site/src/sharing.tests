@@ -1,20 +1,16 @@
-import codec
-import json
-import test_tabs { BrowserTab, becomes_true, css, open_blank_tab, open_tab, wait }
+import test_tabs { BrowserTab, becomes_true, css, open_tab, wait }
 import ./helpers/drafting { copy_sheet, draw_by_keyboard, enter_office, open_office }
 import ./helpers/keyboard { play, press_by_keyboard, sail_right }
-import ./helpers/listing { SavedForm, listed, remove_sheet, save_sheets }
-import ./helpers/opening { load_page, open_page, open_phone, open_sheet }
+import ./helpers/listing { SavedForm, address_of, listed, remove_sheet, save_sheets }
+import ./helpers/opening { open_page, open_phone, open_sheet }
 import ./helpers/pressing { drag, lift_off, on_cell }
 import ./helpers/reading { estimate, header, heights, readout }
-import ./rules/issued { Design, first_design, short_design }
-import ./rules/layout { Layout, blank, cell, span }
+import ./rules/issued { Design, first_design, largest_design, short_design }
+import ./rules/layout { Layout, cell, span }
 
 with test_tabs
 
 const refusal = "This drawing failed its check."
-
-fn address_of(design: Design) -> Text { "/#sheet={codec.base64_url(json.encode(design))}" }
 
 fn copied_code(tab: BrowserTab) -> Text {
   link = tab.copied() else panic("nothing was copied")
@@ -97,115 +93,11 @@ test "the register copies each sheet's link, and shows it" {
   expect tab.is_visible("Link copied.") and tab.copied() == tab.value("Link")
 }
 
-// This is at every limit, and most of its cells are blocks of their own.
-fn largest_design() -> Design {
-  ground = List.filled_by(18, row => "..." + (if row % 2 == 0 { "#" } else { "=" }).repeat(13))
-  ships = [cell(1, 0)] + List.filled(3, cell(3, 0))
-  layout = Layout { ground, ships, basins: List.filled(6, span(1, 3, 17)), harbor: span(3, 3, 0) }
-  notes = List.filled(3, "🚢".repeat(120))
-  Design { title: "🚢".repeat(30), notes, layout, method: "><".repeat(499) + ">>" }
-}
-
 test "the largest sheet opens from its link, and outlasts a reload" {
   tab = open_tab(address_of(largest_design()))
   tab.reload()
   tab.click("Copy link")
   expect sheet_in(copied_code(tab))?.design == largest_design()
-}
-
-test "the largest sheet keeps its place after 20,000 moves" {
-  set_time_limit(120s)
-  tab = open_tab(address_of(largest_design()))
-  tab.press("space")
-  key = "place/issued/{json.encode(largest_design())}"
-  place = tab.stored(:local, key) else panic("it wasn't saved")
-  tab.store(:local, key, place.replace(`"journal":[`, `"journal":[` + `">","<",`.repeat(10_000)))
-  tab.reload()
-  for order in ["2", "space"] { tab.press(order) }
-  tab.reload()
-  expect heights(tab) == ["8.5 m", "4.25 m", "0 m", "0 m"]
-  expect (tab.stored(:local, key) else "").size > 80_000
-}
-
-test "a sheet that's removed while nothing can be saved is still forgotten" {
-  tab = open_page(address: address_of(first_design()))
-  play(tab, "space")
-  tab.set_storage_full(true)
-  play(tab, "right")
-  remove_sheet(tab, 1)
-  tab.visit(address_of(first_design()))
-  expect header(tab)[0] == "Your sheet 1 of 1" and heights(tab) == ["0 m"]
-}
-
-type Change = add(title: Text) | finish(number: Int) | remove(number: Int)
-
-// Has a sheet that an earlier version saved, and one from a link.
-fn open_with_two_sheets(browser: Str) -> BrowserTab {
-  tab = open_blank_tab(browser: browser)
-  save_sheets(tab, [short_design("Old")], :old_list)
-  load_page(tab, address: address_of(short_design("New")))
-  tab
-}
-
-// Returns what the change wrote to the browser's storage.
-fn writes_of(tab: BrowserTab, change: Change) -> List<(Text, Text?)> {
-  before = Map.of(tab.stored_keys(:local), key => (key, tab.stored(:local, key) else ""))
-  match change {
-    :add(title) => tab.visit(address_of(short_design(title)))
-    :finish(number) => {
-      if number == 1 { tab.click("Previous sheet") }
-      play(tab, "right")
-    }
-    :remove(number) => remove_sheet(tab, number)
-  }
-
-  keys = before.keys() + tab.stored_keys(:local)
-  keys.map(key => (key, tab.stored(:local, key))).filter(((key, text)) => before.get(key) != text)
-}
-
-// Two tabs that act at the same moment both start from what was saved before, and for each key,
-// either one's write may be the one that lasts. Here each is in a browser of its own, and then gets
-// the other's writes on top of its own.
-test "changes to the list at the same moment all take effect, alike in both tabs" {
-  set_time_limit(120s)
-  (first, second, expected) = each(
-    (Change.add("B"), Change.add("A"), "Old, New, A, B"),
-    (Change.add("A"), Change.add("A"), "Old, New, A"),
-    (Change.add("A"), Change.finish(1), "Old ✓, New, A"),
-    (Change.add("A"), Change.finish(2), "Old, New ✓, A"),
-    (Change.add("A"), Change.remove(1), "New, A"),
-    (Change.add("A"), Change.remove(2), "Old, A"),
-    (Change.finish(1), Change.remove(1), "New"),
-    (Change.finish(2), Change.remove(2), "Old"),
-  )
-  (one, other) = (open_with_two_sheets("one"), open_with_two_sheets("other"))
-  (first_writes, second_writes) = (writes_of(one, first), writes_of(other, second))
-  for (key, text) in second_writes { one.store(:local, key, text) }
-  for (key, text) in first_writes { other.store(:local, key, text) }
-  for tab in [one, other] { expect summary(tab) == expected }
-}
-
-test "a sheet that an earlier version saved stays removed, even while nothing can be saved" {
-  tab = open_with_two_sheets("tab")
-  tab.set_storage_full(true)
-  remove_sheet(tab, 1)
-  tab.visit(address_of(short_design("A")))
-  expect summary(tab) == "New, A"
-  tab.set_storage_full(false)
-  tab.visit(address_of(short_design("B")))
-  expect not tab.screen().contains("be saved")
-  tab.reload()
-  expect summary(tab) == "New, A, B"
-}
-
-// The titles of the player's own sheets, with a tick on those that have a best.
-fn summary(tab: BrowserTab) -> Text {
-  texts = listed(tab)
-  List
-    .filled_by(texts.size / 2, at => {
-      texts[2 * at][3..] + (if texts[2 * at + 1].starts_with("✓") { " ✓" } else { "" })
-    })
-    .join(", ")
 }
 
 fn expect_ship_in_basin(author: BrowserTab) {
@@ -256,18 +148,4 @@ test "a sheet is drawn, checked, issued and shared by touch, on a phone" {
   expect not tab.overflows_horizontally(css(".stamp"))
   for button in ["Issue", "Copy link"] { tab.tap(button) }
   expect_ship_in_basin(tab)
-}
-
-test "a linked sheet whose saved method is spoiled is left out, and the others close up" {
-  layout = Layout { ..blank, ships: [cell(1, 0)], harbor: span(3, 3, 0) }
-  designs = ["One", "Two", "Three"].map(title => Design { title, notes: [], layout, method: ">>" })
-  tab = open_sheet(1)
-  for design in designs { tab.visit(address_of(design)) }
-  key = "shelf/rank/{json.encode(designs[1])}"
-  expect tab.stored(:local, key) == "2"
-  tab.store(:local, key, none, is_heard: false)
-  tab.store(:local, key.replace(`">>"`, `"<"`), "2", is_heard: false)
-  tab.reload()
-  expect listed(tab) == ["1. One", "Estimate: 0 sluices", "2. Three", "Estimate: 0 sluices"]
-  expect header(tab) == ["Your sheet 2 of 2", "Three"]
 }

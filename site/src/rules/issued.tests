@@ -13,6 +13,15 @@ pub fn short_design(title: Str) -> Design {
   Design { title, notes: [], layout, method: ">" }
 }
 
+// This is at every limit, and most of its cells are blocks of their own.
+pub fn largest_design() -> Design {
+  ground = List.filled_by(18, row => "..." + (if row % 2 == 0 { "#" } else { "=" }).repeat(13))
+  ships = [cell(1, 0)] + List.filled(3, cell(3, 0))
+  layout = Layout { ground, ships, basins: List.filled(6, span(1, 3, 17)), harbor: span(3, 3, 0) }
+  notes = List.filled(3, "🚢".repeat(120))
+  Design { title: "🚢".repeat(30), notes, layout, method: "><".repeat(499) + ">>" }
+}
+
 pub fn issue(design: Design) -> Issued { Issued.from(design) else panic("it failed its check") }
 
 fn passes(design: Design) -> Bool { Issued.from(design) is not none }

@@ -1,12 +1,13 @@
+import json
 import test_tabs { BrowserTab, becomes_true, css, open_tab, wait }
 import ../helpers/drafting { copy_sheet, enter_office, open_office }
 import ../helpers/keyboard { play, press_quickly, sail_right }
-import ../helpers/listing { SavedForm, remove_sheet, save_sheets }
+import ../helpers/listing { SavedForm, address_of, remove_sheet, save_sheets }
 import ../helpers/opening { choose_sheet, open_page, open_sheet, reload }
 import ../helpers/reading {
   header, heights, is_helm_at, readout, revision_count, sluices, stamp_text,
 }
-import ../rules/issued { Design, first_design }
+import ../rules/issued { Design, first_design, largest_design }
 
 with test_tabs
 
@@ -355,4 +356,28 @@ test "a tab that plays on before it hears of a removal leaves no place behind" {
   // It hears with the next change to the list.
   save_sheets(tab, [Design { ..first_design(), title: "Another" }], form)
   expect header(tab)[0] == "Sheet 1 of 12" and kept_count(tab) == 0
+}
+
+test "the largest sheet keeps its place after 20,000 moves" {
+  set_time_limit(120s)
+  tab = open_tab(address_of(largest_design()))
+  tab.press("space")
+  key = "place/issued/{json.encode(largest_design())}"
+  place = tab.stored(:local, key) else panic("it wasn't saved")
+  tab.store(:local, key, place.replace(`"journal":[`, `"journal":[` + `">","<",`.repeat(10_000)))
+  tab.reload()
+  for order in ["2", "space"] { tab.press(order) }
+  tab.reload()
+  expect heights(tab) == ["8.5 m", "4.25 m", "0 m", "0 m"]
+  expect (tab.stored(:local, key) else "").size > 80_000
+}
+
+test "a sheet that's removed while nothing can be saved is still forgotten" {
+  tab = open_page(address: address_of(first_design()))
+  play(tab, "space")
+  tab.set_storage_full(true)
+  play(tab, "right")
+  remove_sheet(tab, 1)
+  tab.visit(address_of(first_design()))
+  expect header(tab)[0] == "Your sheet 1 of 1" and heights(tab) == ["0 m"]
 }

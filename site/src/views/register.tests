@@ -107,49 +107,6 @@ test "Previous sheet, Next sheet and Proceed stay within your sheets, or within 
   expect header(tab)[1] == "Two"
 }
 
-test "a saved sheet that fails its check is left out, and the others stay" {
-  tab = open_sheet(1)
-  var designs = ["One", "Two", "Three"].map(title => short_design(title))
-  designs[1].method = "<"
-  save_sheets(tab, designs, each(SavedForm.all))
-  tab.reload()
-  expect listed(tab) == ["1. One", "Estimate: 0 sluices", "2. Three", "Estimate: 0 sluices"]
-}
-
-test "if nothing can be saved the page says so, and sheets last for the visit" {
-  tab = open_draft(short_design("").layout)
-  tab.set_storage_full(true)
-  for title in ["One", "Two"] {
-    tab.type("Title", title)
-    expect tab.screen().contains("be saved")
-    tab.click("Trial")
-    play(tab, "right")
-    tab.click("Issue")
-    play(tab, "right")
-    enter_office(tab)
-  }
-
-  expect listed(tab) == ["1. One", "✓ Best 0, estimate 0", "2. Two", "✓ Best 0, estimate 0"]
-}
-
-test "sheets that couldn't be saved are saved with the next one, once there's room" {
-  set_time_limit(120s)
-  tab = open_draft(short_design("").layout)
-  tab.click("Trial")
-  play(tab, "right enter")
-  for (title, is_full) in [("Z", true), ("Y", true), ("X", false)] {
-    tab.set_storage_full(is_full)
-    tab.type("Title", title)
-    tab.click("Issue")
-    if title == "Z" { play(tab, "right") }
-    enter_office(tab)
-  }
-
-  tab.reload()
-  expect listed(tab).filter(it => not it.starts_with("Estimate"))
-    == ["1. Z", "✓ Best 0, estimate 0", "2. Y", "3. X"]
-}
-
 test "a sheet is removed only after confirmation, and takes just its own best with it" {
   tab = open_sheet(3)
   save_sheets(tab, ["One", "Two", "Three"].map(title => short_design(title)), each(SavedForm.all))

@@ -130,3 +130,79 @@ test "the twelfth approval completes the set, and leads nowhere" {
   tab.click("All sheets")
   expect tab.is_visible("Drawing register: 12 of 12 approved")
 }
+
+test "a finished sheet is stamped, and the stamp leads to the next, which is remembered" {
+  tab = open_sheet(1)
+  play(tab, "space {across}")
+  expect tab.is_visible("Approved") and tab.is_visible("1 sluice, as estimated. Nobody jumped.")
+  play(tab, each("enter", "space"))
+  expect tab.is_visible("Order of Works") and heights(tab) == ["0 m"]
+  tab.reload()
+  expect tab.is_visible("Order of Works")
+}
+
+test "the finishing move can be undone" {
+  tab = open_sheet(1)
+  play(tab, "space {across} z")
+  expect not tab.is_visible("Approved")
+  play(tab, "right")
+  expect tab.is_visible("Approved")
+}
+
+test "the leader fetches up the gravel, and the sheet waits for both" {
+  tab = open_sheet(4)
+  play(tab, "space right right right 2 right right right space right right right")
+  expect heights(tab) == ["8 m", "4 m"]
+  play(tab, "1 down")
+  expect readout(tab) == "Meet at 6 m: Patience down 2 m, Aggregate up 2 m."
+  play(tab, "space right right right")
+  expect tab.texts(css(".convoy i")) == ["✓ berthed", "gravel"] and not tab.is_visible("Approved")
+  play(tab, "c right right right")
+  expect tab.is_visible("3 sluices, as estimated. Nobody jumped.")
+}
+
+test "the engineer finishes a sheet, but that earns no approval" {
+  tab = open_sheet(1)
+  tab.click("Ask the engineer to demonstrate")
+  wait(5s)
+  expect tab.is_visible("Demonstrated") and heights(tab) == ["5 m"]
+  tab.click("Your turn")
+  expect heights(tab) == ["0 m"]
+  tab.click("All sheets")
+  expect tab.is_visible("Drawing register: 0 of 12 approved")
+}
+
+test "a player's own finish is still approved after a demonstration is undone" {
+  tab = open_sheet(1)
+  play(tab, "space {across}")
+  tab.click("Ask the engineer to demonstrate")
+  wait(5s)
+  play(tab, "z z z z z z z z z z")
+  expect tab.is_visible("Approved")
+}
+
+test "each finish keeps its own stamp, whoever has finished the sheet since" {
+  set_time_limit(120s)
+  tab = open_sheet(1)
+
+  // Each kind follows itself, and the other.
+  stamps = ["Approved", "Approved", "Demonstrated", "Demonstrated", "Approved"]
+  for stamp in stamps {
+    if stamp == "Demonstrated" {
+      tab.click("Ask the engineer to demonstrate")
+    } else {
+      play(tab, "r space")
+      for _ in 0..8 { tab.press("right") }
+    }
+
+    expect becomes_true(5s, () => tab.texts(css(".stamp h2")) == [stamp])
+  }
+
+  for stamp in reverse stamps {
+    expect tab.texts(css(".stamp h2")) == [stamp]
+
+    // Each finish took a restart, a sluice and eight lengths.
+    for _ in 0..10 { tab.press("z") }
+    wait(500ms)
+  }
+}
