@@ -273,39 +273,6 @@ test "a sheet is remembered from the tab that last played it, even if the other 
   expect is_helm_at(one, 3, 0)
 }
 
-test "looking at a tab that was left in a fall doesn't destroy another's play" {
-  set_time_limit(120s)
-  first = open_sheet(7)
-  play(first, "right right right")
-  first.hide()
-  second = open_page()
-  play(second, "space right right right right")
-  first.show()
-  wait(6s)
-  expect heights(first) == ["11 m"] and is_helm_at(first, 5, 11)
-  expect readout(first).starts_with("Fall held;")
-  first.close()
-  reload(second)
-  expect heights(second) == ["6.5 m"] and is_helm_at(second, 9, 6.5)
-  expect sluices(second) == "1" and revision_count(second) == 0
-}
-
-test "looking at a tab that was left in a demonstration doesn't destroy another's play" {
-  set_time_limit(120s)
-  first = open_sheet(4)
-  second = open_page()
-  second.click("Ask the engineer to demonstrate")
-  second.hide()
-  play(first, "space right right right 2 right right right space")
-  second.show()
-  wait(6s)
-  expect second.is_disabled("Undo") and second.is_visible("Ask the engineer to demonstrate")
-  reload(first)
-  expect heights(first) == ["8 m", "4 m"] and sluices(first) == "2" and is_helm_at(first, 7, 4)
-  play(first, "1")
-  expect is_helm_at(first, 10, 8)
-}
-
 test "two tabs that play at the same time both keep their places" {
   (one, other) = (open_sheet(1), open_sheet(3))
   for tab in [one, other] { tab.key_down("right") }

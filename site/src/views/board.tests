@@ -1,8 +1,8 @@
-import test_tabs { css, open_blank_tab, wait }
+import test_tabs { BrowserTab, css, open_blank_tab, wait }
 import ../helpers/keyboard { play }
 import ../helpers/opening { load_page, open_sheet }
 import ../helpers/pressing { move_to, on_drawing, press_on }
-import ../helpers/reading { heights, readout }
+import ../helpers/reading { heights, is_inked, readout, sluices }
 
 with test_tabs
 
@@ -80,4 +80,57 @@ test "the canvas has a pixel for each of the screen's, whatever the window's siz
     pixels = tab.attribute(css(".board canvas"), "width")?.to_float() else 0.0
     expect pixels.is_near(tab.bounding_box(css(".board canvas")).width * ratio, 2.0)
   }
+}
+
+test "the canvas is painted blue" {
+  tab = open_sheet(1)
+  wait(100ms)
+  color = tab.color_at(css("canvas"), 5.0, 5.0)
+  expect (color.r, color.g, color.b) == (18, 64, 138)
+}
+
+// The first dash of the meeting line is just inside the left edge.
+fn has_dashed_line(tab: BrowserTab, meters: F64) -> Bool { is_inked(tab, 0.12, meters) }
+
+test "the dashed line shows the meeting level beforehand, and the sluice keeps to it" {
+  tab = open_sheet(2)
+  wait(200ms)
+  expect readout(tab) == "Meet at 4 m: Patience up 4 m, Basin A down 4 m."
+  expect has_dashed_line(tab, 4.0) and not has_dashed_line(tab, 8.0)
+
+  play(tab, "up")
+  expect readout(tab) == "Meet at 8 m: Patience up 8 m, Basin B down 8 m."
+  expect has_dashed_line(tab, 8.0) and not has_dashed_line(tab, 4.0)
+
+  tab.click("Aim lower")
+  tab.click("Open sluice")
+  wait(2s)
+  expect heights(tab) == ["4 m"]
+  expect readout(tab) == "Meet at 10 m: Patience up 6 m, Basin B down 6 m."
+  expect tab.texts(css(".title-block dd"))[1..] == ["1", "2", "3 m"]
+}
+
+test "a sluice that can't be opened says why, and does nothing" {
+  tab = open_sheet(7)
+  expect readout(tab) == "Basin A is not in clear view." and tab.is_disabled("Open sluice")
+  play(tab, "space")
+  expect heights(tab) == ["12 m"] and tab.is_disabled("Undo")
+}
+
+test "a player is told when the height has run out, and when a ship won't fit" {
+  tab = open_sheet(2)
+  play(tab, "up space")
+  expect readout(tab) == "There is no longer enough height on this sheet. Kindly undo."
+  play(tab, "z right right right right")
+  expect readout(tab).starts_with("The vessel does not fit that way. Meet at 4 m")
+  play(tab, "left")
+  expect readout(tab).starts_with("Meet at 4 m")
+}
+
+test "a ship that's berthed ahead of its convoy is told to change ship" {
+  tab = open_sheet(4)
+  play(tab, "space right right right 2 right right right space right right right")
+  play(tab, "1 down space right right right")
+  expect heights(tab) == ["6 m", "6 m"] and sluices(tab) == "3"
+  expect readout(tab) == "Berthed; kindly change ship. Basin A is not in clear view."
 }
