@@ -13,7 +13,8 @@ async function openGame(openTab) {
 
 const holdLeft = tab => tab.send("Input.dispatchKeyEvent", { type: "keyDown", key: "ArrowLeft" })
 
-const savedKeys = tab => tab.run(() => Object.keys(localStorage))
+// Stet keeps a key of its own there too, which it writes a few seconds after the page opens.
+const savedKeys = tab => tab.run(() => Object.keys(localStorage).filter(key => !key.startsWith("stet:")))
 
 const boxOf = (tab, selector) =>
   tab.run(it => document.querySelector(it).getBoundingClientRect().toJSON(), selector)
