@@ -1,5 +1,5 @@
-// Where the player last was, and their bests. The twelve's are saved here, and those of
-// the player's own sheets are passed on to your_sheets.stet.
+// Where the player last was, and their bests. The twelve's bests are saved here, and those of the
+// player's own sheets are passed on to your_sheets.stet.
 import json { Json }
 import storage
 import ../rules/sheet { Sheet, standard_sheets }
